@@ -1,0 +1,44 @@
+// The scales. They were chosen by ear for this page, and stand for no tradition.
+
+pub const rungs_per_octave = 5
+
+// The picture is an unseen ladder with one note of the scale on each rung. Rung 0 is the lowest.
+pub type Rung = Int where 0 <= it <= 19
+
+// This is a D, in hertz.
+const lowest_frequency = 73.416
+
+pub table Scale | label: Str {
+  dusk          | "Dusk"
+  noon          | "Noon"
+  haze          | "Haze"
+}
+
+table semitones_in_octave(scale: Scale, degree: Int) -> Int {
+  _     | 0 => 0
+  :dusk | 1 => 3
+  _     | 1 => 2
+  :noon | 2 => 4
+  _     | 2 => 5
+  _     | 3 => 7
+  :noon | _ => 9
+  _     | _ => 10
+}
+
+// How many semitones a rung is above the lowest one.
+pub fn Scale.semitones(self, rung: Rung) -> Int {
+  12 * (rung / rungs_per_octave) + semitones_in_octave(self, rung % rungs_per_octave)
+}
+
+pub fn Scale.frequency(self, rung: Rung) -> F64 {
+  lowest_frequency * (F64(@semitones(rung)) / 12.0).exp2()
+}
+
+pub proof fn higher_rungs_sound_higher(scale: Scale, low: Rung, high: Rung) {
+  claim if low < high { scale.semitones(low) < scale.semitones(high) }
+}
+
+// No two notes are a semitone or a tritone apart, in any octave, so any of them can sound together.
+pub proof fn no_two_notes_clash(scale: Scale, one: Rung, other: Rung) {
+  claim (scale.semitones(one) - scale.semitones(other)).floor_mod(12) is not (1 | 6 | 11)
+}

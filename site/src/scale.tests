@@ -1,0 +1,16 @@
+fn first_octave(scale: Scale) -> List<Int> {
+  var semitones = List<Int>()
+  for rung in 0..=5 { semitones.push(scale.semitones(rung)) }
+  semitones
+}
+
+test "each scale has its own five notes" {
+  expect first_octave(:dusk) == [0, 3, 5, 7, 10, 12]
+  expect first_octave(:noon) == [0, 2, 4, 7, 9, 12]
+  expect first_octave(:haze) == [0, 2, 5, 7, 10, 12]
+}
+
+test "every scale is tuned to concert A" (scale: Scale) {
+  expect scale.frequency(13).is_near(440.0, 0.01)
+  expect scale.frequency(3).is_near(110.0, 0.01)
+}
