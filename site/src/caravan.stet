@@ -1,0 +1,171 @@
+// The whole instrument. `slab_y` says where each slab is, and both the picture and the notes are
+// made from that, so they have nothing to disagree about.
+import ./layout { left_margin, nearest_rung, pass_width, rung_y, slab_x, standing_rung }
+import ./motion { Motion, at_home, gone, unloading_time }
+import ./scale { Rung, Scale }
+import ./tune { Camel, Slab, Tempo, Tune, camel_count }
+
+// A slab rings while it hangs, and hums once it lies on the sand.
+pub type Voice = ring | hum
+pub data Note { slab: Slab, rung: Rung, voice: Voice }
+
+// By this time, every camel has been sent on its way.
+const arrival_length = pass_width * (camel_count - 1)
+type ArrivalTime = Int where 0 <= it <= arrival_length
+type Light = Int where 0 <= it < pass_width
+
+pub type Caravan {
+  pub readonly tune: Tune,
+  pub readonly motions: [Motion; camel_count],
+  light: Light = 0,
+  // This counts the steps since the caravan was told to arrive.
+  arrival: ArrivalTime? = none,
+}
+
+pub fn Caravan.new(take tune: Tune) -> Caravan {
+  var motions = [at_home(false); camel_count]
+  for camel in tune.kneeling { motions[camel] = at_home(true) }
+  Caravan { tune, motions }
+}
+
+pub fn Caravan.light_x(self) -> Int { left_margin + @light }
+
+pub fn Caravan.slab_y(self, slab: Slab) -> Int {
+  claim rung_y(19) <= result <= rung_y(1)
+
+  drop = @motions[slab.camel].drop(slab, @tune.kneeling.has(slab.camel))
+  rung_y(standing_rung + slab.peg) + drop
+}
+
+pub fn Caravan.note(self, slab: Slab) -> Note {
+  is_on_sand = @motions[slab.camel].percent_set_down(slab) == 100
+  Note { slab, rung: nearest_rung(@slab_y(slab)), voice: if is_on_sand { :hum } else { :ring } }
+}
+
+pub fn Caravan.is_arriving(self) -> Bool { @arrival is not none }
+pub fn Caravan.has_arrived(self) -> Bool { @is_arriving() and @motions.all(it => it == gone) }
+
+// The leader, on the right, is sent first, and one more camel follows on each pass.
+pub fn Caravan.sent_count(self) -> Int { (@arrival else return 0) / pass_width + 1 }
+fn Caravan.is_sent(self, camel: Camel) -> Bool { camel >= camel_count - @sent_count() }
+
+// Only a camel that's in the line can be loaded or told to kneel.
+pub fn Caravan.is_in_line(self, camel: Camel) -> Bool {
+  not @is_sent(camel) and @motions[camel] is :loaded(_)
+}
+
+// How much of the caravan has been unloaded, from 0 to 1.
+pub fn Caravan.share_unloaded(self) -> F64 {
+  F64(@motions.sum(it => Int(it.time_unloading()))) / F64(camel_count * unloading_time)
+}
+
+// The light slows as the salt comes down, and ends at half the tune's tempo.
+pub fn Caravan.beats_a_minute(self) -> F64 { F64(@tune.tempo) / (1.0 + @share_unloaded()) }
+
+// Lets one step of time pass, and returns the notes of the slabs that the light has reached.
+pub fn Caravan.advance(edit self) -> List<Note> {
+  claim identical(@tune, old @tune)
+  claim @light == (old @light + 1) % pass_width
+  claim @is_arriving() == old @is_arriving()
+  claim every camel: Camel { @motions[camel] == (old self).next_motion(camel) }
+
+  // Every slab under the light sounds as it's drawn, and nothing else sounds.
+  claim every slab in @tune.slabs {
+    if slab_x(slab) == @light_x() { result.has(@note(slab)) }
+  }
+
+  claim every note in result {
+    @tune.slabs.has(note.slab) and slab_x(note.slab) == @light_x() and note == @note(note.slab)
+  }
+
+  @motions = @next_motions()
+  @light = (@light + 1) % pass_width
+  if @arrival is some(time) { @arrival = min(time + 1, arrival_length) }
+  @lit_notes()
+}
+
+fn Caravan.lit_notes(self) -> List<Note> {
+  var notes = List<Note>()
+  for slab in @tune.slabs {
+    if slab_x(slab) == @light_x() { notes.push(@note(slab)) }
+  }
+
+  notes
+}
+
+// A step of time while the light is held. The arrival waits, but the other camels still obey.
+pub fn Caravan.idle(edit self) {
+  claim identical(self, Caravan { ..old self, motions: @motions })
+
+  for camel in 0..camel_count - @sent_count() { @motions[camel] = @next_motion(camel) }
+}
+
+fn Caravan.next_motions(self) -> [Motion; camel_count] {
+  var motions = @motions
+  for camel in 0..camel_count { motions[camel] = @next_motion(camel) }
+  motions
+}
+
+fn Caravan.next_motion(self, camel: Camel) -> Motion {
+  // Once the caravan is called back, every camel makes for the posture that it was loaded in.
+  claim if not @is_arriving() {
+    result == @motions[camel].returning(@tune.kneeling.has(camel))
+  }
+
+  if @is_sent(camel) { return @motions[camel].leaving() }
+  @motions[camel].returning(@tune.kneeling.has(camel))
+}
+
+pub fn Caravan.arrive(edit self) {
+  claim @is_arriving() and identical(self, Caravan { ..old self, arrival: @arrival })
+
+  if @arrival is none { @arrival = 0 }
+}
+
+pub fn Caravan.call_back(edit self) {
+  claim identical(self, Caravan { ..old self, arrival: none })
+
+  @arrival = none
+}
+
+pub fn Caravan.toggle_slab(edit self, slab: Slab) {
+  claim if not old @is_in_line(slab.camel) { identical(self, old self) }
+
+  if @is_in_line(slab.camel) { @tune.toggle_slab(slab) }
+}
+
+pub fn Caravan.toggle_kneeling(edit self, camel: Camel) {
+  claim if not old @is_in_line(camel) { identical(self, old self) }
+
+  if @is_in_line(camel) { @tune.toggle_kneeling(camel) }
+}
+
+pub fn Caravan.set_scale(edit self, scale: Scale) { @tune.scale = scale }
+pub fn Caravan.set_tempo(edit self, tempo: Tempo) { @tune.tempo = tempo }
+
+// A whole new tune needs every camel, so this calls them back too.
+pub fn Caravan.reload(edit self, take tune: Tune) {
+  @tune = tune
+  @call_back()
+}
+
+// This holds in the middle of any movement, and between slabs on different camels.
+pub proof fn higher_slabs_sound_higher(caravan: Caravan, high: Slab, low: Slab) {
+  spec gap = caravan.slab_y(low) - caravan.slab_y(high)
+  claim if gap >= 0 { caravan.note(high).rung >= caravan.note(low).rung }
+  claim if gap >= layout.rung_height { caravan.note(high).rung > caravan.note(low).rung }
+}
+
+// Kneeling takes a note four rungs down, and its ghost on the sand is ten rungs below the note.
+pub proof fn the_ghost_is_the_melody(caravan: Caravan, slab: Slab) {
+  spec kneels = caravan.tune.kneeling.has(slab.camel)
+  spec as_loaded = slab.peg + (if kneels { 11 } else { 15 })
+  spec note = caravan.note(slab)
+  claim if caravan.motions[slab.camel] == at_home(kneels) {
+    note.rung == as_loaded and note.voice == :ring
+  }
+
+  claim if caravan.motions[slab.camel] is (:bare(_) | :walking(_, _)) {
+    note.rung == as_loaded - 10 and note.voice == :hum
+  }
+}
