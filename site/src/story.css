@@ -1,0 +1,23 @@
+header {
+  display: flex;
+  flex-wrap: wrap;
+  align-items: center;
+  justify-content: space-between;
+  gap: 0.4rem 2rem;
+  margin-bottom: 0.6rem;
+}
+
+.folio {
+  display: flex;
+  justify-content: space-between;
+  width: 100%;
+  margin: 0;
+  padding-bottom: 0.2rem;
+  border-bottom: 4px double;
+  font-size: 0.72rem;
+  letter-spacing: 0.16em;
+  text-transform: uppercase;
+}
+
+h1 { margin: 0; font-size: clamp(2.2rem, 5.4vw, 5rem); font-weight: 700; line-height: 1.05; letter-spacing: -0.025em }
+.deck { max-width: 21rem; margin: 0; font-size: 1.2rem; font-style: italic; line-height: 1.25 }
