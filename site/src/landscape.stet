@@ -56,7 +56,7 @@ view Sand() {
     <stop offset="0" stop-color="#b4b4b4"/>
     <stop offset="0.12" stop-color="#dedede"/>
     <stop offset="0.5" stop-color="#d4d4d4"/>
-    <stop offset="1" stop-color="#a4a4a4"/>
+    <stop offset="1" stop-color="#b8b8b8"/>
   </linearGradient>
   <linearGradient id="lee" x1="0" y1="0" x2="0" y2="1">
     <stop offset="0" stop-opacity="0.34"/>
@@ -68,8 +68,8 @@ view Sand() {
   </filter>
   <rect y={horizon_y} width={picture_width} height={depth} fill="url(#sand)"/>
   <rect y={horizon_y} width={picture_width} height={depth} filter="url(#ripples)"/>
-  <path d="M0 610C200 560 360 570 520 620S780 680 900 690H0Z" fill="url(#lee)"/>
-  <path d="M760 640C1000 630 1140 550 1360 546S1560 566 1640 580V660Z" fill="url(#lee)"/>
+  <path d="M0 644C200 606 360 616 520 650S780 686 900 690H0Z" fill="url(#lee)"/>
+  <path d="M820 690C1040 680 1160 632 1360 626S1560 634 1640 646V690Z" fill="url(#lee)"/>
 }
 
 view MudHouse(house: House) {

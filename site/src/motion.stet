@@ -54,7 +54,7 @@ pub fn Motion.returning(self, kneels: Bool) -> Motion {
     :walking(0, 0) => :bare(0)
     :walking(0, turn) => :walking(0, turn - 1)
     :walking(paces, turn) if turn < turning_time => :walking(paces, turn + 1)
-    :walking(paces, turn) => :walking(max(paces - 10, 0), turn)
+    :walking(paces, turn) => :walking(max(paces - 6, 0), turn)
     :bare(bend) if bend < kneeling_time => :bare(min(bend + 3, kneeling_time))
     :bare(_) => :unloading(unloading_time)
     :unloading(time) => if time > 0 { :unloading(max(time - 3, 0)) } else { :loaded(kneeling_time) }
@@ -95,8 +95,8 @@ pub fn sink(bend: Bend, side: Side) -> Int {
   claim if bend == kneeling_time { result == kneeling_drop }
 
   match side {
-    :front => ramp(bend, 0, 120, 42) + ramp(bend, 190, kneeling_time, kneeling_drop - 42)
-    :rear => ramp(bend, 20, 120, 10) + ramp(bend, 150, 340, kneeling_drop - 10)
+    :front => ramp(bend, 0, 120, 48) + ramp(bend, 190, kneeling_time, kneeling_drop - 48)
+    :rear => ramp(bend, 20, 120, 16) + ramp(bend, 150, 340, kneeling_drop - 16)
   }
 }
 
