@@ -61,6 +61,7 @@ pub fn Caravan.share_unloaded(self) -> F64 {
 
 // The light slows as the salt comes down, and ends at half the tune's tempo.
 pub fn Caravan.beats_a_minute(self) -> F64 { F64(@tune.tempo) / (1.0 + @share_unloaded()) }
+pub fn Caravan.step_seconds(self) -> F64 { 60.0 / @beats_a_minute() / F64(layout.beat_width) }
 
 // Lets one step of time pass, and returns the notes of the slabs that the light has reached.
 pub fn Caravan.advance(edit self) -> List<Note> {

@@ -1,7 +1,9 @@
 // The photograph is drawn in plain grays, and photograph.css prints those as halftone dots.
 import ./camels { Camels }
+import ./handles { Handles }
 import ./landscape { Landscape }
 import ./layout { picture_height, picture_width }
+import ./salt { Salt }
 import ./session
 
 pub view Photograph() {
@@ -10,5 +12,9 @@ pub view Photograph() {
       <svg class="landscape" viewBox="0 0 {picture_width} {picture_height}"><Landscape/></svg>
       <svg viewBox="0 0 {picture_width} {picture_height}"><Camels caravan={session.caravan}/></svg>
     </div>
+    <svg viewBox="0 0 {picture_width} {picture_height}" aria-hidden="true">
+      <Salt caravan={session.caravan}/>
+    </svg>
+    <Handles/>
   </div>
 }

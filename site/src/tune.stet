@@ -14,6 +14,9 @@ pub type Peg = Int where 0 <= it < peg_count
 // A slab is known by where it was hung, even after it has been set down.
 pub data Slab { camel: Camel, side: Side, peg: Peg }
 
+// Each place for a slab has its own number, from 0 to 79.
+pub fn Slab.number(self) -> Int { (@camel * 2 + Int(@side)) * peg_count + @peg }
+
 // These are in beats a minute.
 pub const slowest_tempo = 60
 pub const fastest_tempo = 160

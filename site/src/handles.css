@@ -1,0 +1,21 @@
+button {
+  position: absolute;
+  min-width: 0;
+  min-height: 0;
+  padding: 0;
+  border: 0;
+  background: none;
+  translate: -50% -50%;
+  transition: none;
+  cursor: pointer;
+  touch-action: manipulation;
+}
+
+button:focus-visible { outline: 3px solid var(--rust); outline-offset: 0; box-shadow: 0 0 0 5px var(--salt) }
+.head { border-radius: 50% }
+
+@media (hover: hover) {
+  .peg:hover { border: 2px dashed var(--rust) }
+  .peg[aria-pressed="false"]:hover { background: rgb(255 253 246 / 0.75) }
+  .head:hover { background: radial-gradient(closest-side, rgb(255 176 58 / 0.6), transparent) }
+}
