@@ -1,0 +1,42 @@
+import ./scale { Scale }
+
+const test_rate = 8000.0
+
+// How much of one frequency there is in a sound.
+fn strength(samples: [F32], frequency: F64) -> F64 {
+  var x = 0.0, y = 0.0
+  for i, sample in samples {
+    angle = tau * frequency * F64(i) / test_rate
+    x += F64(sample) * angle.cos()
+    y += F64(sample) * angle.sin()
+  }
+
+  x.hypot(y)
+}
+
+fn peak(samples: [F32]) -> F64 { samples.map(it => F64(it).abs()).max() else 0.0 }
+
+test "a note sounds at its own pitch, and not a quarter tone to either side" {
+  frequency = Scale.dusk.frequency(each(1, 9, 19))
+  samples = render(each(Voice.ring, Voice.hum), frequency, test_rate)
+  for ratio in [0.97, 1.03] {
+    expect strength(samples, frequency) > 4.0 * strength(samples, frequency * ratio)
+  }
+}
+
+test "a note begins and ends in silence" {
+  samples = render(each(Voice.ring, Voice.hum), 440.0, test_rate)
+  expect samples[0] == 0.0 and samples[samples.size - 1] == 0.0
+}
+
+test "a ring is struck, and a hum swells softly and lingers" {
+  (ring, hum) = (render(:ring, 587.0, test_rate), render(:hum, 147.0, test_rate))
+  expect peak(ring[..80]) == peak(ring) and peak(hum[..80]) < peak(hum) / 5.0
+  expect peak(hum) < peak(ring) / 2.0
+  expect peak(hum[12_000..]) > 5.0 * peak(ring[12_000..])
+}
+
+test "the echo dies away" {
+  samples = echo(1, test_rate)
+  expect peak(samples[20_000..]) < peak(samples) / 100.0
+}
