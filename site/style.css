@@ -6,7 +6,7 @@
 :root {
   --paper: #f1e9d6;
   --ink: #211c17;
-  --amber: #ffb03a;
+  --amber: #ffc552;
   --rust: #a2440a;
   --salt: #fffdf6;
   --radius: 0px;

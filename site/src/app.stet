@@ -1,9 +1,18 @@
+import ./controls { Controls }
 import ./photograph { Photograph }
+import ./session
+import ./speaker { Speaker, WebSpeaker }
 import ./story
+
+with Speaker = WebSpeaker {}
+
+// Nothing on the page plays a sound except by striking a slab.
+claim never uses Speaker.play except [session.strike]
 
 view Page() {
   <main class="light">
     <story.Headline/>
     <Photograph/>
+    <Controls/>
   </main>
 }

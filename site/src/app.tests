@@ -1,7 +1,19 @@
 import test_tabs { css, open_tab, role, wait }
-import ./helpers { has_slab_at, slab_count }
+import ./helpers { FakeSpeaker, has_slab_at, note_names, slab_count, sounds }
+import ./speaker { Sound }
 
-with test_tabs
+with test_tabs, Speaker = FakeSpeaker {}
+
+const opening_notes = "D5 A5 G5 A5 C6 A5 G5 F5 A5 A4 C5 D5 G5 F5"
+
+// When those notes fall, in thirds of a beat.
+const opening_rhythm = [0, 0, 3, 4, 6, 9, 10, 12, 12, 15, 16, 18, 21, 22]
+
+fn expect_opening_rhythm(heard: [Sound], beat_seconds: F64) {
+  for i, thirds in opening_rhythm {
+    expect (heard[i].due - heard[0].due).is_near(F64(thirds) * beat_seconds / 3.0, 1e-6)
+  }
+}
 
 test "the page opens on its headline and its picture" {
   tab = open_tab("/")
@@ -39,4 +51,68 @@ test "each slab's button lies over the slab" {
   for face in tab.bounding_boxes(css(".slab .face")) {
     expect buttons.count(it => it.x.is_near(face.x, 4.0) and it.y.is_near(face.y, 4.0)) == 1
   }
+}
+
+test "the page is silent until Play, and then plays its slabs in time, from left to right" {
+  tab = open_tab("/")
+  wait(1s)
+  expect sounds().is_empty()
+  tab.click("Play")
+  wait(4800ms)
+  heard = sounds()
+  expect note_names(heard) == opening_notes
+  expect_opening_rhythm(heard, 0.6)
+  expect heard[0].pan < 0.0 < heard[13].pan
+}
+
+test "a slab glows when it sounds, and Pause holds the light where it is" {
+  tab = open_tab("/")
+  tab.click("Play")
+  wait(300ms)
+  expect note_names(sounds()) == "D5 A5"
+  expect tab.count(css(".glow")) == 2
+    and tab.count(css("[transform^='translate(80 '] > .glow")) == 2
+  tab.click("Pause")
+  wait(3s)
+  expect sounds().size == 2 and tab.count(css(".glow")) == 0
+  tab.click("Play")
+  wait(500ms)
+  expect note_names(sounds()) == "D5 A5 G5"
+}
+
+test "the light is drawn on the slab that has just sounded" {
+  tab = open_tab("/")
+  tab.click("Play")
+  wait(750ms)
+  expect note_names(sounds()) == "D5 A5 G5"
+  slab = tab.bounding_box("Camel 2, rear slab 3")
+  expect slab.x < tab.bounding_box(css(".amber-ink .current")).x < slab.x + slab.width
+}
+
+test "the first slab that's hung is heard at once, and starts the light" {
+  tab = open_tab("/")
+  tab.click("Camel 7, front slab 5")
+  expect note_names(sounds()) == "C6" and tab.is_visible("Pause")
+  tab.click("Camel 7, front slab 4")
+  tab.click("Pause")
+  tab.click("Camel 7, front slab 5")
+  tab.click("Camel 6, front slab 1")
+  expect note_names(sounds()) == "C6 F4" and tab.is_visible("Play")
+}
+
+test "a hidden tab waits, and doesn't play what it missed" {
+  tab = open_tab("/")
+  tab.click("Play")
+  wait(200ms)
+  tab.hide()
+  wait(1m)
+  tab.show()
+  wait(100ms)
+  expect sounds().size == 2
+}
+
+test "a browser with no sound says so" with Speaker = FakeSpeaker { can_sound: false } {
+  tab = open_tab("/")
+  tab.click("Play")
+  expect tab.has_text(role(:alert), "can't make sound")
 }

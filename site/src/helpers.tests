@@ -1,4 +1,25 @@
 import test_tabs { BrowserTab, css }
+import ./speaker { Sound, Speaker }
+
+pub data FakeSpeaker { can_sound: Bool = true }
+
+pub FakeSpeaker is Speaker {
+  fn wake(self) -> Bool { @can_sound }
+  fn play(self, _sound: Sound) {}
+}
+
+pub fn sounds() -> List<Sound> { Speaker.play.calls.map(call => call.args.sound) }
+
+// Names each sound's pitch as a musician would, as in "D5 A5".
+pub fn note_names(heard: [Sound]) -> Text {
+  names = ["C", "C#", "D", "D#", "E", "F", "F#", "G", "G#", "A", "A#", "B"]
+  heard
+    .map(sound => {
+      number = (69.0 + 12.0 * (sound.frequency / 440.0).log2()).round().to_int_clamped()
+      "{names[number % 12]}{number / 12 - 1}"
+    })
+    .join(" ")
+}
 
 pub fn slab_count(tab: BrowserTab) -> Int { tab.count(css(".slab")) }
 

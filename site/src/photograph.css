@@ -1,21 +1,45 @@
-.photograph { position: relative; background: var(--paper); isolation: isolate; user-select: none }
-.plate, .plate::after, svg { position: absolute; inset: 0; width: 100%; height: 100% }
+.photograph { position: relative; overflow: clip; background: var(--paper); isolation: isolate; user-select: none }
+
+.plate, .plate::after, .amber-ink, .amber-ink::after, .band, svg {
+  position: absolute;
+  inset: 0;
+  width: 100%;
+  height: 100%;
+}
 
 /* This works as a process camera did. A screen of soft dots is laid over the grays, and a harsh
    contrast then makes every point ink or paper, so the darker the gray, the larger its dots. */
-.plate { background: white; filter: contrast(9) contrast(0.86) brightness(1.08) sepia(0.25); mix-blend-mode: multiply }
+.plate { overflow: clip; background: white; filter: contrast(9) }
 
 .plate::after {
-  --pitch: 8px;
   --dot: radial-gradient(closest-side, black, #555 50%, #c4c4c4 78%, white);
   content: "";
-  background: var(--dot), var(--dot);
-  background-size: var(--pitch) var(--pitch);
-  background-position: 0 0, calc(var(--pitch) / 2) calc(var(--pitch) / 2);
+  background: var(--dot) 0 0 / 8px 8px, var(--dot) 4px 4px / 8px 8px;
   background-blend-mode: darken;
   opacity: 0.44;
   will-change: opacity;
 }
+
+.black-ink, .amber-ink { mix-blend-mode: multiply }
+.black-ink { opacity: 0.9 }
+
+/* The amber dots fall between the black ones. */
+.amber-ink .plate::after { background-position: 4px 0, 0 4px }
+.amber-ink::after { content: ""; background: var(--amber); mix-blend-mode: screen }
+
+/* The light swells the amber dots and shrinks the black ones. */
+.band { will-change: translate }
+
+.band::before {
+  content: "";
+  position: absolute;
+  inset: 0 auto 0 -9%;
+  width: 14%;
+  background: linear-gradient(to right, transparent, var(--core) 64.3%, transparent);
+}
+
+.amber-ink .band { --core: #3c3c3c }
+.black-ink .band { --core: rgb(255 255 255 / 0.3) }
 
 /* The landscape is slow to paint and never moves, so it's kept on a layer of its own. */
 .landscape { will-change: opacity }

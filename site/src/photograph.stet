@@ -1,20 +1,41 @@
-// The photograph is drawn in plain grays, and photograph.css prints those as halftone dots.
+// The photograph has a plate for each of its two inks. Both are drawn in plain grays, and
+// photograph.css prints those as halftone dots.
 import ./camels { Camels }
 import ./handles { Handles }
 import ./landscape { Landscape }
-import ./layout { picture_height, picture_width }
-import ./salt { Salt }
+import ./layout { pass_width, picture_height, picture_width }
+import ./salt { Ripples, Salt }
 import ./session
 
 pub view Photograph() {
   <div class="photograph" style.aspect-ratio="{picture_width} / {picture_height}">
-    <div class="plate" role="img" aria-label="A salt caravan on the sand outside Timbuktu">
-      <svg class="landscape" viewBox="0 0 {picture_width} {picture_height}"><Landscape/></svg>
-      <svg viewBox="0 0 {picture_width} {picture_height}"><Camels caravan={session.caravan}/></svg>
+    <div class="amber-ink"><div class="plate"><EveningLight/></div></div>
+    <div
+      class="black-ink plate"
+      role="img"
+      aria-label="A salt caravan on the sand outside Timbuktu"
+    >
+      <Layer class="landscape"><Landscape/></Layer>
+      <Layer><Ripples/><Camels caravan={session.caravan}/></Layer>
+      <EveningLight/>
     </div>
-    <svg viewBox="0 0 {picture_width} {picture_height}" aria-hidden="true">
-      <Salt caravan={session.caravan}/>
-    </svg>
+    <Layer aria-hidden="true"><Salt caravan={session.caravan}/></Layer>
     <Handles/>
   </div>
+}
+
+view Layer(children: view(), ...svg) {
+  <svg viewBox="0 0 {picture_width} {picture_height}" ...>children()</svg>
+}
+
+// As the band leaves on the right, the next pass is already coming in on the left.
+view EveningLight() {
+  for pass in -1..=1 {
+    x = session.caravan.light_x() + pass * pass_width
+    <div
+      class="band"
+      class.current={pass == 0}
+      style.translate="{100.0 * F64(x) / F64(picture_width)}%"
+    ></div>
+  }
 }

@@ -3,6 +3,7 @@
 import ./caravan { Caravan }
 import ./layout { slab_x }
 import ./motion { unloading_time }
+import ./session
 import ./tune { Side, Slab, camel_count, peg_count }
 
 // No two neighbors are hewn alike.
@@ -23,7 +24,7 @@ pub view Salt(caravan: Caravan) {
     }
   }
   for slab in caravan.tune.slabs key slab.number() {
-    <SaltSlab slab={slab} y={caravan.slab_y(slab)}/>
+    <SaltSlab slab={slab} y={caravan.slab_y(slab)} glow={glow(slab)}/>
   }
 }
 
@@ -34,16 +35,40 @@ view Rope(x: Int, y: Int, opacity: F64) {
   </g>
 }
 
-view SaltSlab(slab: Slab, y: Int) {
+view SaltSlab(slab: Slab, y: Int, glow: F64) {
   shape = shapes[slab.number() % shapes.size]
 
   <g class="slab" transform="translate({slab_x(slab)} {y})">
     <path class="edge" d={shape} transform="translate(2.5 2.5)"/>
     <path class="face" d={shape}/>
+    if glow > 0.0 { <path class="glow" d={shape} opacity={glow}/> }
     <path
       class="veins"
       d="M-16 -3Q0 -6 16 -3M-16 4Q0 2 16 5"
       stroke-dashoffset={slab.number() * 7}
     />
   </g>
+}
+
+// A slab glows for as long as it sounds.
+fn glow(slab: Slab) -> F64 { (1.0 - (session.sounding.get(slab)?.age else 1.0)).powi(2) }
+
+// These are drawn in gray under the halftone screen, so a note spreads as a wave of swelling dots.
+pub view Ripples() {
+  <radialGradient id="wave">
+    <stop offset="0.35" stop-opacity="0.15"/>
+    <stop offset="0.75" stop-opacity="0.55"/>
+    <stop offset="1" stop-opacity="0"/>
+  </radialGradient>
+  for slab, sound in session.sounding key slab.number() {
+    radius = 26.0 + 100.0 * sound.age.sqrt()
+    <ellipse
+      cx={slab_x(slab)}
+      cy={session.caravan.slab_y(slab)}
+      rx={radius}
+      ry={if sound.voice == :hum { 0.42 * radius } else { radius }}
+      fill="url(#wave)"
+      opacity={(1.0 - sound.age).powi(if sound.voice == :hum { 1 } else { 4 })}
+    />
+  }
 }

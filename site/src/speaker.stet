@@ -1,0 +1,85 @@
+// Plays sounds through Web Audio. It's a port so that a test can listen in.
+import browser
+import ./caravan { Voice }
+import ./timbre
+import ./timing { Timing }
+
+// `pan` goes from -1 on the left to 1 on the right, and `due` is in seconds on the page's clock.
+pub data Sound { voice: Voice, frequency: F64, pan: F64, due: F64 }
+
+pub port Speaker {
+  // A browser only allows this after a click or a key press. It's false if there can be no sound.
+  wake() -> Bool
+  play(sound: Sound)
+}
+
+pub data WebSpeaker {}
+
+pub WebSpeaker is Speaker {
+  fn wake(self) -> Bool { wake_audio() }
+  fn play(self, sound: Sound) { start(sound) }
+}
+
+data Output { context: AudioContext, mix: AudioNode }
+
+var output: Output? = none
+var clocks = Timing()
+var recordings = Map<(Voice, u64), AudioBuffer>()
+
+fn wake_audio() -> Bool {
+  if @output is none and window.supports("AudioContext") { @output = open_output() }
+  resume((@output else return false).context)
+  true
+}
+
+// A phone suspends the audio for a call, and doesn't always start it again.
+action resume(context: AudioContext) {
+  overlap if running
+
+  await context.resume() catch _ {}
+}
+
+fn open_output() -> Output {
+  context = AudioContext()
+  mix = GainNode(context)
+
+  // This keeps a caravan with every peg loaded from distorting.
+  limiter = DynamicsCompressorNode(context, threshold: -12, knee: 8, ratio: 16, attack: 0.001)
+  limiter.connect(context.destination)
+  mix.connect(limiter)
+
+  echo = ConvolverNode(context, buffer: record_echo(context))
+  echo_level = GainNode(context, gain: 0.4)
+  mix.connect(echo)
+  echo.connect(echo_level)
+  echo_level.connect(limiter)
+  Output { context, mix }
+}
+
+fn start(sound: Sound) {
+  Output { context, mix } = @output else return
+  source = AudioBufferSourceNode(context, buffer: recording(context, sound))
+  panner = StereoPannerNode(context, pan: sound.pan)
+  source.connect(panner)
+  panner.connect(mix)
+  source.start(@clocks.start_time(sound.due, context.current_time))
+}
+
+// Each note is synthesized the first time that it's needed, and then kept.
+fn recording(context: AudioContext, sound: Sound) -> AudioBuffer {
+  name = (sound.voice, sound.frequency.bits())
+  if @recordings.get(name) is some(kept) { return kept }
+  buffer = buffer_of(context, [timbre.render(sound.voice, sound.frequency, context.sample_rate)])
+  @recordings[name] = buffer
+  buffer
+}
+
+fn record_echo(context: AudioContext) -> AudioBuffer {
+  buffer_of(context, [timbre.echo(1, context.sample_rate), timbre.echo(2, context.sample_rate)])
+}
+
+fn buffer_of(context: AudioContext, channels: [List<F32>]) -> AudioBuffer {
+  buffer = context.create_buffer(channels.size, channels[0].size, context.sample_rate)
+  for channel, samples in channels { buffer.copy_to_channel(samples, channel) }
+  buffer
+}

@@ -1,0 +1,37 @@
+// Frames come unevenly, and each finds the notes that fell due since the last. Playing them all a
+// fixed moment late, by the audio's own clock, puts them back in even time.
+
+// These are in seconds.
+const usual_lead = 0.04
+const longest_lead = 0.12
+
+// `offset` is what turns a time on the page's clock into one on the audio's.
+pub type Timing { offset: F64? = none }
+
+pub fn Timing.new() -> Timing { Timing {} }
+
+// When to start a note that was due at `due` on the page's clock. If the two clocks have drifted
+// apart, as they do after a stall, this lines them up afresh.
+pub fn Timing.start_time(edit self, due: F64, audio_now: F64) -> F64 {
+  if @offset is some(offset) and audio_now <= due + offset <= audio_now + longest_lead {
+    return due + offset
+  }
+
+  @offset = audio_now + usual_lead - due
+  audio_now + usual_lead
+}
+
+test "notes keep their spacing when frames are uneven" {
+  var timing = Timing()
+  expect timing.start_time(10.0, 1.0).is_near(1.04, 1e-9)
+  expect timing.start_time(10.2, 1.23).is_near(1.24, 1e-9)
+  expect timing.start_time(10.6, 1.585).is_near(1.64, 1e-9)
+}
+
+test "a note is never in the past or far behind its light" (times: List<(u16, u16)>) {
+  var timing = Timing()
+  for (due, now) in times {
+    audio_now = F64(now) / 100.0
+    expect audio_now <= timing.start_time(F64(due) / 100.0, audio_now) <= audio_now + 0.12
+  }
+}
