@@ -14,5 +14,6 @@ view Page() {
     <story.Headline/>
     <Photograph/>
     <Controls/>
+    <story.Article/>
   </main>
 }

@@ -3,3 +3,7 @@ button { border: 1px solid var(--ink); background: none; box-shadow: none; color
 button:hover:enabled { background: var(--amber); color: var(--ink) }
 button.primary { background: var(--ink); color: var(--paper) }
 .play { width: 6.2rem }
+.arrive { width: 12.5rem }
+
+.caption { margin: 0.5rem 0 0; font-size: 1.05rem }
+.caption strong { font-size: 0.85em; font-weight: 700; letter-spacing: 0.06em; text-transform: uppercase }

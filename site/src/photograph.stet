@@ -9,13 +9,15 @@ import ./session
 
 pub view Photograph() {
   <div class="photograph" style.aspect-ratio="{picture_width} / {picture_height}">
-    <div class="amber-ink"><div class="plate"><EveningLight/></div></div>
+    <div class="amber-ink" style.opacity={0.45 + 0.55 * session.ink}>
+      <div class="plate"><EveningLight/></div>
+    </div>
     <div
       class="black-ink plate"
       role="img"
       aria-label="A salt caravan on the sand outside Timbuktu"
     >
-      <Layer class="landscape"><Landscape/></Layer>
+      <Layer class="landscape" style.opacity={0.28 + 0.72 * session.ink}><Landscape/></Layer>
       <Layer><Ripples/><Camels caravan={session.caravan}/></Layer>
       <EveningLight/>
     </div>

@@ -21,6 +21,9 @@ pub var is_mute = false
 var light = Light.waiting
 pub live is_playing = @light == :moving
 
+// The ink leaves the page as the salt leaves the camels. This goes from 1 to 0.
+pub live ink = (1.0 - @caravan.share_unloaded()).round_to(3)
+
 // These are the times of the latest frame and of the caravan's latest step, in seconds.
 var frame_time = 0.0
 var step_time = 0.0
@@ -67,6 +70,12 @@ fn play() {
 
 pub fn toggle_playing() {
   if @is_playing { @light = :held } else { play() }
+}
+
+pub fn toggle_arrival() {
+  if @caravan.is_arriving() { return @caravan.call_back() }
+  @caravan.arrive()
+  play()
 }
 
 // While the light is still, a slab is knocked as it's hung, so that its note can be heard.
