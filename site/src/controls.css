@@ -7,3 +7,13 @@ button.primary { background: var(--ink); color: var(--paper) }
 
 .caption { margin: 0.5rem 0 0; font-size: 1.05rem }
 .caption strong { font-size: 0.85em; font-weight: 700; letter-spacing: 0.06em; text-transform: uppercase }
+
+.settings, .edits, label { display: flex; align-items: center }
+.settings { flex: auto; flex-wrap: wrap; justify-content: end; gap: 0.4rem 1rem }
+.settings:hover, .settings:has(:focus-visible) { opacity: 1 !important }
+.edits button { padding-inline: 0.6rem; border-color: transparent }
+.edits button:enabled { text-decoration: underline 1px; text-underline-offset: 0.25em }
+label { gap: 0.5rem; font-size: 1rem; font-weight: 400 }
+select { width: 5.5rem; border-color: var(--ink); background-color: var(--paper); font-size: 1rem }
+input { width: 6rem; accent-color: var(--ink) }
+.tempo { width: 3ch; font-variant-numeric: tabular-nums }

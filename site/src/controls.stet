@@ -1,6 +1,9 @@
 import icons { Icon }
 import ./caption { caption_of }
+import ./loads
+import ./scale { Scale }
 import ./session
+import ./tune { fastest_tempo, slowest_tempo }
 
 pub view Controls() {
   live words = caption_of(session.caravan)
@@ -21,8 +24,46 @@ pub view Controls() {
     >
       if session.caravan.is_arriving() { "Call the caravan back" } else { "Let the caravan arrive" }
     </button>
+    <Settings/>
   </div>
   if session.is_mute {
     <p role="alert">"This browser can't make sound, so the salt is silent."</p>
   }
+}
+
+// These fade with the rest of the page.
+view Settings() {
+  live loaded = session.caravan.tune
+  live is_arriving = session.caravan.is_arriving()
+
+  <div class="settings" style.opacity={0.14 + 0.86 * session.ink}>
+    <label>
+      "Scale"
+      <select value={@loaded.scale} on.change={session.set_scale(value)}>
+        for choice in Scale.all { <option value={choice.name}>{choice.label}</option> }
+      </select>
+    </label>
+    <label>
+      "Tempo"
+      <input
+        type="range"
+        aria-label="Tempo"
+        min={slowest_tempo}
+        max={fastest_tempo}
+        value={@loaded.tempo}
+        on.input={session.set_tempo(value)}
+      />
+      <span class="tempo">{@loaded.tempo}</span>
+    </label>
+    <div class="edits">
+      <button disabled={@is_arriving} on.click={session.load_at_random()}>"New load"</button>
+      <button
+        disabled={@is_arriving or @loaded == loads.emptied(@loaded)}
+        on.click={session.clear()}
+      >
+        "Clear"
+      </button>
+      <button disabled={not session.can_undo} on.click={session.undo_change()}>"Undo"</button>
+    </div>
+  </div>
 }

@@ -1,10 +1,12 @@
 // The page's state, and everything that a person can do to it.
+import extra/undo
 import ./caravan { Caravan, Note, Voice }
 import ./layout { picture_width, slab_x }
 import ./loads
+import ./scale { Scale }
 import ./speaker { Sound, Speaker }
 import ./timbre
-import ./tune { Camel, Slab }
+import ./tune { Camel, Slab, Tempo, Tune }
 
 // The light waits for the first touch, since a browser would keep it silent until then.
 type Light = waiting | moving | held
@@ -20,6 +22,10 @@ pub var sounding = Map<Slab, Sounding>()
 pub var is_mute = false
 var light = Light.waiting
 pub live is_playing = @light == :moving
+
+var history = undo.History<Tune>.new()
+var was_sliding = false
+pub live can_undo = @history.can_undo() and not @caravan.is_arriving()
 
 // The ink leaves the page as the salt leaves the camels. This goes from 1 to 0.
 pub live ink = (1.0 - @caravan.share_unloaded()).round_to(3)
@@ -82,11 +88,38 @@ pub fn toggle_arrival() {
 pub fn toggle_slab(slab: Slab) {
   was_still = not @is_playing
   if @light == :waiting { play() }
-  @caravan.toggle_slab(slab)
+  change(it => it.toggle_slab(slab))
   if was_still and @caravan.tune.slabs.has(slab) { strike(@caravan.note(slab)) }
 }
 
 pub fn toggle_kneeling(camel: Camel) {
   if @light == :waiting { play() }
-  @caravan.toggle_kneeling(camel)
+  change(it => it.toggle_kneeling(camel))
+}
+
+pub fn set_scale(scale: Scale) { change(it => it.set_scale(scale)) }
+pub fn set_tempo(tempo: Tempo) { change(it => it.set_tempo(tempo), is_slide: true) }
+pub fn clear() { change(it => it.reload(loads.emptied(it.tune))) }
+
+pub fn load_at_random() {
+  if @light == :waiting { play() }
+  seed = Random.bytes(8).load_le64(0)
+  change(it => it.reload(loads.random_tune(it.tune, seed)))
+}
+
+// A slider sends many changes in a row, and Undo takes those back together.
+fn change(make_change: pure fn(edit Caravan), is_slide: Bool = false) {
+  before = copy @caravan.tune
+  make_change(edit @caravan)
+  if @caravan.tune == before { return }
+  if not (is_slide and @was_sliding) { @history.record(before) }
+  @was_sliding = is_slide
+}
+
+pub fn undo_change() {
+  var tune = copy @caravan.tune
+  if not @can_undo { return }
+  @history.undo(edit tune)
+  @caravan.reload(tune)
+  @was_sliding = false
 }

@@ -1,0 +1,51 @@
+import test_tabs { css, open_tab, wait }
+import ./helpers { FakeSpeaker, has_slab_at, note_names, slab_count, sounds }
+import ./speaker { Speaker }
+
+with test_tabs, Speaker = FakeSpeaker {}
+
+test "the scale changes the notes, and the tempo their spacing" {
+  tab = open_tab("/")
+  tab.type("Scale", "Noon")
+  tab.type("Tempo", "150")
+  tab.click("Play")
+  wait(1s)
+  expect note_names(sounds()) == "D5 A5 F#5 A5 B5"
+  expect (sounds()[2].due - sounds()[0].due).is_near(0.4, 1e-6)
+  expect tab.texts(css(".tempo")) == ["150"]
+}
+
+test "Clear takes off all the salt, and Undo puts it back" {
+  tab = open_tab("/")
+  expect tab.is_disabled("Undo")
+  tab.click("Clear")
+  expect slab_count(tab) == 0 and tab.is_disabled("Clear") and tab.is_visible("No salt yet.")
+  expect tab.attribute("Camel 6, kneel", "aria-pressed") == "false"
+  tab.click("Undo")
+  expect slab_count(tab) == 14 and tab.is_disabled("Undo")
+  expect tab.attribute("Camel 6, kneel", "aria-pressed") == "true"
+}
+
+test "Undo goes back a change at a time, and a slide of the tempo is one change" {
+  tab = open_tab("/")
+  tab.click("Camel 3, front slab 2")
+  for tempo in ["110", "120", "130"] { tab.type("Tempo", tempo) }
+  loaded = tab.screen()
+  tab.click("New load")
+  expect tab.screen() != loaded and tab.value("Tempo") == "130"
+  tab.click("Undo")
+  expect tab.screen() == loaded
+  tab.click("Undo")
+  expect tab.value("Tempo") == "100" and has_slab_at(tab, 528, 262)
+  tab.click("Undo")
+  expect not has_slab_at(tab, 528, 262)
+}
+
+test "nothing can replace the tune while the caravan is arriving" {
+  tab = open_tab("/")
+  tab.click("Camel 3, front slab 2")
+  tab.click("Let the caravan arrive")
+  for button in ["Undo", "Clear", "New load"] { expect tab.is_disabled(button) }
+  tab.click("Call the caravan back")
+  for button in ["Undo", "Clear", "New load"] { expect tab.is_enabled(button) }
+}
