@@ -1,3 +1,4 @@
+import widgets/toasts
 import ./controls { Controls }
 import ./photograph { Photograph }
 import ./session
@@ -15,5 +16,6 @@ view Page() {
     <Photograph/>
     <Controls/>
     <story.Article/>
+    <toasts.ToastList/>
   </main>
 }

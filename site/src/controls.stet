@@ -1,5 +1,6 @@
 import icons { Icon }
 import ./caption { caption_of }
+import ./keeping
 import ./loads
 import ./scale { Scale }
 import ./session
@@ -64,6 +65,7 @@ view Settings() {
         "Clear"
       </button>
       <button disabled={not session.can_undo} on.click={session.undo_change()}>"Undo"</button>
+      <button on.click={keeping.copy_link(@loaded)}>"Copy link"</button>
     </div>
   </div>
 }

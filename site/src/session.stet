@@ -1,12 +1,16 @@
 // The page's state, and everything that a person can do to it.
+import router
 import extra/undo
+import widgets/toasts
 import ./caravan { Caravan, Note, Voice }
+import ./keeping
 import ./layout { picture_width, slab_x }
 import ./loads
 import ./scale { Scale }
 import ./speaker { Sound, Speaker }
 import ./timbre
 import ./tune { Camel, Slab, Tempo, Tune }
+import ./waybill
 
 // The light waits for the first touch, since a browser would keep it silent until then.
 type Light = waiting | moving | held
@@ -17,7 +21,7 @@ pub data Sounding { voice: Voice, age: F64 }
 // A hidden tab gets no frames, so a longer gap than this many seconds counts as a pause.
 const longest_frame = 0.25
 
-pub var caravan = Caravan(loads.opening_tune())
+pub var caravan = Caravan(keeping.kept_tune())
 pub var sounding = Map<Slab, Sounding>()
 pub var is_mute = false
 var light = Light.waiting
@@ -114,12 +118,30 @@ fn change(make_change: pure fn(edit Caravan), is_slide: Bool = false) {
   if @caravan.tune == before { return }
   if not (is_slide and @was_sliding) { @history.record(before) }
   @was_sliding = is_slide
+  keeping.keep(@caravan.tune)
 }
 
 pub fn undo_change() {
-  var tune = copy @caravan.tune
   if not @can_undo { return }
+  var tune = copy @caravan.tune
   @history.undo(edit tune)
   @caravan.reload(tune)
   @was_sliding = false
+  keeping.keep(@caravan.tune)
+}
+
+// A linked tune isn't kept until it's changed, so listening to it doesn't lose the person's own.
+task open_link {
+  restart on router.fragment()
+
+  if router.fragment().is_empty() { return }
+  linked = waybill.parse(router.fragment()) else return toasts.show(
+    "That link has no tune in it. It may have been cut short.",
+    kind: :warning,
+  )
+
+  if linked == @caravan.tune { return }
+  @history.record(@caravan.tune)
+  @was_sliding = false
+  @caravan = Caravan(linked)
 }

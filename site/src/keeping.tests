@@ -1,0 +1,61 @@
+import test_tabs { css, open_blank_tab, open_tab, wait }
+import ./helpers { FakeSpeaker, has_slab_at, slab_count }
+import ./speaker { Speaker }
+
+with test_tabs, Speaker = FakeSpeaker {}
+
+const friends_link = "/#haze-80-401-0-0-0-0-0-0-200"
+
+test "a reload during the arrival finds the caravan as it was loaded" {
+  tab = open_tab("/")
+  tab.click("Camel 3, front slab 2")
+  tab.click("Camel 3, kneel")
+  tab.click("Clear")
+  tab.click("Undo")
+  tab.click("Let the caravan arrive")
+  wait(2s)
+  tab.reload()
+  expect slab_count(tab) == 15 and has_slab_at(tab, 528, 366) and has_slab_at(tab, 1424, 236)
+}
+
+test "a copied link opens the same tune in another browser" {
+  tab = open_tab("/")
+  tab.click("Camel 1, rear slab 2")
+  tab.click("Copy link")
+  expect (tab.copied() else "").ends_with("/#dusk-100-b-104-10-88-a-504-1-44")
+  expect tab.texts(css(".toast")).size == 1
+  friend = open_tab(tab.address(), browser: "friend")
+  expect slab_count(friend) == 15 and has_slab_at(friend, 80, 262)
+}
+
+test "listening to a friend's tune doesn't lose your own" {
+  tab = open_tab("/")
+  tab.click("Camel 1, rear slab 2")
+  tab.visit(friends_link)
+  expect slab_count(tab) == 2 and tab.value("Tempo") == "80"
+  expect slab_count(open_tab("/")) == 15
+  tab.click("Undo")
+  expect slab_count(tab) == 15
+}
+
+test "a change to a linked tune outlasts a reload" {
+  tab = open_tab(friends_link)
+  tab.click("Camel 2, rear slab 1")
+  tab.reload()
+  expect slab_count(tab) == 3
+}
+
+test "a damaged link is explained, and damaged storage gives the opening tune" {
+  tab = open_blank_tab()
+  tab.store(:local, "tune", "sand")
+  tab.visit("/#dusk-100-9")
+  expect slab_count(tab) == 14 and tab.has_text(css(".toast"), "That link has no tune")
+}
+
+test "full storage is reported once, and the page plays on" {
+  tab = open_tab("/")
+  tab.set_storage_full(true)
+  tab.click("Camel 1, rear slab 2")
+  tab.click("Camel 1, rear slab 3")
+  expect slab_count(tab) == 16 and tab.count(css(".toast"), showing: "won’t keep") == 1
+}

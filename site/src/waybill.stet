@@ -1,0 +1,50 @@
+// A waybill is a tune written as a short text, for a link or for the browser to keep. It has the
+// scale, the tempo and then a hex number for each camel, as in "dusk-100-9-104-10-88-a-504-1-44".
+import ./scale { Scale }
+import ./tune { Camel, Side, Slab, Tempo, Tune, camel_count, peg_count }
+
+// A camel's number has a bit for each of its pegs, and then one for kneeling.
+const kneeling_bit = 1 << (2 * peg_count)
+
+fn slab_bit(slab: Slab) -> Int { 1 << (Int(slab.side) * peg_count + slab.peg) }
+
+pub fn write(tune: Tune) -> Text {
+  var text = "{tune.scale.name}-{tune.tempo}"
+  for camel in 0..camel_count {
+    var bits = if tune.kneeling.has(camel) { kneeling_bit } else { 0 }
+    for slab in tune.slabs {
+      if slab.camel == camel { bits |= slab_bit(slab) }
+    }
+
+    text.add("-{bits.hex(1)}")
+  }
+
+  text
+}
+
+pub fn parse(text: Str) -> Tune? {
+  parts = text.split('-').list()
+  if parts.size != 2 + camel_count { return none }
+  var tune = Tune {
+    scale: try Scale.from_name(parts[0]),
+    tempo: try Tempo.of(try parts[1].to_int()),
+  }
+
+  for camel in 0..camel_count {
+    bits = try parts[2 + camel].parse_digits(16)
+    if bits >= 2 * kneeling_bit { return none }
+    load_camel(edit tune, camel, bits)
+  }
+
+  tune
+}
+
+fn load_camel(edit tune: Tune, camel: Camel, bits: Int) {
+  if (bits & kneeling_bit) != 0 { tune.kneeling.add(camel) }
+  for side in Side.all {
+    for peg in 0..peg_count {
+      slab = Slab { camel, side, peg }
+      if (bits & slab_bit(slab)) != 0 { tune.slabs.add(slab) }
+    }
+  }
+}
