@@ -1,5 +1,6 @@
 import widgets/toasts
 import ./controls { Controls }
+import ./keys
 import ./photograph { Photograph }
 import ./session
 import ./speaker { Speaker, WebSpeaker }
@@ -11,11 +12,12 @@ with Speaker = WebSpeaker {}
 claim never uses Speaker.play except [session.strike]
 
 view Page() {
-  <main class="light">
+  <main class="light" on.keydown={keys.press(event)}>
     <story.Headline/>
     <Photograph/>
     <Controls/>
     <story.Article/>
+    <keys.KeyList/>
     <toasts.ToastList/>
   </main>
 }

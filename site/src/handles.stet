@@ -1,40 +1,58 @@
 // The unseen buttons over the picture: one on each peg, and one on each head.
 import ./anatomy { pose_of }
+import ./caravan { Caravan }
+import ./cursor { Cursor, on_head, on_slab }
 import ./layout { ground_y, hump_x, picture_height, picture_width, rung_height, slab_x }
 import ./motion { Motion }
 import ./session
 import ./tune { Camel, Side, Slab, camel_count, peg_count }
 
-pub view Handles() {
-  for camel in 0..camel_count {
-    if not session.caravan.is_in_line(camel) { continue }
-    for side in Side.all {
-      for peg in 0..peg_count {
-        slab = Slab { camel, side, peg }
-        <PegHandle
-          slab={slab}
-          y={session.caravan.slab_y(slab)}
-          is_hung={session.caravan.tune.slabs.has(slab)}
-        />
+var last_focused = Cursor {}
+
+// The picture is one stop for the Tab key. The first camel stands in for one that has left.
+live tab_stop = if session.caravan.is_in_line(@last_focused.camel()) {
+  @last_focused.button_number()
+} else {
+  0
+}
+
+fn move_focus(key: KeyEvent) {
+  if key.alt or key.ctrl or key.meta { return }
+  next = @last_focused.after_key(key.key) else return
+  key.prevent_default()
+  if session.caravan.is_in_line(next.camel()) { Window.focus("handle-{next.button_number()}") }
+}
+
+pub view Handles(caravan: Caravan) {
+  <div role="group" aria-label="Pegs and heads" on.keydown={move_focus(event)}>
+    for camel in 0..camel_count {
+      if not caravan.is_in_line(camel) { continue }
+      for side in Side.all {
+        for peg in 0..peg_count {
+          slab = Slab { camel, side, peg }
+          <PegHandle slab={slab} y={caravan.slab_y(slab)} is_hung={caravan.tune.slabs.has(slab)}/>
+        }
       }
+      kneels = caravan.tune.kneeling.has(camel)
+      <HeadHandle camel={camel} motion={caravan.motions[camel]} kneels={kneels}/>
     }
-    <HeadHandle
-      camel={camel}
-      motion={session.caravan.motions[camel]}
-      kneels={session.caravan.tune.kneeling.has(camel)}
-    />
-  }
+  </div>
 }
 
 view PegHandle(slab: Slab, y: Int, is_hung: Bool) {
+  number = on_slab(slab).button_number()
+
   <button
+    id="handle-{number}"
     class="plain peg"
+    tabindex={if number == @tab_stop { 0 } else { -1 }}
     aria-label="Camel {slab.camel + 1}, {slab.side.name} slab {slab.peg + 1}"
     aria-pressed={is_hung}
     style.left="{across(F64(slab_x(slab)))}%"
     style.top="{down(F64(y))}%"
     style.width="{across(52.0)}%"
     style.height="{down(F64(rung_height))}%"
+    on.focus={@last_focused = on_slab(slab)}
     on.click={session.toggle_slab(slab)}
   ></button>
 }
@@ -42,15 +60,19 @@ view PegHandle(slab: Slab, y: Int, is_hung: Bool) {
 // This takes in the top of the neck too, and fills the gap between two camels' pegs.
 view HeadHandle(camel: Camel, motion: Motion, kneels: Bool) {
   head = pose_of(motion).head()
+  number = on_head(camel).button_number()
 
   <button
+    id="handle-{number}"
     class="plain head"
+    tabindex={if number == @tab_stop { 0 } else { -1 }}
     aria-label="Camel {camel + 1}, kneel"
     aria-pressed={kneels}
     style.left="{across(F64(hump_x(camel)) + head.x - 8.0)}%"
     style.top="{down(F64(ground_y) + head.y + 6.0)}%"
     style.width="{across(72.0)}%"
     style.height="{down(72.0)}%"
+    on.focus={@last_focused.column = on_head(camel).column}
     on.click={session.toggle_kneeling(camel)}
   ></button>
 }

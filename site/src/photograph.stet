@@ -22,7 +22,7 @@ pub view Photograph() {
       <EveningLight/>
     </div>
     <Layer aria-hidden="true"><Salt caravan={session.caravan}/></Layer>
-    <Handles/>
+    <Handles caravan={session.caravan}/>
   </div>
 }
 

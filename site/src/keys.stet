@@ -1,0 +1,28 @@
+// The keyboard shortcuts, and their list at the foot of the page.
+import widgets/shortcuts
+import ./session
+
+type Order = play | arrive | undo
+
+const commands = [
+  shortcuts.Command { id: Order.play, label: "Play or pause", keys: "p" },
+  shortcuts.Command { id: Order.arrive, label: "Arrive or call back", keys: "a" },
+  shortcuts.Command { id: Order.undo, label: "Undo a change", keys: "mod+z" },
+]
+
+var listener = shortcuts.Listener()
+
+pub fn press(key: KeyEvent) {
+  match (@listener.press(key, commands) else return) {
+    :play => if not key.repeat { session.toggle_playing() }
+    :arrive => if not key.repeat { session.toggle_arrival() }
+    :undo => session.undo_change()
+  }
+}
+
+pub view KeyList() {
+  <footer class="wide-only" style.opacity={session.ink.powi(4)}>
+    <p>"In the picture, the arrow keys move among pegs and heads, and Enter touches one."</p>
+    <shortcuts.Sheet commands={commands}/>
+  </footer>
+}

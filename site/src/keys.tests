@@ -1,0 +1,39 @@
+import test_tabs { open_tab }
+import ./helpers { FakeSpeaker, has_slab_at, slab_count }
+import ./speaker { Speaker }
+
+with test_tabs, Speaker = FakeSpeaker {}
+
+test "the picture is one stop for Tab, and the arrows go from peg to peg and over the heads" {
+  tab = open_tab("/")
+  for key in ["tab", "left", "down", "up", "right", "right"] { tab.press(key) }
+  expect tab.is_focused("Camel 1, kneel")
+  for key in ["right", "enter"] { tab.press(key) }
+  expect tab.is_focused("Camel 2, rear slab 2") and has_slab_at(tab, 272, 262)
+  tab.press("tab")
+  expect tab.is_focused("Pause")
+}
+
+test "the picture can still be reached after the focused camel has left" {
+  tab = open_tab("/")
+  tab.click("Camel 8, kneel")
+  tab.press("a")
+  tab.press_in("Pause", "shift+tab")
+  expect tab.is_focused("Camel 1, rear slab 1")
+  tab.press_in("Camel 7, kneel", "right")
+  tab.press("left")
+  expect tab.is_focused("Camel 7, front slab 1")
+}
+
+test "the shortcuts do what the list says, and Undo waits for the call back" {
+  tab = open_tab("/")
+  tab.key_down("p")
+  tab.key_repeat("p")
+  tab.key_up("p")
+  expect tab.is_visible("Pause")
+  tab.click("Clear")
+  for key in ["a", "ctrl+z"] { tab.press(key) }
+  expect tab.is_visible("Call the caravan back") and slab_count(tab) == 0
+  for key in ["a", "ctrl+z"] { tab.press(key) }
+  expect tab.is_visible("Let the caravan arrive") and slab_count(tab) == 14
+}
