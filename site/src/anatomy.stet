@@ -65,7 +65,6 @@ fn Pose.on_body(self, x: F64, y: F64) -> Point {
 }
 
 pub fn Pose.neck(self) -> Point { @on_body(51.0, -4.0) }
-pub fn Pose.head(self) -> Point { @neck() + Point { x: 58.0, y: -76.0 } }
 
 // A camel swings both legs of one side together.
 pub fn Pose.near_legs(self) -> Legs { @legs(@strides, 5.0) }

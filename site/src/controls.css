@@ -17,3 +17,10 @@ label { gap: 0.5rem; font-size: 1rem; font-weight: 400 }
 select { width: 5.5rem; border-color: var(--ink); background-color: var(--paper); font-size: 1rem }
 input { width: 6rem; accent-color: var(--ink) }
 .tempo { width: 3ch; font-variant-numeric: tabular-nums }
+
+@media (width < 46rem) {
+  /* The caption keeps its height as its words change, so that the buttons stay under the finger. */
+  .caption { min-height: 3lh; margin-top: 0.2rem; font-size: 0.95rem; line-height: 1.3 }
+  .arrive, .edits { flex: auto }
+  .settings, .edits { justify-content: space-between }
+}

@@ -2,7 +2,7 @@
 import ./anatomy { pose_of }
 import ./caravan { Caravan }
 import ./cursor { Cursor, on_head, on_slab }
-import ./layout { ground_y, hump_x, picture_height, picture_width, rung_height, slab_x }
+import ./layout { beat_width, ground_y, hump_x, picture_height, picture_width, rung_height, slab_x }
 import ./motion { Motion }
 import ./session
 import ./tune { Camel, Side, Slab, camel_count, peg_count }
@@ -59,7 +59,7 @@ view PegHandle(slab: Slab, y: Int, is_hung: Bool) {
 
 // This takes in the top of the neck too, and fills the gap between two camels' pegs.
 view HeadHandle(camel: Camel, motion: Motion, kneels: Bool) {
-  head = pose_of(motion).head()
+  head_y = F64(ground_y) + pose_of(motion).neck().y - 70.0
   number = on_head(camel).button_number()
 
   <button
@@ -68,9 +68,9 @@ view HeadHandle(camel: Camel, motion: Motion, kneels: Bool) {
     tabindex={if number == @tab_stop { 0 } else { -1 }}
     aria-label="Camel {camel + 1}, kneel"
     aria-pressed={kneels}
-    style.left="{across(F64(hump_x(camel)) + head.x - 8.0)}%"
-    style.top="{down(F64(ground_y) + head.y + 6.0)}%"
-    style.width="{across(72.0)}%"
+    style.left="{across(F64(hump_x(camel) + beat_width / 2))}%"
+    style.top="{down(head_y)}%"
+    style.width="{across(75.0)}%"
     style.height="{down(72.0)}%"
     on.focus={@last_focused.column = on_head(camel).column}
     on.click={session.toggle_kneeling(camel)}

@@ -43,3 +43,13 @@
 
 /* The landscape is slow to paint and never moves, so it's kept on a layer of its own. */
 .landscape { will-change: opacity }
+
+/* On a phone the picture stays large enough for a finger, and slides sideways. */
+@media (width < 46rem) {
+  .frame { margin-inline: -0.75rem; overflow-x: auto; overscroll-behavior-x: contain }
+  .photograph { width: 68rem }
+}
+
+@media (prefers-reduced-motion: no-preference) {
+  .frame { scroll-behavior: smooth }
+}

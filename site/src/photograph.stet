@@ -1,13 +1,33 @@
 // The photograph has a plate for each of its two inks. Both are drawn in plain grays, and
 // photograph.css prints those as halftone dots.
+import browser
 import ./camels { Camels }
 import ./handles { Handles }
 import ./landscape { Landscape }
-import ./layout { pass_width, picture_height, picture_width }
+import ./layout { hump_x, pass_width, picture_height, picture_width }
+import ./overview { Overview }
 import ./salt { Ripples, Salt }
 import ./session
+import ./tune { camel_count }
+
+live sent_count = session.caravan.sent_count()
+
+// On a phone, the picture slides to each camel as its turn comes to be unloaded.
+task follow_the_arrival {
+  restart on @sent_count
+
+  if @sent_count == 0 or not Window.matches_media("(max-width: 46rem)") { return }
+  frame = document.element("div#frame")
+  x = F64(frame.scroll_width) * F64(hump_x(camel_count - @sent_count)) / F64(picture_width)
+  frame.scroll_left = x - F64(frame.client_width) / 2.0
+}
 
 pub view Photograph() {
+  <div id="frame" class="frame"><Print/></div>
+  <Overview caravan={session.caravan}/>
+}
+
+view Print() {
   <div class="photograph" style.aspect-ratio="{picture_width} / {picture_height}">
     <div class="amber-ink" style.opacity={0.45 + 0.55 * session.ink}>
       <div class="plate"><EveningLight/></div>

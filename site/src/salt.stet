@@ -51,7 +51,7 @@ view SaltSlab(slab: Slab, y: Int, glow: F64) {
 }
 
 // A slab glows for as long as it sounds.
-fn glow(slab: Slab) -> F64 { (1.0 - (session.sounding.get(slab)?.age else 1.0)).powi(2) }
+pub fn glow(slab: Slab) -> F64 { (1.0 - (session.sounding.get(slab)?.age else 1.0)).powi(2) }
 
 // These are drawn in gray under the halftone screen, so a note spreads as a wave of swelling dots.
 pub view Ripples() {

@@ -26,3 +26,7 @@ article { display: grid; grid-template-columns: repeat(auto-fit, minmax(14rem, 1
 section { padding-top: 0.45rem; border-top: 1px solid }
 h2 { margin: 0 0 0.15rem; font-size: 1.1rem; font-weight: 700 }
 section p { margin: 0; font-size: 0.97rem; line-height: 1.35 }
+
+@media (width < 46rem) {
+  .deck { max-width: none; font-size: 1rem }
+}

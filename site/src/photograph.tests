@@ -1,0 +1,42 @@
+import test_tabs { css, open_blank_tab, open_tab, wait }
+import ./helpers { has_slab_at }
+
+with test_tabs
+
+test "on a phone the picture slides, and the strip shows every slab" {
+  tab = open_blank_tab()
+  tab.add_touch_screen()
+  tab.resize(390, 800)
+  tab.visit("/")
+  expect not tab.overflows_horizontally(css("html"))
+  expect tab.bounding_box("Play").y < 750.0
+  tab.scroll_by(css(".frame"), 2000.0, 0.0)
+  tab.tap("Camel 8, front slab 5")
+  expect has_slab_at(tab, 1488, 184)
+  expect tab.is_visible(css(".overview")) and tab.count(css(".mark")) == 15
+  expect tab.count(css(".mark[x='1466'][y='172']")) == 1
+}
+
+test "on a phone the picture follows the camel that's being unloaded" {
+  tab = open_tab("/")
+  tab.resize(390, 800)
+  tab.set_reduced_motion(true)
+  tab.click("Let the caravan arrive")
+  wait(300ms)
+  expect 0.0 < tab.bounding_box(css(".slab[transform^='translate(1424 ']")).x < 360.0
+}
+
+test "no head's button covers a peg's, even in the middle of kneeling" {
+  tab = open_tab("/")
+  tab.click("Camel 2, kneel")
+  wait(450ms)
+  pegs = tab.bounding_boxes(css(".peg"))
+  for head in tab.bounding_boxes(css(".head")) { expect not pegs.any(peg => peg.overlaps(head)) }
+}
+
+test "the page survives random use, with its real speaker" {
+  set_time_limit(180s)
+  tab = open_tab("/")
+  tab.set_frame_rate(4)
+  tab.run_random_steps(40)
+}
