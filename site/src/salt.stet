@@ -57,7 +57,7 @@ pub fn glow(slab: Slab) -> F64 { (1.0 - (session.sounding.get(slab)?.age else 1.
 pub view Ripples() {
   <radialGradient id="wave">
     <stop offset="0.35" stop-opacity="0.15"/>
-    <stop offset="0.75" stop-opacity="0.55"/>
+    <stop offset="0.75" stop-opacity="0.44"/>
     <stop offset="1" stop-opacity="0"/>
   </radialGradient>
   for slab, sound in session.sounding key slab.number() {

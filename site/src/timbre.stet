@@ -20,11 +20,11 @@ const ring_partials = [
 
 // The hum's harmonics let a small speaker suggest a note that's too low for it.
 const hum_partials = [
-  Partial { ratio: 1.0, level: 0.07, life: 1.3 },
-  Partial { ratio: 2.0, level: 0.028, life: 1.1 },
-  Partial { ratio: 2.006, level: 0.014, life: 1.4 },
-  Partial { ratio: 3.0, level: 0.014, life: 0.8 },
-  Partial { ratio: 4.0, level: 0.009, life: 0.7 },
+  Partial { ratio: 1.0, level: 0.04, life: 1.3 },
+  Partial { ratio: 2.0, level: 0.018, life: 1.1 },
+  Partial { ratio: 2.006, level: 0.009, life: 1.4 },
+  Partial { ratio: 3.0, level: 0.01, life: 0.8 },
+  Partial { ratio: 4.0, level: 0.006, life: 0.7 },
 ]
 
 pub table duration(voice: Voice) -> F64 {

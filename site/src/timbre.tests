@@ -40,3 +40,9 @@ test "the echo dies away" {
   samples = echo(1, test_rate)
   expect peak(samples[20_000..]) < peak(samples) / 100.0
 }
+
+// Hums overlap, so a low peak isn't enough to make the ghost quieter than the tune.
+test "a whole hum has less than a third of a ring's energy" {
+  (ring, hum) = (render(:ring, 587.0, test_rate), render(:hum, 147.0, test_rate))
+  expect math.dot(hum, hum) < math.dot(ring, ring) / 3.0
+}
