@@ -86,7 +86,9 @@ test "the light is drawn on the slab that has just sounded" {
   wait(750ms)
   expect note_names(sounds()) == "D5 A5 G5"
   slab = tab.bounding_box("Camel 2, rear slab 3")
-  expect slab.x < tab.bounding_box(css(".amber-ink .current")).x < slab.x + slab.width
+  band = tab.bounding_box(css(".amber-ink.current .band"))
+  brightest_x = band.x + band.width * 9.0 / 14.0
+  expect slab.x < brightest_x < slab.x + slab.width
 }
 
 test "the first slab that's hung is heard at once, and starts the light" {

@@ -1,6 +1,13 @@
-.photograph { position: relative; overflow: clip; background: var(--paper); isolation: isolate; user-select: none }
+.photograph {
+  position: relative;
+  container-type: inline-size;
+  overflow: clip;
+  background: var(--paper);
+  isolation: isolate;
+  user-select: none;
+}
 
-.plate, .plate::after, .amber-ink, .amber-ink::after, .band, svg {
+.plate, .plate::after, .amber-ink::after, svg {
   position: absolute;
   inset: 0;
   width: 100%;
@@ -27,15 +34,21 @@
 .amber-ink .plate::after { background-position: 4px 0, 0 4px }
 .amber-ink::after { content: ""; background: var(--amber); mix-blend-mode: screen }
 
-/* The light swells the amber dots and shrinks the black ones. */
-.band { will-change: translate }
-
-.band::before {
-  content: "";
+/* A narrow plate is much quicker to print than a whole one. It moves a whole dot at a time, so that
+   its dots seem to stand still, and the band slides within it to make up the difference. */
+.beam {
+  --left: calc(var(--x) - 9cqw);
   position: absolute;
-  inset: 0 auto 0 -9%;
-  width: 14%;
-  background: linear-gradient(to right, transparent, var(--core) 64.3%, transparent);
+  inset: 0 auto 0 round(down, var(--left), 8px);
+  width: calc(14cqw + 8px);
+}
+
+/* The light swells the amber dots and shrinks the black ones. */
+.band {
+  position: absolute;
+  inset: 0 auto 0 mod(var(--left), 8px);
+  width: 14cqw;
+  background: linear-gradient(to right, transparent, var(--core) 9cqw, transparent);
 }
 
 .amber-ink .band { --core: #3c3c3c }

@@ -4,7 +4,7 @@ import browser
 import ./camels { Camels }
 import ./handles { Handles }
 import ./landscape { Landscape }
-import ./layout { hump_x, pass_width, picture_height, picture_width }
+import ./layout { hump_x, left_margin, pass_width, picture_height, picture_width }
 import ./overview { Overview }
 import ./salt { Ripples, Salt }
 import ./session
@@ -29,9 +29,9 @@ pub view Photograph() {
 
 view Print() {
   <div class="photograph" style.aspect-ratio="{picture_width} / {picture_height}">
-    <div class="amber-ink" style.opacity={0.45 + 0.55 * session.ink}>
-      <div class="plate"><EveningLight/></div>
-    </div>
+    <EveningLight strength={0.45 + 0.55 * session.ink} is_amber={true}>
+      <div class="plate"><div class="band"></div></div>
+    </EveningLight>
     <div
       class="black-ink plate"
       role="img"
@@ -39,7 +39,7 @@ view Print() {
     >
       <Layer class="landscape" style.opacity={0.28 + 0.72 * session.ink}><Landscape/></Layer>
       <Layer><Ripples/><Camels caravan={session.caravan}/></Layer>
-      <EveningLight/>
+      <EveningLight strength={1.0}><div class="band"></div></EveningLight>
     </div>
     <Layer aria-hidden="true"><Salt caravan={session.caravan}/></Layer>
     <Handles caravan={session.caravan}/>
@@ -50,14 +50,19 @@ view Layer(children: view(), ...svg) {
   <svg viewBox="0 0 {picture_width} {picture_height}" ...>children()</svg>
 }
 
-// As the band leaves on the right, the next pass is already coming in on the left.
-view EveningLight() {
-  for pass in -1..=1 {
-    x = session.caravan.light_x() + pass * pass_width
+// As the band fades out on the right, the next pass is already coming in on the left.
+view EveningLight(strength: F64, children: view(), is_amber: Bool = false) {
+  for pass in -1..=0 {
+    x = F64(session.caravan.light_x() + pass * pass_width)
+    fading = min((F64(left_margin + pass_width) - x) / 80.0, 1.0)
     <div
-      class="band"
+      class="beam"
+      class.amber-ink={is_amber}
       class.current={pass == 0}
-      style.translate="{100.0 * F64(x) / F64(picture_width)}%"
-    ></div>
+      style.--x="{100.0 * x / F64(picture_width)}cqw"
+      style.opacity={strength * fading}
+    >
+      children()
+    </div>
   }
 }
