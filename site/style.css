@@ -23,3 +23,6 @@ main {
   margin: 0 auto;
   padding: 0.75rem clamp(0.75rem, 2.5vw, 2rem) 3rem;
 }
+
+.toast { border: 1px solid var(--ink); background: var(--salt); box-shadow: 3px 3px var(--ink); color: var(--ink) }
+kbd kbd { border-color: var(--ink); color: var(--ink) }

@@ -103,7 +103,7 @@ fn Pose.hind_leg(self, step: Point) -> List<Joint> {
 }
 
 // How far down a point on the body's midline is, from 0 when standing to 1 when kneeling.
-fn share_folded(y: F64) -> F64 { ((y + standing_height) / F64(kneeling_drop)).clamp(0.0, 1.0) }
+pub fn share_folded(y: F64) -> F64 { ((y + standing_height) / F64(kneeling_drop)).clamp(0.0, 1.0) }
 
 // A leg narrows above and below its knobbly middle joint, and ends in a broad pad.
 fn lower_leg(top: Point, knee: Point, foot: Point) -> List<Joint> {

@@ -152,7 +152,7 @@ test "the caravan arrives, leaves a slow, low ghost, and comes back as it was lo
   tab.click("Call the caravan back")
   expect caption(tab) == "Called back. The caravan is returning as you loaded it."
   wait(20s)
-  expect caption(tab).starts_with("Waiting with 14 slabs.")
+  expect caption(tab).starts_with("Loaded with 14 slabs.")
   expect note_names(last_pass()) == opening_notes and last_pass().all(sound => sound.voice == :ring)
   expect_opening_rhythm(last_pass(), 0.6)
   expect has_slab_at(tab, 1040, 340) and tab.count(css(".rope")) == 16

@@ -1,5 +1,5 @@
 // Draws the camels and their long evening shadows.
-import ./anatomy { Legs, Pose, outline, pose_of }
+import ./anatomy { Legs, Pose, outline, pose_of, share_folded }
 import ./caravan { Caravan }
 import ./layout { ground_y, hump_x }
 import ./motion { Motion }
@@ -7,6 +7,8 @@ import ./tune { Camel, camel_count }
 
 // Each camel carries its head in its own way. These are in degrees, and a negative one is raised.
 const neck_angles = [2.0, -5.0, 5.0, -1.0, -7.0, 4.0, 0.0, -6.0]
+
+const half_pass = F64(layout.pass_width / 2)
 
 pub view Camels(caravan: Caravan) {
   <linearGradient id="coat" gradientUnits="userSpaceOnUse" x1="0" y1="-85" x2="0" y2="36">
@@ -28,13 +30,12 @@ fn warmth(caravan: Caravan, camel: Camel) -> F64 {
   max(1.0 - (wrapped / 220.0).powi(2), 0.0).powi(2)
 }
 
-const half_pass = F64(layout.pass_width / 2)
-
 view OneCamel(camel: Camel, motion: Motion, warmth: F64) {
   pose = pose_of(motion)
 
-  // A camel lifts its head a little as the light goes by.
-  neck_angle = neck_angles[camel] - 5.0 * warmth + 12.0 * pose.gait
+  // A camel lifts its head a little as the light goes by, and draws it back when it kneels.
+  neck_angle =
+    neck_angles[camel] - 5.0 * warmth + 12.0 * pose.gait - 9.0 * share_folded(pose.middle.y)
 
   <g class="camel" transform="translate({F64(hump_x(camel)) + pose.distance} {ground_y})">
     <g class="shadow" transform="matrix(1 0 -0.62 -0.8 0 -2)">

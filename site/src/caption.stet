@@ -24,7 +24,7 @@ pub fn caption_of(caravan: Caravan) -> Caption {
     return Caption { lead: "Called back.", rest: "The caravan is returning as you loaded it." }
   }
 
-  lead = if caravan.tune.slabs.is_empty() { "No salt yet." } else { "Waiting with {slabs}." }
+  lead = if caravan.tune.slabs.is_empty() { "No salt yet." } else { "Loaded with {slabs}." }
   Caption {
     lead,
     rest: "Click a camel’s side to hang a slab, higher for a higher note. Touch its head and it kneels.",

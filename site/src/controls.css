@@ -1,6 +1,5 @@
 .controls { display: flex; flex-wrap: wrap; align-items: center; gap: 0.6rem; margin-top: 0.6rem }
 button { border: 1px solid var(--ink); background: none; box-shadow: none; color: var(--ink); font-size: 1rem }
-button:hover:enabled { background: var(--amber); color: var(--ink) }
 button.primary { background: var(--ink); color: var(--paper) }
 .play { width: 6.2rem }
 .arrive { width: 12.5rem }
@@ -17,6 +16,10 @@ label { gap: 0.5rem; font-size: 1rem; font-weight: 400 }
 select { width: 5.5rem; border-color: var(--ink); background-color: var(--paper); font-size: 1rem }
 input { width: 6rem; accent-color: var(--ink) }
 .tempo { width: 3ch; font-variant-numeric: tabular-nums }
+
+@media (hover: hover) {
+  button:hover:enabled { background: var(--amber); color: var(--ink) }
+}
 
 @media (width < 46rem) {
   /* The caption keeps its height as its words change, so that the buttons stay under the finger. */

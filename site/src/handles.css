@@ -14,8 +14,13 @@ button {
 button:focus-visible { outline: 3px solid var(--rust); outline-offset: 0; box-shadow: 0 0 0 5px var(--salt) }
 .head { border-radius: 50% }
 
+/* A click on the hump, between the two ropes, goes to the nearer one. */
+.peg::before { content: ""; position: absolute; inset: 0 }
+.on-rear::before { right: -12% }
+.on-front::before { left: -12% }
+
 @media (hover: hover) {
-  .peg:hover { border: 2px dashed var(--rust) }
+  .peg:hover { outline: 2px dashed var(--rust); outline-offset: -2px }
   .peg[aria-pressed="false"]:hover { background: rgb(255 253 246 / 0.75) }
   .head:hover { background: radial-gradient(closest-side, rgb(255 176 58 / 0.6), transparent) }
 }

@@ -44,7 +44,7 @@ view PegHandle(slab: Slab, y: Int, is_hung: Bool) {
 
   <button
     id="handle-{number}"
-    class="plain peg"
+    class="plain peg on-{slab.side.name}"
     tabindex={if number == @tab_stop { 0 } else { -1 }}
     aria-label="Camel {slab.camel + 1}, {slab.side.name} slab {slab.peg + 1}"
     aria-pressed={is_hung}

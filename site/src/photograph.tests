@@ -26,6 +26,15 @@ test "on a phone the picture follows the camel that's being unloaded" {
   expect 0.0 < tab.bounding_box(css(".slab[transform^='translate(1424 ']")).x < 360.0
 }
 
+test "a click on the hump hangs a slab on the nearer rope" {
+  tab = open_tab("/")
+  scale = tab.bounding_box(css(".photograph")).width / 1640.0
+  tab.point_at(css(".photograph"), 499.0 * scale, 236.0 * scale)
+  tab.pointer_down()
+  tab.pointer_up()
+  expect has_slab_at(tab, 528, 236)
+}
+
 test "no head's button covers a peg's, even in the middle of kneeling" {
   tab = open_tab("/")
   tab.click("Camel 2, kneel")

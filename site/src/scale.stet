@@ -1,4 +1,4 @@
-// The scales. They were chosen by ear for this page, and stand for no tradition.
+// The scales. They were chosen for this page, and stand for no tradition.
 
 pub const rungs_per_octave = 5
 
