@@ -38,6 +38,9 @@ pub fn Caravan.slab_y(self, slab: Slab) -> Int {
 }
 
 pub fn Caravan.note(self, slab: Slab) -> Note {
+  claim result.slab == slab
+    and 2 * (rung_y(result.rung) - @slab_y(slab)).abs() <= layout.rung_height
+
   is_on_sand = @motions[slab.camel].percent_set_down(slab) == 100
   Note { slab, rung: nearest_rung(@slab_y(slab)), voice: if is_on_sand { :hum } else { :ring } }
 }
@@ -68,6 +71,7 @@ pub fn Caravan.advance(edit self) -> List<Note> {
   claim identical(@tune, old @tune)
   claim @light == (old @light + 1) % pass_width
   claim @is_arriving() == old @is_arriving()
+  claim 0 <= @sent_count() - old @sent_count() <= 1
   claim every camel: Camel { @motions[camel] == (old self).next_motion(camel) }
 
   // Every slab under the light sounds as it's drawn, and nothing else sounds.
@@ -130,12 +134,14 @@ pub fn Caravan.call_back(edit self) {
 }
 
 pub fn Caravan.toggle_slab(edit self, slab: Slab) {
+  claim (@tune.slabs.has(slab) != (old @tune).slabs.has(slab)) == old @is_in_line(slab.camel)
   claim if not old @is_in_line(slab.camel) { identical(self, old self) }
 
   if @is_in_line(slab.camel) { @tune.toggle_slab(slab) }
 }
 
 pub fn Caravan.toggle_kneeling(edit self, camel: Camel) {
+  claim (@tune.kneeling.has(camel) != (old @tune).kneeling.has(camel)) == old @is_in_line(camel)
   claim if not old @is_in_line(camel) { identical(self, old self) }
 
   if @is_in_line(camel) { @tune.toggle_kneeling(camel) }

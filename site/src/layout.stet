@@ -29,7 +29,7 @@ pub fn hump_x(camel: Camel) -> Int { left_margin + camel * beat_width + 72 }
 
 pub fn slab_x(slab: Slab) -> Int {
   // A slab is within its own camel's beat.
-  claim (result - left_margin) / beat_width == slab.camel
+  claim slab.camel * beat_width <= result - left_margin < (slab.camel + 1) * beat_width
 
   match slab.side {
     :rear => hump_x(slab.camel) - rope_offset
