@@ -45,6 +45,19 @@ test "a camel carries its slab down, and gets up again even from halfway" {
   expect has_slab_at(tab, 464, 288)
 }
 
+test "the camel that was touched tips forward, and then lies level with its ropes" {
+  tab = open_tab("/")
+  third = ".camel[transform='translate(496 416)'] > :not(.shadow)"
+  tab.click("Camel 3, kneel")
+  wait(430ms)
+  expect tab.count(css("{third} [transform^='translate(0 -108) rotate(26.']")) == 1
+  wait(1s)
+  expect tab.count(css("{third} [transform='translate(0 -36) rotate(0)']")) == 1
+  for x in [464, 528] {
+    expect tab.count(css(".rope[transform='translate({x} 288)']")) == 1
+  }
+}
+
 test "each slab's button lies over the slab" {
   tab = open_tab("/")
   buttons = tab.bounding_boxes(css(".peg[aria-pressed=true]"))
@@ -72,6 +85,7 @@ test "a slab glows when it sounds, and Pause holds the light where it is" {
   expect note_names(sounds()) == "D5 A5"
   expect tab.count(css(".glow")) == 2
     and tab.count(css("[transform^='translate(80 '] > .glow")) == 2
+  for y in [210, 288] { expect tab.count(css("ellipse[cx='80'][cy='{y}']")) == 1 }
   tab.click("Pause")
   wait(3s)
   expect sounds().size == 2 and tab.count(css(".glow")) == 0
@@ -89,6 +103,9 @@ test "the light is drawn on the slab that has just sounded" {
   band = tab.bounding_box(css(".amber-ink.current .band"))
   brightest_x = band.x + band.width * 9.0 / 14.0
   expect slab.x < brightest_x < slab.x + slab.width
+
+  // In the phone's strip, that slab begins at 250, and the light has gone a few units past it.
+  expect 248 <= (tab.attribute(css(".overview .beam"), "x")?.to_int() else 0) <= 258
 }
 
 test "the first slab that's hung is heard at once, and starts the light" {
@@ -148,6 +165,7 @@ test "the caravan arrives, leaves a slow, low ghost, and comes back as it was lo
   expect slab_count(tab) == 14 and has_slab_at(tab, 1040, 600) and tab.count(css(".rope")) == 0
   expect tab.count(css(".camel[transform='translate(1792 416)']")) == 1
   expect tab.count(css("section[style='opacity: 0;']")) == 4
+  expect tab.attribute(css(".landscape"), "style") == "opacity: 0.28;"
 
   tab.click("Call the caravan back")
   expect caption(tab) == "Called back. The caravan is returning as you loaded it."
