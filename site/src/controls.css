@@ -21,9 +21,14 @@ input { width: 6rem; accent-color: var(--ink) }
   button:hover:enabled { background: var(--amber); color: var(--ink) }
 }
 
+/* The caption keeps its height as its words change, so that the buttons stay under the finger. */
+@media (width < 66rem) {
+  .caption { min-height: 2lh }
+  .settings { justify-content: space-between }
+}
+
 @media (width < 46rem) {
-  /* The caption keeps its height as its words change, so that the buttons stay under the finger. */
   .caption { min-height: 3lh; margin-top: 0.2rem; font-size: 0.95rem; line-height: 1.3 }
   .arrive, .edits { flex: auto }
-  .settings, .edits { justify-content: space-between }
+  .edits { justify-content: space-between }
 }

@@ -35,6 +35,15 @@ test "a click on the hump hangs a slab on the nearer rope" {
   expect has_slab_at(tab, 528, 236)
 }
 
+test "the arrival's button stays put when the caption changes, at any width" {
+  tab = open_tab("/")
+  tab.resize(each(360, 820, 1100), 1000)
+  before = tab.bounding_box("Let the caravan arrive")
+  tab.click("Let the caravan arrive")
+  expect tab.bounding_box("Call the caravan back").y.is_near(before.y, 0.5)
+  expect not tab.overflows_horizontally(css("html"))
+}
+
 test "no head's button covers a peg's, even in the middle of kneeling" {
   tab = open_tab("/")
   tab.click("Camel 2, kneel")

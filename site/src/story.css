@@ -22,11 +22,16 @@ header {
 h1 { margin: 0; font-size: clamp(2.2rem, 5.4vw, 5rem); font-weight: 700; line-height: 1.05; letter-spacing: -0.025em }
 .deck { max-width: 21rem; margin: 0; font-size: 1.2rem; font-style: italic; line-height: 1.25 }
 
-article { display: grid; grid-template-columns: repeat(auto-fit, minmax(14rem, 1fr)); gap: 1.25rem 1.75rem; margin-top: 1rem }
+article { display: grid; grid-template-columns: repeat(4, 1fr); gap: 1.25rem 1.75rem; margin-top: 1rem }
 section { padding-top: 0.45rem; border-top: 1px solid }
 h2 { margin: 0 0 0.15rem; font-size: 1.1rem; font-weight: 700 }
 section p { margin: 0; font-size: 0.97rem; line-height: 1.35 }
 
+@media (width < 66rem) {
+  article { grid-template-columns: 1fr 1fr }
+}
+
 @media (width < 46rem) {
+  article { grid-template-columns: 1fr }
   .deck { max-width: none; font-size: 1rem }
 }
