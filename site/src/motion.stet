@@ -100,11 +100,6 @@ pub fn sink(bend: Bend, side: Side) -> Int {
   }
 }
 
-pub proof fn kneels_front_first_and_only_downward(earlier: Bend, later: Bend, side: Side) {
-  claim if 3 <= earlier <= kneeling_time / 2 { sink(earlier, :front) > sink(earlier, :rear) }
-  claim if earlier <= later { sink(earlier, side) <= sink(later, side) }
-}
-
 // Rises evenly from 0 to `height` as `time` goes from `start` to `end`.
 fn ramp(time: Int, start: Int, end: Int, height: Int) -> Int {
   height * (time.clamp(start, end) - start) / (end - start)
@@ -134,4 +129,19 @@ pub fn Motion.time_unloading(self) -> Unloading {
     :unloading(time) => time
     :bare(_) | :walking(_, _) => unloading_time
   }
+}
+
+pub proof fn kneels_front_first_and_only_downward(
+  earlier: Bend,
+  later: Bend,
+  slab: Slab,
+  other: Slab,
+  kneels: Bool,
+) {
+  spec drop = Motion.loaded(earlier).drop(slab, kneels)
+  claim if slab.side == :front and other.side == :rear and 3 <= earlier <= kneeling_time / 2 {
+    drop > Motion.loaded(earlier).drop(other, kneels)
+  }
+
+  claim if earlier <= later { drop <= Motion.loaded(later).drop(slab, kneels) }
 }
