@@ -21,8 +21,20 @@ pub type Caravan {
   // This counts the steps since the caravan was told to arrive.
   arrival: ArrivalTime? = none,
 }
+  // Only a person's edits change the tune, so it's always there to come back to.
+  claim every method except [toggle_slab, toggle_kneeling, set_scale, set_tempo, reload] {
+    identical(@tune, old @tune)
+  }
+  // Only time moves the light or a camel, so no touch makes either jump.
+  claim every method except [advance] { @light == old @light }
+  claim every method except [advance, idle] { @motions == old @motions }
+  // No edit starts, hurries or ends the arrival, unless it replaces the whole tune.
+  claim every method except [advance, arrive, call_back, reload] { @arrival == old @arrival }
 
 pub fn Caravan.new(take tune: Tune) -> Caravan {
+  claim identical(result.tune, tune) and result.light == 0 and result.arrival is none
+  claim every camel: Camel { result.motions[camel] == at_home(tune.kneeling.has(camel)) }
+
   var motions = [at_home(false); camel_count]
   for camel in tune.kneeling { motions[camel] = at_home(true) }
   Caravan { tune, motions }
@@ -135,6 +147,11 @@ pub fn Caravan.call_back(edit self) {
 
 pub fn Caravan.toggle_slab(edit self, slab: Slab) {
   claim (@tune.slabs.has(slab) != (old @tune).slabs.has(slab)) == old @is_in_line(slab.camel)
+  claim every other: Slab {
+    other == slab or @tune.slabs.has(other) == (old @tune).slabs.has(other)
+  }
+
+  claim identical(@tune, Tune { ..old @tune, slabs: @tune.slabs })
   claim if not old @is_in_line(slab.camel) { identical(self, old self) }
 
   if @is_in_line(slab.camel) { @tune.toggle_slab(slab) }
@@ -142,16 +159,32 @@ pub fn Caravan.toggle_slab(edit self, slab: Slab) {
 
 pub fn Caravan.toggle_kneeling(edit self, camel: Camel) {
   claim (@tune.kneeling.has(camel) != (old @tune).kneeling.has(camel)) == old @is_in_line(camel)
+  claim every other: Camel {
+    other == camel or @tune.kneeling.has(other) == (old @tune).kneeling.has(other)
+  }
+
+  claim identical(@tune, Tune { ..old @tune, kneeling: @tune.kneeling })
   claim if not old @is_in_line(camel) { identical(self, old self) }
 
   if @is_in_line(camel) { @tune.toggle_kneeling(camel) }
 }
 
-pub fn Caravan.set_scale(edit self, scale: Scale) { @tune.scale = scale }
-pub fn Caravan.set_tempo(edit self, tempo: Tempo) { @tune.tempo = tempo }
+pub fn Caravan.set_scale(edit self, scale: Scale) {
+  claim identical(@tune, Tune { ..old @tune, scale })
+
+  @tune.scale = scale
+}
+
+pub fn Caravan.set_tempo(edit self, tempo: Tempo) {
+  claim identical(@tune, Tune { ..old @tune, tempo })
+
+  @tune.tempo = tempo
+}
 
 // A whole new tune needs every camel, so this calls them back too.
 pub fn Caravan.reload(edit self, take tune: Tune) {
+  claim identical(@tune, tune) and @arrival is none
+
   @tune = tune
   @call_back()
 }
