@@ -15,6 +15,8 @@ import ./waybill
 // The light waits for the first touch, since a browser would keep it silent until then.
 type Light = waiting | moving | held
 
+type ChangeKind = single | slide | link
+
 // `age` goes from 0, when a slab is struck, to 1 when its sound has ended.
 pub data Sounding { voice: Voice, age: F64 }
 
@@ -28,7 +30,7 @@ var light = Light.waiting
 pub live is_playing = @light == :moving
 
 var history = undo.History<Tune>.new()
-var was_sliding = false
+var last_change = ChangeKind.single
 pub live can_undo = @history.can_undo() and not @caravan.is_arriving()
 
 // The ink leaves the page as the salt leaves the camels. This goes from 1 to 0.
@@ -102,7 +104,7 @@ pub fn toggle_kneeling(camel: Camel) {
 }
 
 pub fn set_scale(scale: Scale) { change(it => it.set_scale(scale)) }
-pub fn set_tempo(tempo: Tempo) { change(it => it.set_tempo(tempo), is_slide: true) }
+pub fn set_tempo(tempo: Tempo) { change(it => it.set_tempo(tempo), kind: :slide) }
 pub fn clear() { change(it => it.reload(loads.emptied(it.tune))) }
 
 pub fn load_at_random() {
@@ -111,14 +113,19 @@ pub fn load_at_random() {
   change(it => it.reload(loads.random_tune(it.tune, seed)))
 }
 
-// A slider sends many changes in a row, and Undo takes those back together.
-fn change(make_change: pure fn(edit Caravan), is_slide: Bool = false) {
+fn change(make_change: pure fn(edit Caravan), kind: ChangeKind = :single) {
   before = copy @caravan.tune
   make_change(edit @caravan)
   if @caravan.tune == before { return }
-  if not (is_slide and @was_sliding) { @history.record(before) }
-  @was_sliding = is_slide
+  record(before, kind)
   keeping.keep(@caravan.tune)
+}
+
+// A slider sends many changes in a row, and Undo takes those back together. It does the same for
+// links, or it would stop at one that was only listened to, and keep that over the person's own.
+fn record(before: Tune, kind: ChangeKind) {
+  if kind == :single or kind != @last_change { @history.record(before) }
+  @last_change = kind
 }
 
 pub fn undo_change() {
@@ -126,7 +133,7 @@ pub fn undo_change() {
   var tune = copy @caravan.tune
   @history.undo(edit tune)
   @caravan.reload(tune)
-  @was_sliding = false
+  @last_change = :single
   keeping.keep(@caravan.tune)
 }
 
@@ -141,7 +148,6 @@ task open_link {
   )
 
   if linked == @caravan.tune { return }
-  @history.record(@caravan.tune)
-  @was_sliding = false
+  record(@caravan.tune, :link)
   @caravan = Caravan(linked)
 }

@@ -1,0 +1,151 @@
+// Compares the page with a plain model of what README.md says about edits, Undo, links and the kept
+// tune. The model shares no code with the page.
+import test_tabs { BrowserTab, css, open_tab }
+import ./helpers { FakeSpeaker, slab_count }
+
+with test_tabs, Speaker = FakeSpeaker {}
+
+// A camel's number has a bit for each of its ten pegs, and then one for its head.
+data Load { scale: Text, tempo: Int, camels: [Int; 8] }
+type Button = Int where 0 <= it <= 10
+
+const opening = Load {
+  scale: "Dusk",
+  tempo: 100,
+  camels: [0x9, 0x104, 0x10, 0x88, 0xa, 0x504, 0x1, 0x44],
+}
+
+const links = [
+  Load { scale: "Haze", tempo: 80, camels: [0x401, 0, 0, 0, 0, 0, 0, 0x200] },
+  Load { scale: "Noon", tempo: 160, camels: [0; 8] },
+]
+
+fn Load.spelled(self) -> Text {
+  "{@scale.lower_ascii()}-{@tempo}-{@camels.map(bits => bits.hex(1)).join("-")}"
+}
+
+fn label(camel: Int, button: Button) -> Text {
+  if button == 10 { return "Camel {camel + 1}, kneel" }
+  "Camel {camel + 1}, {if button < 5 { "rear" } else { "front" }} slab {button % 5 + 1}"
+}
+
+// A run is shorter than a pass, so only the leader ever leaves the line.
+type Follower = Int where 0 <= it < 7
+type LinkNumber = Int where 0 <= it < 2
+
+type Step =
+  | touch(Follower, Button)
+  | choose(Scale)
+  | slide(Tempo)
+  | clear
+  | undo
+  | arrive_or_call_back
+  | play_or_pause
+  | copy_link
+  | open(LinkNumber)
+  | reload
+
+data Model {
+  shown: Load = opening,
+  kept: Load? = none,
+  in_address: Load? = none,
+  earlier: List<Load> = [],
+  is_arriving: Bool = false,
+  is_sliding: Bool = false,
+  is_listening: Bool = false,
+}
+
+fn Model.keep(edit self, load: Load) {
+  self = Model { shown: load, kept: load, earlier: @earlier, is_arriving: @is_arriving }
+}
+
+fn Model.change(edit self, load: Load, is_slide: Bool = false) {
+  if load == @shown { return }
+  if not (is_slide and @is_sliding) { @earlier.push(@shown) }
+  @keep(load)
+  @is_sliding = is_slide
+}
+
+fn Model.open(edit self, link: Load) {
+  @in_address = link
+  if link == @shown { return }
+  if not @is_listening { @earlier.push(@shown) }
+  self = Model { shown: link, kept: @kept, in_address: link, earlier: @earlier, is_listening: true }
+}
+
+fn Model.follow(edit self, step: Step) {
+  match step {
+    :touch(camel, button) => {
+      var camels = @shown.camels
+      camels[camel] ^= 1 << button
+      @change(Load { ..@shown, camels })
+    }
+    :choose(scale) => @change(Load { ..@shown, scale: scale.label })
+    :slide(tempo) => @change(Load { ..@shown, tempo }, is_slide: true)
+    :clear => if not @is_arriving { @change(Load { ..@shown, camels: [0; 8] }) }
+    :undo => if not @is_arriving and @earlier.pop() is some(load) { @keep(load) }
+    :arrive_or_call_back => @is_arriving = not @is_arriving
+    :play_or_pause => {}
+    :copy_link => @in_address = @shown
+    :open(number) => @open(links[number])
+    :reload => {
+      address = copy @in_address
+      self = Model { shown: @kept else opening, kept: @kept }
+      if address is some(link) { @open(link) }
+    }
+  }
+}
+
+fn take_step(tab: BrowserTab, step: Step) {
+  match step {
+    :touch(camel, button) => tab.click(label(camel, button))
+    :choose(scale) => tab.type("Scale", scale.label)
+    :slide(tempo) => tab.type("Tempo", "{tempo}")
+    :clear => if tab.is_enabled("Clear") { tab.click("Clear") }
+    :undo => tab.press_in(css(".play"), "ctrl+z")
+    :arrive_or_call_back => tab.click(css(".arrive"))
+    :play_or_pause => tab.click(css(".play"))
+    :copy_link => tab.click("Copy link")
+    :open(number) => tab.visit("/#{links[number].spelled()}")
+    :reload => tab.reload()
+  }
+}
+
+fn expect_agreement(steps: [Step]) {
+  tab = open_tab("/")
+  tab.set_frame_rate(1)
+  var model = Model {}
+  for step in steps {
+    take_step(tab, step)
+    model.follow(step)
+    expect tab.stored(:local, "tune") == model.kept.map(load => load.spelled())
+    expect tab.has_text(css(".arrive"), "Call the caravan back") == model.is_arriving
+    expect tab.is_disabled("Undo") == (model.is_arriving or model.earlier.is_empty())
+    expect tab.value("Scale") == model.shown.scale.lower_ascii()
+    expect tab.value("Tempo") == "{model.shown.tempo}"
+    expect slab_count(tab) == model.shown.camels.sum(bits => Int((bits & 0x3ff).count_ones()))
+  }
+
+  tab.click("Copy link")
+  expect tab.address() == "/#{model.shown.spelled()}"
+}
+
+test "the page agrees with a plain model of its tune" (steps: [Step; 8]) { expect_agreement(steps) }
+
+test "a change during the arrival doesn't end it, is kept, and can be undone after the call back" {
+  step = each(Step.touch(2, 6), Step.touch(2, 10), Step.choose(:noon), Step.slide(130))
+  expect_agreement([:arrive_or_call_back, step, :arrive_or_call_back, :undo])
+}
+
+test "copying a link doesn't end the arrival" {
+  expect_agreement([:arrive_or_call_back, :copy_link])
+}
+
+test "a slide of the tempo is a new change after an Undo, a link or a touch" {
+  between = each(Step.undo, Step.open(0), Step.touch(0, 1))
+  expect_agreement([:slide(110), between, :slide(120), :undo])
+}
+
+test "Undo goes back to your own tune, however many links you've listened to" {
+  expect_agreement([:touch(0, 1), :open(0), :open(1), :undo, :reload])
+}
