@@ -1,0 +1,88 @@
+#!/usr/bin/env node
+// Listens to the built page, since a page test can't hear past the Speaker port.
+import assert from "node:assert/strict"
+import { after, test } from "node:test"
+import { startChromium } from "./support/chromium.mjs"
+import { endOfSilence, hertz, peak, record, strength, strikeTimes } from "./support/recording.mjs"
+
+const chromium = await startChromium(process.env.SITE)
+after(() => chromium.stop())
+
+function assertBetween(low, value, high, what) {
+  assert(low <= value && value <= high, `${what} is ${value}, and not from ${low} to ${high}`)
+}
+
+// The note can be heard, and is stronger than a quarter tone to either side of it.
+function assertPitch(samples, name, from, to) {
+  const level = strength(samples, hertz(name), from, to)
+  assertBetween(0.02, level, 1, `The strength of ${name}`)
+  for (const ratio of [0.97, 1.03]) {
+    const beside = strength(samples, hertz(name) * ratio, from, to)
+    assertBetween(0, beside, level / 4, `The strength beside ${name}`)
+  }
+}
+
+test("each slab rings at its own pitch, on its beat and from its side, twice over", async () => {
+  const notes = ["D5", "G5", "C6", "F5", "A4", "A5"]
+  const thirdsOfBeats = [0, 3, 4, 10, 15, 22]
+  const tape = await record(chromium, "dusk-100-1-204-0-40-0-404-0-100", 10, async person => {
+    await person.click("Play")
+    await person.wait(9.6)
+  })
+
+  const times = strikeTimes(tape.both)
+  assert.equal(times.length, 12, `Slabs were struck at ${times}`)
+
+  // The light takes an eighth of a second to reach the first slab.
+  assertBetween(0, times[0] - 0.125, 0.12, "The sound's lag behind the light")
+  times.forEach((time, i) => {
+    const due = times[0] + 4.8 * Math.floor(i / 6) + 0.2 * thirdsOfBeats[i % 6]
+    assertBetween(-0.002, time - due, 0.002, `The lateness of note ${i + 1}`)
+    assertPitch(tape.both, notes[i % 6], time, time + 0.2)
+  })
+
+  const leaning = time => peak(tape.right, time, time + 0.05) / peak(tape.left, time, time + 0.05)
+  assertBetween(0.2, leaning(times[0]), 0.7, "The first note's lean to the right")
+  assertBetween(1.4, leaning(times[5]), 5, "The last note's lean to the right")
+})
+
+test("the first slab that's hung is heard at once, rings out after Pause, and echoes", async () => {
+  const { both } = await record(chromium, "noon-100-0-0-0-0-0-0-0-0", 6, async person => {
+    await person.click("Camel 8, rear slab 3")
+    await person.click("Pause")
+    await person.wait(5.5)
+  })
+
+  assertBetween(0, strikeTimes(both)[0], 0.06, "The time of the knock")
+  assertPitch(both, "F#5", 0.3, 0.6)
+  assertBetween(1e-3, peak(both, 1.3, 1.5), 0.1, "The end of the ring")
+  assertBetween(1e-4, peak(both, 1.9, 2.2), 0.02, "The echo")
+  assertBetween(0, peak(both, 4.6, 5.5), 1e-6, "What's left")
+})
+
+test("a slab rings just above the sand, and then hums that same note", async () => {
+  const { both } = await record(chromium, "noon-100-0-0-0-0-0-0-0-4", 13, async person => {
+    await person.click("Play")
+
+    // From here, the light reaches the leader's slab just before it lands.
+    await person.wait(2.01)
+    await person.click("Let the caravan arrive")
+    await person.wait(10.5)
+  })
+
+  const [ring, hum] = [endOfSilence(both, 0), endOfSilence(both, 9)]
+  for (const time of [ring, hum]) assertPitch(both, "F#3", time, time + 0.8)
+  const suddenness = time => peak(both, time, time + 0.015) / peak(both, time, time + 1)
+  assertBetween(0.9, suddenness(ring), 1, "The ring's suddenness")
+  assertBetween(0, suddenness(hum), 0.3, "The hum's suddenness")
+  assertBetween(0.01, peak(both, hum + 2, hum + 2.5), 0.1, "The hum, two seconds on,")
+})
+
+test("all eighty slabs at the fastest tempo are loud, but don't clip", async () => {
+  const { left, right } = await record(chromium, `dusk-160${"-3ff".repeat(8)}`, 7, async person => {
+    await person.click("Play")
+    await person.wait(6.5)
+  })
+
+  for (const ear of [left, right]) assertBetween(0.3, peak(ear, 0, 6.5), 0.99, "The peak")
+})

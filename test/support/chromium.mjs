@@ -1,0 +1,91 @@
+// Serves the built site, and opens it in a headless Chromium that's driven through a pipe.
+import { spawn, spawnSync } from "node:child_process"
+import { once } from "node:events"
+import { mkdtemp, readFile, rm } from "node:fs/promises"
+import { createServer } from "node:http"
+import { tmpdir } from "node:os"
+import { extname, join } from "node:path"
+
+const contentTypes = { ".html": "text/html", ".css": "text/css", ".js": "text/javascript" }
+
+async function serve(folder) {
+  const server = createServer(async (request, response) => {
+    const { pathname } = new URL(request.url, "http://127.0.0.1")
+    const file = join(folder, pathname === "/" ? "index.html" : pathname)
+    const body = await readFile(file).catch(() => null)
+    const type = contentTypes[extname(file)] ?? "application/octet-stream"
+    response.writeHead(body ? 200 : 404, { "content-type": type }).end(body)
+  })
+  await once(server.listen(0, "127.0.0.1"), "listening")
+  return server
+}
+
+function findChromium() {
+  const names = [process.env.CHROME, process.env.CHROME_PATH, "chromium", "google-chrome"]
+  const found = names.find(name => name && spawnSync(name, ["--version"]).status === 0)
+  if (!found) throw new Error("There's no Chromium on the PATH, or at CHROME_PATH.")
+  return found
+}
+
+// Returns a function that sends one DevTools command, and gives its result.
+function connect(browser) {
+  const waiting = new Map()
+  let sent = 0, unread = ""
+  browser.stdio[4].setEncoding("utf8").on("data", text => {
+    const messages = (unread + text).split("\0")
+    unread = messages.pop()
+    for (const reply of messages.map(it => JSON.parse(it))) waiting.get(reply.id)?.(reply)
+  })
+  browser.on("exit", () => waiting.forEach(answer => answer({ error: { message: "it quit" } })))
+
+  return async (method, params, sessionId) => {
+    const id = ++sent
+    browser.stdio[3].write(JSON.stringify({ id, method, params, sessionId }) + "\0")
+    const { result, error } = await new Promise(answer => waiting.set(id, answer))
+    if (error) throw new Error(`Chromium couldn't do ${method}: ${error.message}`)
+    return result
+  }
+}
+
+export async function startChromium(folder) {
+  const program = findChromium()
+  const server = await serve(folder)
+  const profile = await mkdtemp(join(tmpdir(), "salt-"))
+  const flags = ["--headless", "--remote-debugging-pipe", "--disable-background-networking"]
+
+  // Chromium has no sandbox for root. It only ever opens this project's own page.
+  if (process.getuid?.() === 0) flags.push("--no-sandbox")
+  const browser = spawn(program, [...flags, `--user-data-dir=${profile}`], {
+    stdio: ["ignore", "ignore", "ignore", "pipe", "pipe"],
+    timeout: 500_000,
+  })
+  const exited = once(browser, "exit")
+  const send = connect(browser)
+
+  return {
+    // Opens `address` in a new tab, with `script` run first, and gives the value of `expression`.
+    async evaluate(address, script, expression) {
+      const { targetId } = await send("Target.createTarget", { url: "about:blank" })
+      const { sessionId } = await send("Target.attachToTarget", { targetId, flatten: true })
+      const inTab = (method, params) => send(method, params, sessionId)
+      await inTab("Page.enable")
+      await inTab("Page.addScriptToEvaluateOnNewDocument", { source: script })
+      await inTab("Page.navigate", { url: `http://127.0.0.1:${server.address().port}${address}` })
+      const reply = await inTab("Runtime.evaluate", {
+        expression,
+        awaitPromise: true,
+        returnByValue: true,
+      })
+      await send("Target.closeTarget", { targetId })
+      if (reply.exceptionDetails) throw new Error(reply.exceptionDetails.exception.description)
+      return reply.result.value
+    },
+
+    async stop() {
+      server.close()
+      browser.kill()
+      await exited
+      await rm(profile, { recursive: true, force: true, maxRetries: 10 })
+    },
+  }
+}

@@ -1,0 +1,73 @@
+// This runs in the tab before the page does. It hands the page an OfflineAudioContext, so that the
+// browser's real Web Audio plays onto a tape, and it moves that tape and the page's frames on
+// together. Nothing follows the wall clock, so a slow machine records the same sound.
+function openStudio(rate, tapeSeconds) {
+  const tape = new OfflineAudioContext(2, rate * tapeSeconds, rate)
+  const rollTape = tape.resume.bind(tape)
+  let rendering
+
+  // As in a browser, the audio's clock stands still until the page resumes it.
+  let state = "suspended"
+  Object.defineProperty(tape, "state", { get: () => state })
+  tape.resume = async () => {
+    await nextTask()
+    state = "running"
+  }
+  window.AudioContext = function () { return tape }
+
+  // These are uneven, so that a note which starts when its frame comes is out of time.
+  const frameGaps = [0.011, 0.034, 0.017, 0.029, 0.008, 0.037, 0.023]
+  const wantingFrames = new Map()
+  let requests = 0, frames = 0, pageTime = 0, tapeTime = 0
+  window.requestAnimationFrame = callback => (wantingFrames.set(++requests, callback), requests)
+  window.cancelAnimationFrame = request => wantingFrames.delete(request)
+
+  const nextTask = () => scheduler.postTask(() => {})
+
+  async function drawFrame() {
+    const callbacks = [...wantingFrames.values()]
+    wantingFrames.clear()
+    for (const callback of callbacks) callback(1000 * pageTime)
+    await nextTask()
+  }
+
+  async function recordFor(seconds) {
+    const reached = tape.suspend(tapeTime += seconds)
+    if (rendering) rollTape()
+    else rendering = tape.startRendering()
+    await reached
+  }
+
+  const person = {
+    async wait(seconds) {
+      for (const end = pageTime + seconds; pageTime < end; ) {
+        const gap = frameGaps[frames++ % frameGaps.length]
+        pageTime += gap
+        if (state === "running") await recordFor(gap)
+        await drawFrame()
+      }
+    },
+
+    async click(name) {
+      const buttons = [...document.querySelectorAll("button")]
+      buttons.find(it => (it.ariaLabel ?? it.textContent) === name).click()
+      await nextTask()
+    },
+  }
+
+  // Does what `perform` says, and gives the left and right channels.
+  window.record = async perform => {
+    while (wantingFrames.size === 0 || !document.querySelector("button")) {
+      await new Promise(resolve => setTimeout(resolve, 10))
+    }
+
+    // Printing the halftone would take most of the time.
+    document.body.style.display = "none"
+    await person.wait(0.1)
+    await perform(person)
+    if (!rendering) throw new Error("The page never started its audio.")
+    rollTape()
+    const sound = await rendering
+    return [0, 1].map(channel => [...sound.getChannelData(channel)].join())
+  }
+}
