@@ -31,7 +31,8 @@ The compiler checks that only one function, which also lights the slab, can play
 
 ## What the brief left open
 
-- The light waits for a first touch, since a browser would keep it silent until then. It also waits while the tab is hidden. A note that has begun always rings out.
+- The light waits for a first touch, since a browser would keep it silent until then. It also waits while the tab is hidden. A note that has begun still rings out.
+- Notes of two scales can clash, so the first note of a new scale damps whatever is still sounding, echo and all. Nothing else cuts a note short.
 - A slab that's hung while the light is still is knocked once, and glows, so that you can hear it.
 - The leader, on the right, leaves first, so the first beat is the last to sink. Pause holds the arrival too.
 - During the arrival you can still load the camels that are waiting, and that counts as how you loaded them. Slabs on the sand can't be touched, and New load, Clear and Undo wait for the call back.

@@ -86,3 +86,18 @@ test("all eighty slabs at the fastest tempo are loud, but don't clip", async () 
 
   for (const ear of [left, right]) assertBetween(0.3, peak(ear, 0, 6.5), 0.99, "The peak")
 })
+
+test("a hum in Dusk, echo and all, has stopped when one in Noon begins", async () => {
+  const { both } = await record(chromium, "dusk-160-0-0-0-0-0-0-42-42", 12, async person => {
+    await person.click("Let the caravan arrive")
+
+    // By now both camels' slabs are on the sand, and the light is between the two.
+    await person.wait(6.4)
+    await person.chooseScale("noon")
+    await person.wait(2.5)
+  })
+
+  assertPitch(both, "F3", 6.0, 6.45)
+  assertPitch(both, "E3", 6.7, 8.3)
+  assertBetween(0, strength(both, hertz("F3"), 6.7, 7.7), 3e-4, "What's left of F3")
+})

@@ -1,4 +1,5 @@
 import widgets/toasts
+import ./air { Air }
 import ./controls { Controls }
 import ./keys
 import ./photograph { Photograph }
@@ -8,8 +9,9 @@ import ./story
 
 with Speaker = WebSpeaker {}
 
-// Nothing on the page plays a sound except by striking a slab.
+// Nothing on the page plays a sound or makes a glow except by striking a slab.
 claim never uses Speaker.play except [session.strike]
+claim never uses Air.strike except [session.strike]
 
 view Page() {
   <main class="light" on.keydown={keys.press(event)}>

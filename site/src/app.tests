@@ -1,6 +1,6 @@
 import test_tabs { BrowserTab, css, open_tab, role, wait }
+import ./air { Sound }
 import ./helpers { FakeSpeaker, has_slab_at, note_names, slab_count, sounds }
-import ./speaker { Sound }
 
 with test_tabs, Speaker = FakeSpeaker {}
 

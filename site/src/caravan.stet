@@ -7,7 +7,7 @@ import ./tune { Camel, Slab, Tempo, Tune, camel_count }
 
 // A slab rings while it hangs, and hums once it lies on the sand.
 pub type Voice = ring | hum
-pub data Note { slab: Slab, rung: Rung, voice: Voice }
+pub data Note { slab: Slab, scale: Scale, rung: Rung, voice: Voice }
 
 // By this time, every camel has been sent on its way.
 const arrival_length = pass_width * (camel_count - 1)
@@ -50,11 +50,12 @@ pub fn Caravan.slab_y(self, slab: Slab) -> Int {
 }
 
 pub fn Caravan.note(self, slab: Slab) -> Note {
-  claim result.slab == slab
-    and 2 * (rung_y(result.rung) - @slab_y(slab)).abs() <= layout.rung_height
+  claim result.slab == slab and result.scale == @tune.scale
+  claim 2 * (rung_y(result.rung) - @slab_y(slab)).abs() <= layout.rung_height
 
   is_on_sand = @motions[slab.camel].percent_set_down(slab) == 100
-  Note { slab, rung: nearest_rung(@slab_y(slab)), voice: if is_on_sand { :hum } else { :ring } }
+  voice: Voice = if is_on_sand { :hum } else { :ring }
+  Note { slab, scale: @tune.scale, rung: nearest_rung(@slab_y(slab)), voice }
 }
 
 pub fn Caravan.is_arriving(self) -> Bool { @arrival is not none }

@@ -1,5 +1,6 @@
 import test_tabs { BrowserTab, css }
-import ./speaker { Sound, Speaker }
+import ./air { Sound }
+import ./speaker { Speaker }
 
 pub data FakeSpeaker { can_sound: Bool = true }
 

@@ -51,7 +51,9 @@ view SaltSlab(slab: Slab, y: Int, glow: F64) {
 }
 
 // A slab glows for as long as it sounds.
-pub fn glow(slab: Slab) -> F64 { (1.0 - (session.sounding.get(slab)?.age else 1.0)).powi(2) }
+pub fn glow(slab: Slab) -> F64 {
+  (1.0 - (session.air.sounding.get(slab)?.age else 1.0)).powi(2)
+}
 
 // These are drawn in gray under the halftone screen, so a note spreads as a wave of swelling dots.
 pub view Ripples() {
@@ -60,7 +62,7 @@ pub view Ripples() {
     <stop offset="0.75" stop-opacity="0.44"/>
     <stop offset="1" stop-opacity="0"/>
   </radialGradient>
-  for slab, sound in session.sounding key slab.number() {
+  for slab, sound in session.air.sounding key slab.number() {
     radius = 26.0 + 100.0 * sound.age.sqrt()
     <ellipse
       cx={slab_x(slab)}

@@ -2,13 +2,12 @@
 import router
 import extra/undo
 import widgets/toasts
-import ./caravan { Caravan, Note, Voice }
+import ./air { Air }
+import ./caravan { Caravan, Note }
 import ./keeping
-import ./layout { picture_width, slab_x }
 import ./loads
 import ./scale { Scale }
-import ./speaker { Sound, Speaker }
-import ./timbre
+import ./speaker { Speaker }
 import ./tune { Camel, Slab, Tempo, Tune }
 import ./waybill
 
@@ -17,14 +16,11 @@ type Light = waiting | moving | held
 
 type ChangeKind = single | slide | link
 
-// `age` goes from 0, when a slab is struck, to 1 when its sound has ended.
-pub data Sounding { voice: Voice, age: F64 }
-
 // A hidden tab gets no frames, so a longer gap than this many seconds counts as a pause.
 const longest_frame = 0.25
 
 pub var caravan = Caravan(keeping.kept_tune())
-pub var sounding = Map<Slab, Sounding>()
+pub var air = Air()
 pub var is_mute = false
 var light = Light.waiting
 pub live is_playing = @light == :moving
@@ -50,9 +46,7 @@ task keep_time {
 }
 
 fn pass_time(seconds: F64) {
-  for _, edit sound in @sounding { sound.age += seconds / timbre.duration(sound.voice) }
-  @sounding.retain((_, sound) => sound.age < 1.0)
-
+  @air.pass_time(seconds)
   @frame_time += seconds
   while @step_time + @caravan.step_seconds() <= @frame_time {
     @step_time += @caravan.step_seconds()
@@ -66,13 +60,11 @@ fn pass_time(seconds: F64) {
 
 // This is the only way to make a sound or a glow, so there's never one without the other.
 pub fn strike(note: Note) {
-  @sounding[note.slab] = Sounding { voice: note.voice, age: 0.0 }
-  Speaker.play(Sound {
-    voice: note.voice,
-    frequency: @caravan.tune.scale.frequency(note.rung),
-    pan: F64(slab_x(note.slab)) / F64(picture_width) - 0.5,
-    due: @step_time,
-  })
+  claim before Air.strike(_, struck, _) { struck == note }
+  claim before Speaker.play(sound) { last Air.strike returned made and identical(made, sound) }
+  claim Air.strike.calls.size == 1 and Speaker.play.calls.size == 1
+
+  Speaker.play(@air.strike(note, @step_time))
 }
 
 fn play() {

@@ -1,11 +1,9 @@
 // Plays sounds through Web Audio. It's a port so that a test can listen in.
 import browser
+import ./air { Sound }
 import ./caravan { Voice }
 import ./timbre
 import ./timing { Timing }
-
-// `pan` goes from -1 on the left to 1 on the right, and `due` is in seconds on the page's clock.
-pub data Sound { voice: Voice, frequency: F64, pan: F64, due: F64 }
 
 pub port Speaker {
   // A browser only allows this after a click or a key press. It's false if there can be no sound.
@@ -20,7 +18,12 @@ pub WebSpeaker is Speaker {
   fn play(self, sound: Sound) { start(sound) }
 }
 
-data Output { context: AudioContext, mix: AudioNode }
+// A sound that stopped any more suddenly would click.
+const damping_seconds = 0.02
+
+// Sounds go in at `input`, and come out through `fader` with their echo.
+data Mix { input: AudioNode, fader: GainNode }
+data Output { context: AudioContext, limiter: AudioNode, mix: Mix }
 
 var output: Output? = none
 var clocks = Timing()
@@ -41,28 +44,46 @@ action resume(context: AudioContext) {
 
 fn open_output() -> Output {
   context = AudioContext()
-  mix = GainNode(context)
 
   // This keeps a caravan with every peg loaded from distorting.
   limiter = DynamicsCompressorNode(context, threshold: -12, knee: 8, ratio: 16, attack: 0.001)
   limiter.connect(context.destination)
-  mix.connect(limiter)
+  Output { context, limiter, mix: open_mix(context, limiter) }
+}
+
+fn open_mix(context: AudioContext, limiter: AudioNode) -> Mix {
+  (input, fader) = (GainNode(context), GainNode(context))
+  input.connect(fader)
+  fader.connect(limiter)
 
   echo = ConvolverNode(context, buffer: record_echo(context))
   echo_level = GainNode(context, gain: 0.4)
-  mix.connect(echo)
+  input.connect(echo)
   echo.connect(echo_level)
-  echo_level.connect(limiter)
-  Output { context, mix }
+  echo_level.connect(fader)
+  Mix { input, fader }
 }
 
+// An echo can't be emptied, so to damp the others, a sound fades their mix out and takes a new one.
 fn start(sound: Sound) {
-  Output { context, mix } = @output else return
+  Output { context, limiter, mix: earlier } = @output else return
+  mix = if sound.damps_others { open_mix(context, limiter) } else { earlier }
   source = AudioBufferSourceNode(context, buffer: recording(context, sound))
   panner = StereoPannerNode(context, pan: sound.pan)
   source.connect(panner)
-  panner.connect(mix)
-  source.start(@clocks.start_time(sound.due, context.current_time))
+  panner.connect(mix.input)
+
+  time = @clocks.start_time(sound.due, context.current_time)
+  source.start(time)
+  if sound.damps_others {
+    fade_out(earlier, max(time - damping_seconds, context.current_time))
+    @output = Output { context, limiter, mix }
+  }
+}
+
+fn fade_out(mix: Mix, from: F64) {
+  mix.fader.gain.set_value_at_time(1, from)
+  mix.fader.gain.linear_ramp_to_value_at_time(0, from + damping_seconds)
 }
 
 // Each note is synthesized the first time that it's needed, and then kept.

@@ -53,6 +53,13 @@ function openStudio(rate, tapeSeconds) {
       buttons.find(it => (it.ariaLabel ?? it.textContent) === name).click()
       await nextTask()
     },
+
+    async chooseScale(name) {
+      const select = document.querySelector("select")
+      select.value = name
+      select.dispatchEvent(new Event("change", { bubbles: true }))
+      await nextTask()
+    },
   }
 
   // Does what `perform` says, and gives the left and right channels.

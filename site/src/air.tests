@@ -1,0 +1,51 @@
+import test_tabs { css, open_tab, wait }
+import ./helpers { FakeSpeaker, note_names, sounds }
+import ./speaker { Speaker }
+
+with test_tabs, Speaker = FakeSpeaker {}
+
+// Every note of this tune is an F in Dusk, and an E in Noon.
+const camels = "42-42-42-42-42-42-42-42"
+
+// The sounds that the speaker has been given, and hasn't since been told to damp.
+fn undamped_sounds() -> List<Sound> {
+  heard = sounds()
+  heard[(heard.find_last_where(sound => sound.damps_others) else 0)..]
+}
+
+test "a ghost's hums in Dusk are damped as its first in Noon begins" {
+  set_time_limit(120s)
+  tab = open_tab("/#dusk-100-{camels}")
+  tab.set_frame_rate(4)
+  tab.click("Let the caravan arrive")
+  wait(70s)
+  expect note_names(undamped_sounds()).ends_with("F3 F3 F3 F3")
+  tab.type("Scale", "Noon")
+  wait(1200ms)
+  expect note_names(undamped_sounds()) == "E3 E3" and tab.count(css(".glow")) == 2
+}
+
+test "a change of scale by a link or by Undo damps the old notes too" {
+  tab = open_tab("/#dusk-100-{camels}")
+  tab.click("Camel 8, kneel")
+  wait(500ms)
+  expect note_names(undamped_sounds()) == "F5 F5"
+  tab.visit("/#noon-100-{camels}")
+  wait(500ms)
+  expect note_names(undamped_sounds()) == "E5 E5"
+  tab.click("Undo")
+  wait(300ms)
+  expect note_names(undamped_sounds()) == "F5" and tab.count(css(".glow")) == 1
+}
+
+test "notes ring on through a change of scale until one of the new scale is struck" {
+  tab = open_tab("/#dusk-100-{camels}")
+  tab.click("Play")
+  wait(500ms)
+  tab.click("Pause")
+  tab.type("Scale", "Noon")
+  wait(100ms)
+  expect note_names(undamped_sounds()) == "F5 F5" and tab.count(css(".glow")) == 2
+  tab.click("Camel 3, rear slab 3")
+  expect note_names(undamped_sounds()) == "F#5" and tab.count(css(".glow")) == 1
+}
