@@ -101,3 +101,34 @@ test("a hum in Dusk, echo and all, has stopped when one in Noon begins", async (
   assertPitch(both, "E3", 6.7, 8.3)
   assertBetween(0, strength(both, hertz("F3"), 6.7, 7.7), 3e-4, "What's left of F3")
 })
+
+test("the notes that were missed during a phone call don't all sound after it", async () => {
+  const { both } = await record(chromium, "dusk-100-0-4-4-4-0-0-1-0", 4, async person => {
+    await person.click("Play")
+    await person.wait(0.3)
+    person.takePhoneCall()
+    await person.wait(2.4)
+    await person.click("Pause")
+    await person.click("Play")
+    await person.wait(1.5)
+  })
+
+  // The light has a second to go to the last slab, and the tape has none of the call.
+  const next = endOfSilence(both, 0)
+  assertBetween(1.2, next, 1.5, "The time of the next sound")
+  assertPitch(both, "D5", next, next + 0.2)
+})
+
+test("a slab that's hung while paused is heard, even after a phone call", async () => {
+  const { both } = await record(chromium, "dusk-100-0-0-0-0-0-0-0-0", 2, async person => {
+    await person.click("Play")
+    await person.wait(0.3)
+    await person.click("Pause")
+    person.takePhoneCall()
+    await person.wait(1)
+    await person.click("Camel 8, rear slab 1")
+    await person.wait(1)
+  })
+
+  assertPitch(both, "D5", 0.35, 0.6)
+})

@@ -67,8 +67,10 @@ pub fn strike(note: Note) {
   Speaker.play(@air.strike(note, @step_time))
 }
 
+fn wake_speaker() { @is_mute = not Speaker.wake() }
+
 fn play() {
-  @is_mute = not Speaker.wake()
+  wake_speaker()
   @light = :moving
 }
 
@@ -87,7 +89,10 @@ pub fn toggle_slab(slab: Slab) {
   was_still = not @is_playing
   if @light == :waiting { play() }
   change(it => it.toggle_slab(slab))
-  if was_still and @caravan.tune.slabs.has(slab) { strike(@caravan.note(slab)) }
+  if was_still and @caravan.tune.slabs.has(slab) {
+    wake_speaker()
+    strike(@caravan.note(slab))
+  }
 }
 
 pub fn toggle_kneeling(camel: Camel) {

@@ -67,6 +67,9 @@ fn open_mix(context: AudioContext, limiter: AudioNode) -> Mix {
 // An echo can't be emptied, so to damp the others, a sound fades their mix out and takes a new one.
 fn start(sound: Sound) {
   Output { context, limiter, mix: earlier } = @output else return
+
+  // The audio's clock stops while it's suspended, so these would all sound at once afterward.
+  if context.state != :running and not resume.running { return }
   mix = if sound.damps_others { open_mix(context, limiter) } else { earlier }
   source = AudioBufferSourceNode(context, buffer: recording(context, sound))
   panner = StereoPannerNode(context, pan: sound.pan)

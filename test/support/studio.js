@@ -60,6 +60,8 @@ function openStudio(rate, tapeSeconds) {
       select.dispatchEvent(new Event("change", { bubbles: true }))
       await nextTask()
     },
+
+    takePhoneCall() { state = "suspended" },
   }
 
   // Does what `perform` says, and gives the left and right channels.
@@ -75,6 +77,8 @@ function openStudio(rate, tapeSeconds) {
     if (!rendering) throw new Error("The page never started its audio.")
     rollTape()
     const sound = await rendering
-    return [0, 1].map(channel => [...sound.getChannelData(channel)].join())
+
+    // Whatever was only scheduled, and hadn't yet been played, is left off.
+    return [0, 1].map(channel => sound.getChannelData(channel).subarray(0, rate * tapeTime).join())
   }
 }
