@@ -65,8 +65,15 @@ pub fn Caravan.has_arrived(self) -> Bool { @is_arriving() and @motions.all(it =>
 pub fn Caravan.sent_count(self) -> Int { (@arrival else return 0) / pass_width + 1 }
 fn Caravan.is_sent(self, camel: Camel) -> Bool { camel >= camel_count - @sent_count() }
 
+// In the arrival, a camel waits one pass for each camel that's ahead of it.
+spec fn Caravan.is_due_to_leave(self, camel: Camel) -> Bool {
+  @arrival is some(time) and time >= (7 - camel) * pass_width
+}
+
 // Only a camel that's in the line can be loaded or told to kneel.
 pub fn Caravan.is_in_line(self, camel: Camel) -> Bool {
+  claim result == (@motions[camel] is :loaded(_) and not @is_due_to_leave(camel))
+
   not @is_sent(camel) and @motions[camel] is :loaded(_)
 }
 
@@ -85,6 +92,7 @@ pub fn Caravan.advance(edit self) -> List<Note> {
   claim @light == (old @light + 1) % pass_width
   claim @is_arriving() == old @is_arriving()
   claim 0 <= @sent_count() - old @sent_count() <= 1
+  claim if old @arrival is some(time) { @arrival == min(time + 1, 7 * pass_width) }
   claim every camel: Camel { @motions[camel] == (old self).next_motion(camel) }
 
   // Every slab under the light sounds as it's drawn, and nothing else sounds.
@@ -114,6 +122,10 @@ fn Caravan.lit_notes(self) -> List<Note> {
 // A step of time while the light is held. The arrival waits, but the other camels still obey.
 pub fn Caravan.idle(edit self) {
   claim identical(self, Caravan { ..old self, motions: @motions })
+  claim every camel: Camel {
+    @motions[camel]
+      == if @is_sent(camel) { old @motions[camel] } else { (old self).next_motion(camel) }
+  }
 
   for camel in 0..camel_count - @sent_count() { @motions[camel] = @next_motion(camel) }
 }
@@ -125,8 +137,10 @@ fn Caravan.next_motions(self) -> [Motion; camel_count] {
 }
 
 fn Caravan.next_motion(self, camel: Camel) -> Motion {
-  // Once the caravan is called back, every camel makes for the posture that it was loaded in.
-  claim if not @is_arriving() {
+  // Until its turn, and once it's called back, a camel makes for the posture that it was loaded in.
+  claim if @is_due_to_leave(camel) {
+    result == @motions[camel].leaving()
+  } else {
     result == @motions[camel].returning(@tune.kneeling.has(camel))
   }
 
@@ -136,6 +150,7 @@ fn Caravan.next_motion(self, camel: Camel) -> Motion {
 
 pub fn Caravan.arrive(edit self) {
   claim @is_arriving() and identical(self, Caravan { ..old self, arrival: @arrival })
+  claim @arrival == ((old @arrival) else 0)
 
   if @arrival is none { @arrival = 0 }
 }

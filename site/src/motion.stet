@@ -31,6 +31,7 @@ pub fn at_home(kneels: Bool) -> Motion {
 // One step of kneeling, being unloaded, getting up and walking away.
 pub fn Motion.leaving(self) -> Motion {
   claim result.steps_to_leave() == max(@steps_to_leave() - 1, 0)
+  claim result.steps_to_unload() == max(@steps_to_unload() - 1, 0)
 
   match self {
     :loaded(bend) => if bend < kneeling_time { :loaded(bend + 1) } else { :unloading(0) }
@@ -73,17 +74,28 @@ pub spec fn Motion.steps_to_leave(self) -> Int {
   }
 }
 
-// A camel that's called back is home in no more than this many steps.
-pub spec fn Motion.distance_home(self, kneels: Bool) -> Int {
-  claim result >= 0 and (result == 0) == (self == at_home(kneels))
+pub spec fn Motion.steps_to_unload(self) -> Int {
+  claim 0 <= result < layout.pass_width
+  claim (result == 0) == (self is (:bare(_) | :walking(_, _)))
 
-  to_reload = 2 * kneeling_time + unloading_time + 3
+  match self {
+    :loaded(bend) => kneeling_time - bend + unloading_time + 2
+    :unloading(time) => unloading_time - time + 1
+    :bare(_) | :walking(_, _) => 0
+  }
+}
+
+// A camel that's called back is home in no more than this many steps, which is less than a pass.
+pub spec fn Motion.distance_home(self, kneels: Bool) -> Int {
+  claim 0 <= result < layout.pass_width and (result == 0) == (self == at_home(kneels))
+
+  to_reload = kneeling_time / 3 + unloading_time / 3 + kneeling_time + 3
   match self {
     :loaded(bend) => if kneels { kneeling_time - bend } else { bend }
-    :unloading(time) => time + kneeling_time + 1
-    :bare(bend) => to_reload - 1 - bend
+    :unloading(time) => (time + 2) / 3 + kneeling_time + 1
+    :bare(bend) => to_reload - 1 - bend / 3
     :walking(0, turn) => to_reload + turn
-    :walking(paces, turn) => to_reload + paces + 2 * turning_time - turn
+    :walking(paces, turn) => to_reload + (paces + 5) / 6 + 2 * turning_time - turn
   }
 }
 
