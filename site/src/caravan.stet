@@ -95,13 +95,17 @@ pub fn Caravan.advance(edit self) -> List<Note> {
   claim if old @arrival is some(time) { @arrival == min(time + 1, 7 * pass_width) }
   claim every camel: Camel { @motions[camel] == (old self).next_motion(camel) }
 
-  // Every slab under the light sounds as it's drawn, and nothing else sounds.
+  // Every slab under the light sounds once, as it's drawn, and nothing else sounds.
   claim every slab in @tune.slabs {
     if slab_x(slab) == @light_x() { result.has(@note(slab)) }
   }
 
   claim every note in result {
     @tune.slabs.has(note.slab) and slab_x(note.slab) == @light_x() and note == @note(note.slab)
+  }
+
+  claim every later in 0..result.size {
+    every earlier in 0..later { result[earlier].slab != result[later].slab }
   }
 
   @motions = @next_motions()
@@ -224,4 +228,11 @@ pub proof fn the_ghost_is_the_melody(caravan: Caravan, slab: Slab) {
   claim if caravan.motions[slab.camel] is (:bare(_) | :walking(_, _)) {
     note.rung == as_loaded - 10 and note.voice == :hum
   }
+}
+
+// A slab never hides another, so each one that sounds can be seen.
+pub proof fn slabs_never_overlap(caravan: Caravan, one: Slab, other: Slab) {
+  claim one == other
+    or (slab_x(one) - slab_x(other)).abs() >= 64
+    or (caravan.slab_y(one) - caravan.slab_y(other)).abs() >= layout.rung_height
 }

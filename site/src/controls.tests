@@ -15,6 +15,16 @@ test "the scale changes the notes, and the tempo their spacing" {
   expect tab.texts(css(".tempo")) == ["150"]
 }
 
+test "a slab on the sand hums in the scale that's chosen" {
+  (scale, notes) = each(("Dusk", "F3 G3 C4"), ("Noon", "E3 F#3 B3"), ("Haze", "E3 G3 C4"))
+  tab = open_tab("/#dusk-160-0-0-0-0-0-0-0-16")
+  tab.set_frame_rate(5)
+  tab.click("Let the caravan arrive")
+  tab.type("Scale", scale)
+  wait(4s)
+  expect note_names(sounds()) == notes and sounds().all(sound => sound.voice == :hum)
+}
+
 test "Clear takes off all the salt, and Undo puts it back" {
   tab = open_tab("/")
   expect tab.is_disabled("Undo")

@@ -45,3 +45,10 @@ pub fn nearest_rung(y: Int) -> Rung {
 
   (lowest_rung_y - y + rung_height / 2) / rung_height
 }
+
+// Rear slabs are a beat apart, in the camels' order, and front ones a third of a beat later.
+pub proof fn beats_are_even(slab: Slab) {
+  spec thirds = 3 * slab.camel + (if slab.side == :front { 1 } else { 0 })
+  spec first_x = slab_x(Slab { camel: 0, side: :rear, peg: 0 })
+  claim 24 * (slab_x(slab) - first_x) == thirds * pass_width
+}

@@ -157,3 +157,8 @@ pub proof fn kneels_front_first_and_only_downward(
 
   claim if earlier <= later { drop <= Motion.loaded(later).drop(slab, kneels) }
 }
+
+// All through the arrival, a camel's notes only sink.
+pub proof fn no_slab_rises_as_its_camel_leaves(motion: Motion, slab: Slab, kneels: Bool) {
+  claim motion.leaving().drop(slab, kneels) >= motion.drop(slab, kneels)
+}

@@ -38,6 +38,10 @@ pub proof fn higher_rungs_sound_higher(scale: Scale, low: Rung, high: Rung) {
   claim if low < high { scale.semitones(low) < scale.semitones(high) }
 }
 
+pub proof fn ten_rungs_are_two_octaves(scale: Scale, low: Rung, high: Rung) {
+  claim if high == low + 10 { scale.semitones(high) == scale.semitones(low) + 24 }
+}
+
 // No two notes are a semitone or a tritone apart, in any octave, so any of them can sound together.
 pub proof fn no_two_notes_clash(scale: Scale, one: Rung, other: Rung) {
   claim (scale.semitones(one) - scale.semitones(other)).floor_mod(12) is not (1 | 6 | 11)

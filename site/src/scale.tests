@@ -14,3 +14,8 @@ test "every scale is tuned to concert A" (scale: Scale) {
   expect scale.frequency(13).is_near(440.0, 0.01)
   expect scale.frequency(3).is_near(110.0, 0.01)
 }
+
+test "every note is in equal temperament" (scale: Scale, rung: Rung) {
+  from_concert_a = F64(scale.semitones(rung) - 31)
+  expect (12.0 * (scale.frequency(rung) / 440.0).log2()).is_near(from_concert_a, 0.001)
+}
