@@ -102,6 +102,22 @@ test("a hum in Dusk, echo and all, has stopped when one in Noon begins", async (
   assertBetween(0, strength(both, hertz("F3"), 6.7, 7.7), 3e-4, "What's left of F3")
 })
 
+test("damping takes a fiftieth of a second, and spares the notes that follow", async () => {
+  const { both } = await record(chromium, "dusk-100-10-408-1-0-0-0-0-0", 3, async person => {
+    await person.click("Play")
+    await person.wait(0.4)
+    await person.chooseScale("noon")
+    await person.wait(1.5)
+  })
+
+  const [first, second, third] = strikeTimes(both)
+  assertPitch(both, "C6", first, first + 0.2)
+  assertPitch(both, "C6", second - 0.15, second - 0.02)
+  assertBetween(0, strength(both, hertz("C6"), second + 0.02, second + 0.06), 1e-3, "The old note")
+  assertPitch(both, "B4", third, third + 0.3)
+  assertPitch(both, "D5", third, third + 0.3)
+})
+
 test("the notes that were missed during a phone call don't all sound after it", async () => {
   const { both } = await record(chromium, "dusk-100-0-4-4-4-0-0-1-0", 4, async person => {
     await person.click("Play")

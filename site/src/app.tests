@@ -1,6 +1,6 @@
 import test_tabs { BrowserTab, css, open_tab, role, wait }
 import ./air { Sound }
-import ./helpers { FakeSpeaker, has_slab_at, note_names, slab_count, sounds }
+import ./helpers { FakeSpeaker, has_slab_at, note_names, opacity, slab_count, sounds }
 
 with test_tabs, Speaker = FakeSpeaker {}
 
@@ -20,6 +20,7 @@ test "the page opens on its headline and its picture" {
   expect tab.texts(css("h1")) == ["Setting Down the Salt"]
   expect tab.is_visible(role(:img, "A salt caravan on the sand outside Timbuktu"))
   expect tab.count(css(".camel")) == 8
+  expect tab.has_text(css("article"), "They are not the traditional music")
 }
 
 test "a click hangs a slab, and another takes it off" {
@@ -166,6 +167,10 @@ test "the caravan arrives, leaves a slow, low ghost, and comes back as it was lo
   expect tab.count(css(".camel[transform='translate(1792 416)']")) == 1
   expect tab.count(css("section[style='opacity: 0;']")) == 4
   expect tab.attribute(css(".landscape"), "style") == "opacity: 0.28;"
+  for faded in ["h1", ".folio", ".deck", ".settings", "footer"] { expect opacity(tab, faded) < 0.2 }
+
+  // The way back doesn't fade with the rest.
+  expect tab.count(css(".arrive:not([style*=opacity], [style*=opacity] *)")) == 1
 
   tab.click("Call the caravan back")
   expect caption(tab) == "Called back. The caravan is returning as you loaded it."
@@ -188,4 +193,11 @@ test "an arrival can be paused in mid-air, and called off from there" {
   tab.click("Call the caravan back")
   wait(3s)
   expect has_slab_at(tab, 1424, 236) and tab.is_visible("Play")
+}
+
+test "letting the caravan arrive starts a light that was paused" {
+  tab = open_tab("/")
+  for button in ["Play", "Pause", "Let the caravan arrive"] { tab.click(button) }
+  wait(300ms)
+  expect note_names(sounds()) == "D5 A5"
 }

@@ -59,7 +59,13 @@ pub fn Caravan.note(self, slab: Slab) -> Note {
 }
 
 pub fn Caravan.is_arriving(self) -> Bool { @arrival is not none }
-pub fn Caravan.has_arrived(self) -> Bool { @is_arriving() and @motions.all(it => it == gone) }
+
+pub fn Caravan.has_arrived(self) -> Bool {
+  claim result
+    == (@arrival is not none and every camel: Camel { @motions[camel].steps_to_leave() == 0 })
+
+  @is_arriving() and @motions.all(it => it == gone)
+}
 
 // The leader, on the right, is sent first, and one more camel follows on each pass.
 pub fn Caravan.sent_count(self) -> Int { (@arrival else return 0) / pass_width + 1 }

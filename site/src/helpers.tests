@@ -27,3 +27,10 @@ pub fn slab_count(tab: BrowserTab) -> Int { tab.count(css(".slab")) }
 pub fn has_slab_at(tab: BrowserTab, x: Int, y: Int) -> Bool {
   tab.count(css(".slab[transform='translate({x} {y})']")) == 1
 }
+
+// An element's own opacity, from its attribute or else its style.
+pub fn opacity(tab: BrowserTab, selector: Str) -> F64 {
+  style = tab.attribute(css(selector), "style") else ""
+  written = tab.attribute(css(selector), "opacity") else style.cut_text("opacity: ").1 else "1"
+  written.cut(';').0.to_float() else panic("an opacity is a number")
+}
