@@ -95,7 +95,7 @@ pub fn Caravan.step_seconds(self) -> F64 { 60.0 / @beats_a_minute() / F64(layout
 // Lets one step of time pass, and returns the notes of the slabs that the light has reached.
 pub fn Caravan.advance(edit self) -> List<Note> {
   claim identical(@tune, old @tune)
-  claim @light == (old @light + 1) % pass_width
+  claim @light == (old @light + 1) % pass_width and @light_x() == left_margin + @light
   claim @is_arriving() == old @is_arriving()
   claim 0 <= @sent_count() - old @sent_count() <= 1
   claim if old @arrival is some(time) { @arrival == min(time + 1, 7 * pass_width) }
