@@ -11,6 +11,7 @@ There are also three scales, a tempo, random loads, Undo, and a link to share. T
 
     stet run --watch    # serves it at http://127.0.0.1:8080
     stet test           # needs Node 22.15 or later, and Chromium
+    stet test --scripts # also listens to the built page
     stet prove
     stet release        # writes the site to site/dist
 
@@ -20,33 +21,40 @@ It's written in Stet, whose pages are experimental. This one has only been tried
 
 | Rule | Proved | Only tested |
 |-|-|-|
-| What you see is what sounds. | At each step, every slab under the light gives a note, and no other does. That note is the nearest to the slab's height, even in mid-air, so a higher slab never gives a lower note. | That each sounds just once a pass, and that the page draws the slab and the light in those places, makes the slab glow, and sends that pitch to the speaker. |
-| Every slab keeps its beat. | A slab sounds at one place, within its own camel's beat, whatever that camel is doing. The light skips no place. | The timing in seconds, and the slowing to half the tempo. |
-| Any arrangement is in tune. | No two notes of a scale are a semitone or a tritone apart, in any octave. | Turning a note into hertz, and into samples. |
+| What you see is what sounds. | At each step, every slab under the light gives one note, and no other slab does. That note is the nearest to the slab's height, even in mid-air, so a higher slab never gives a lower note. Striking a note marks its slab as glowing, and gives the speaker one sound, with that note's pitch and voice. | That the page strikes each of those notes, draws the slab, its glow and the light in those places, and fades the glow with the sound. |
+| Every slab keeps its beat. | A slab sounds at one place, within its own camel's beat, whatever that camel is doing. The beats are even, and a front slab is a third of a beat late. The light skips no place, and no edit of the tune moves it. | The timing in seconds, and the slowing to half the tempo. |
+| Any arrangement is in tune. | Every note, a hum too, is in the scale that's chosen. No two notes of a scale are a semitone or a tritone apart, in any octave. The speaker is told to damp the earlier notes just when one is in a different scale from the last, so no two undamped notes are that far apart either. | Turning a note into hertz, and into samples. That the speaker does damp them, which takes a fiftieth of a second, so two scales can overlap for that long. |
 | A camel kneels front first. | Its front slabs lead for the first half of the way. No slab rises as it goes down, and each ends four notes lower. | The drawing of its body and legs. |
-| The ghost is your melody. | Once its camel is unloaded, a slab hums exactly two octaves below the note that it was loaded to play. | That one more camel is unloaded on each pass, and that the page empties. |
-| You can always call it back as you loaded it. | Arriving, calling back and the passing of time never change the tune. From anywhere, each step of the light after a call back brings a camel nearer to its place and posture, until it's there. | That it takes at most one pass, that it works while paused too, and that the buttons do this. |
+| The ghost is your melody. | The leader sets off at once, and one more camel on each pass. Each is unloaded in less than a pass, and its slabs only sink. A slab then hums exactly two octaves below the note that it was loaded to play. Hanging a slab, kneeling a camel or setting the scale or the tempo never ends or hurries the arrival. | That the page empties. |
+| You can always call it back as you loaded it. | Arriving, calling back and the passing of time never change the tune, and each of those four edits changes only its own part of it. From anywhere, a camel that's called back is in its place and posture in less than a pass, even while the light is paused. | That the buttons do this, and that a change during the arrival is kept and can be undone. |
 
-The compiler checks that only one function, which also lights the slab, can play a sound. Links, the kept tune, Undo, the keyboard and the phone's layout are only tested. Tests run the Web Audio code in speaker.stet but can't hear it. Its timing and loudness were measured once in Chromium, and nobody has yet judged it by ear.
+**Where the proofs stop.** They cover the rules' files, and `strike` in session.stet. They don't cover the rest of that file, which decides when to call the rules, nor any view, nor speaker.stet. A link starts a new caravan, so it does move the light and end an arrival. Nothing is proved about panics: an index or a sum that the compiler can't show to be safe is checked at run time.
+
+The compiler checks that only `strike` can play a sound or start a glow, and that only speaker.stet can use the browser's audio.
+
+Links, the kept tune, Undo, the keyboard and the phone's layout are only tested. session.tests compares the first three with a plain model, on random steps.
+
+test/listen.mjs records the built page through Chromium's Web Audio, and measures its pitch, timing, panning, echo, damping and loudness. It supplies the clock and the frames itself, and only pretends to take a phone call, so it doesn't try a real device. Nobody has yet judged the sound by ear.
 
 ## What the brief left open
 
 - The light waits for a first touch, since a browser would keep it silent until then. It also waits while the tab is hidden. A note that has begun still rings out.
 - Notes of two scales can clash, so the first note of a new scale damps whatever is still sounding, echo and all. Nothing else cuts a note short.
+- If the browser suspends the sound, as for a phone call, the light goes on and its notes are dropped. Pause and then Play asks for the sound back.
 - A slab that's hung while the light is still is knocked once, and glows, so that you can hear it.
 - The leader, on the right, leaves first, so the first beat is the last to sink. Pause holds the arrival too.
 - During the arrival you can still load the camels that are waiting, and that counts as how you loaded them. Slabs on the sand can't be touched, and New load, Clear and Undo wait for the call back.
 - The slabs of a camel that you left kneeling lie lower on the sand, so the ghost keeps the melody's shape.
-- The browser keeps one tune, the last that was changed in any tab. Opening a link doesn't replace it until you change something, and Undo goes back to it.
+- The browser keeps one tune, the last that was changed in any tab. Opening a link doesn't replace it until you change something, and Undo goes back to it, even after several links.
 - On a phone the picture slides sideways, and a strip under it shows every slab.
 
 ## The code
 
-It's all in site/src.
+It's all in site/src, apart from the listening script in test.
 
 | For | Files |
 |-|-|
-| The rules | caravan (start here), motion, layout, tune, scale |
+| The rules | caravan (start here), air, motion, layout, tune, scale |
 | Other plain functions | anatomy, timbre, timing, waybill, loads, caption, cursor |
 | State and the browser | session, speaker, keeping |
 | Views | app, photograph, landscape, camels, salt, handles, overview, controls, story, keys |
