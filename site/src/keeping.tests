@@ -59,3 +59,26 @@ test "full storage is reported once, and the page plays on" {
   tab.click("Camel 1, rear slab 3")
   expect slab_count(tab) == 16 and tab.count(css(".toast"), showing: "won’t keep") == 1
 }
+
+test "touching a friend's tune doesn't lose your own, whether or not you undo the touch" {
+  tab = open_tab("/")
+  tab.click("Camel 1, rear slab 2")
+  tab.visit(friends_link)
+  tab.click("Camel 2, kneel")
+  if each(false, true) { tab.click("Undo") }
+  tab.reload()
+  tab.click("15 slabs in Dusk at 100")
+  expect slab_count(tab) == 15 and has_slab_at(tab, 80, 262)
+}
+
+test "a touch or an Undo in an old tab doesn't lose what you've made in another" {
+  old_tab = open_tab("/")
+  old_tab.click("Camel 2, kneel")
+  tab = open_tab("/")
+  tab.click("Camel 1, rear slab 2")
+  tab.close()
+  old_tab.click(each("Camel 3, kneel", "Undo"))
+  old_tab.reload()
+  old_tab.click("15 slabs in Dusk at 100")
+  expect slab_count(old_tab) == 15 and has_slab_at(old_tab, 80, 262)
+}
