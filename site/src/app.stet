@@ -1,6 +1,7 @@
 import widgets/toasts
 import ./air { Air }
 import ./controls { Controls }
+import ./keeping
 import ./keys
 import ./photograph { Photograph }
 import ./session
@@ -12,6 +13,9 @@ with Speaker = WebSpeaker {}
 // Nothing on the page plays a sound or makes a glow except by striking a slab.
 claim never uses Speaker.play except [session.strike]
 claim never uses Air.strike except [session.strike]
+
+// Nothing is saved except by way of the shelf.
+claim never uses Storage.set except [keeping.keep]
 
 view Page() {
   <main class="light" on.keydown={keys.press(event)}>

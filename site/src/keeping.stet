@@ -3,6 +3,7 @@ import browser
 import router
 import widgets/toasts
 import ./loads
+import ./shelf { shelve }
 import ./tune { Tune }
 import ./waybill
 
@@ -15,7 +16,8 @@ pub fn kept_tune() -> Tune {
 pub fn keep(tune: Tune) {
   // A link to the tune as it was would otherwise replace it at the next reload.
   if not router.fragment().is_empty() { router.replace("#") }
-  if Storage.set(:local, "tune", waybill.write(tune)) or @has_warned { return }
+  shelved = shelve([Storage.get(:local, "tune") else ""], waybill.write(tune), none)
+  if Storage.set(:local, "tune", shelved[0]) or @has_warned { return }
   @has_warned = true
   toasts.show("This browser won’t keep your tune. Copy its link to save it.", kind: :warning)
 }
