@@ -27,12 +27,13 @@ It's written in Stet, whose pages are experimental. This one has only been tried
 | A camel kneels front first. | Its front slabs lead for the first half of the way. No slab rises as it goes down, and each ends four notes lower. | The drawing of its body and legs. |
 | The ghost is your melody. | The leader sets off at once, and one more camel on each pass. Each is unloaded in less than a pass, and its slabs only sink. A slab then hums exactly two octaves below the note that it was loaded to play. Hanging a slab, kneeling a camel or setting the scale or the tempo never ends or hurries the arrival. | That the page empties. |
 | You can always call it back as you loaded it. | Arriving, calling back and the passing of time never change the tune, and each of those four edits changes only its own part of it. From anywhere, a camel that's called back is in its place and posture in less than a pass, even while the light is paused. | That the buttons do this, and that a change during the arrival is kept and can be undone. |
+| One tune never replaces another. | Putting a tune on the shelf of kept tunes takes off only the one that it's said to have been made from. | That the page names the right one, saves the shelf, and offers what's on it. Two tabs that save within a few milliseconds can still lose one of the saves. |
 
 **Where the proofs stop.** They cover the rules' files, and `strike` in session.stet. They don't cover the rest of that file, which decides when to call the rules, nor any view, nor speaker.stet. A link starts a new caravan, so it does move the light and end an arrival. Nothing is proved about panics: an index or a sum that the compiler can't show to be safe is checked at run time.
 
-The compiler checks that only `strike` can play a sound or start a glow, and that only speaker.stet can use the browser's audio.
+The compiler checks that only `strike` can play a sound or start a glow, that only `keep` can save a tune, and that only speaker.stet can use the browser's audio.
 
-Links, the kept tune, Undo, the keyboard and the phone's layout are only tested. session.tests compares the first three with a plain model, on random steps.
+Links, the kept tunes, Undo, the keyboard and the phone's layout are only tested. session.tests compares the first three with a plain model, on random steps.
 
 test/listen.mjs records the built page through Chromium's Web Audio, and measures its pitch, timing, panning, echo, damping and loudness. It supplies the clock and the frames itself, and only pretends to take a phone call, so it doesn't try a real device. Nobody has yet judged the sound by ear.
 
@@ -45,7 +46,9 @@ test/listen.mjs records the built page through Chromium's Web Audio, and measure
 - The leader, on the right, leaves first, so the first beat is the last to sink. Pause holds the arrival too.
 - During the arrival you can still load the camels that are waiting, and that counts as how you loaded them. Slabs on the sand can't be touched, and New load, Clear and Undo wait for the call back.
 - The slabs of a camel that you left kneeling lie lower on the sand, so the ghost keeps the melody's shape.
-- The browser keeps one tune, the last that was changed in any tab. Opening a link doesn't replace it until you change something, and Undo goes back to it, even after several links.
+- The page opens on the tune that was last changed, in any tab. A change replaces only the tune that it was made to. So if you change a friend's tune, or work in two tabs, the rest are listed under the controls as your other tunes. To be rid of one, open it and Clear it.
+- A linked tune isn't kept until you change it. Undo goes back to your own, even after several links.
+- New load and Clear are changes too, and Undo can only take them back until the page is closed or reloaded.
 - On a phone the picture slides sideways, and a strip under it shows every slab.
 
 ## The code
@@ -54,7 +57,7 @@ It's all in site/src, apart from the listening script in test.
 
 | For | Files |
 |-|-|
-| The rules | caravan (start here), air, motion, layout, tune, scale |
+| The rules | caravan (start here), air, motion, layout, tune, scale, shelf |
 | Other plain functions | anatomy, timbre, timing, waybill, loads, caption, cursor |
 | State and the browser | session, speaker, keeping |
 | Views | app, photograph, landscape, camels, salt, handles, overview, controls, story, keys |

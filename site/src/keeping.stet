@@ -1,11 +1,15 @@
-// Keeps a tune between visits, and passes one on in a link.
+// Keeps tunes between visits, and passes one on in a link.
 import browser
 import router
+import storage
 import widgets/toasts
 import ./loads
 import ./shelf { shelve }
 import ./tune { Tune }
 import ./waybill
+
+pub var shelved = read_shelf()
+live _other_tabs = storage.watch("tune", on.outside_change: @shelved = read_shelf())
 
 var has_warned = false
 
@@ -13,11 +17,21 @@ pub fn kept_tune() -> Tune {
   waybill.parse(Storage.get(:local, "tune") else "") else loads.opening_tune()
 }
 
-pub fn keep(tune: Tune) {
+// "tunes" is the whole shelf. "tune" is the latest, which is all that an older page reads or
+// writes.
+fn read_shelf() -> List<Text> {
+  all: List<Text> = (Storage.get(:local, "tunes") else "").words().map(word => copy word)
+  shelve(all, Storage.get(:local, "tune") else return all, none)
+}
+
+// `made_from` is the tune that was changed to get this one. No other is taken off the shelf.
+pub fn keep(tune: Tune, made_from: Tune?) {
   // A link to the tune as it was would otherwise replace it at the next reload.
   if not router.fragment().is_empty() { router.replace("#") }
-  shelved = shelve([Storage.get(:local, "tune") else ""], waybill.write(tune), none)
-  if Storage.set(:local, "tune", shelved[0]) or @has_warned { return }
+  all = shelve(read_shelf(), waybill.write(tune), made_from.map(waybill.write))
+  is_kept = Storage.set(:local, "tunes", all.join(" ")) and Storage.set(:local, "tune", all[0])
+  @shelved = read_shelf()
+  if is_kept or @has_warned { return }
   @has_warned = true
   toasts.show("This browser won’t keep your tune. Copy its link to save it.", kind: :warning)
 }

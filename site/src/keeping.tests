@@ -82,3 +82,25 @@ test "a touch or an Undo in an old tab doesn't lose what you've made in another"
   old_tab.click("15 slabs in Dusk at 100")
   expect slab_count(old_tab) == 15 and has_slab_at(old_tab, 80, 262)
 }
+
+test "a tune that an older page kept goes on the shelf, and listening to it leaves it there" {
+  tab = open_blank_tab()
+  tab.store(:local, "tune", "noon-90-7-0-0-0-0-0-0-0")
+  tab.visit(friends_link)
+  tab.click("Camel 2, kneel")
+  tab.click("3 slabs in Noon at 90")
+  expect tab.texts(css(".others a")) == ["2 slabs in Haze at 80"]
+  tab.click("Undo")
+  expect open_tab("/").texts(css(".others a")) == ["3 slabs in Noon at 90"]
+}
+
+test "two tabs that take turns each keep one tune, and offer the other's" {
+  (one, other) = (open_tab("/"), open_tab("/"))
+  for peg in 1..=3 {
+    one.click("Camel 1, front slab {peg}")
+    other.type("Tempo", "{100 + peg}")
+  }
+
+  expect one.texts(css(".others a")) == ["14 slabs in Dusk at 103"]
+  expect other.texts(css(".others a")) == ["17 slabs in Dusk at 100"]
+}

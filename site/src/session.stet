@@ -15,6 +15,7 @@ import ./waybill
 type Light = waiting | moving | held
 
 type ChangeKind = single | slide | link
+data Change { before: Tune, kind: ChangeKind }
 
 // A hidden tab gets no frames, so a longer gap than this many seconds counts as a pause.
 const longest_frame = 0.25
@@ -25,7 +26,7 @@ pub var is_mute = false
 var light = Light.waiting
 pub live is_playing = @light == :moving
 
-var history = undo.History<Tune>.new()
+var history = undo.History<Change>.new()
 var last_change = ChangeKind.single
 pub live can_undo = @history.can_undo() and not @caravan.is_arriving()
 
@@ -115,26 +116,29 @@ fn change(make_change: pure fn(edit Caravan), kind: ChangeKind = :single) {
   make_change(edit @caravan)
   if @caravan.tune == before { return }
   record(before, kind)
-  keeping.keep(@caravan.tune)
+  keeping.keep(@caravan.tune, before)
 }
 
 // A slider sends many changes in a row, and Undo takes those back together. It does the same for
 // links, or it would stop at one that was only listened to, and keep that over the person's own.
 fn record(before: Tune, kind: ChangeKind) {
-  if kind == :single or kind != @last_change { @history.record(before) }
+  if kind == :single or kind != @last_change { @history.record(Change { before, kind }) }
   @last_change = kind
 }
 
 pub fn undo_change() {
   if not @can_undo { return }
-  var tune = copy @caravan.tune
-  @history.undo(edit tune)
-  @caravan.reload(tune)
+  shown = copy @caravan.tune
+  var undone = Change { before: shown, kind: :single }
+  @history.undo(edit undone)
+  @caravan.reload(undone.before)
   @last_change = :single
-  keeping.keep(@caravan.tune)
+
+  // Leaving a linked tune is no change to it, so if it's on the shelf, it stays there.
+  keeping.keep(@caravan.tune, if undone.kind == :link { none } else { shown })
 }
 
-// A linked tune isn't kept until it's changed, so listening to it doesn't lose the person's own.
+// A linked tune isn't kept until it's changed.
 task open_link {
   restart on router.fragment()
 

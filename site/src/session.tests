@@ -1,5 +1,5 @@
 // Compares the page with a plain model of what README.md says about edits, Undo, links and the kept
-// tune. The model shares no code with the page.
+// tunes. The model shares no code with the page.
 import test_tabs { BrowserTab, css, open_tab }
 import ./helpers { FakeSpeaker, slab_count }
 
@@ -24,6 +24,12 @@ fn Load.spelled(self) -> Text {
   "{@scale.lower_ascii()}-{@tempo}-{@camels.map(bits => bits.hex(1)).join("-")}"
 }
 
+fn Load.slab_count(self) -> Int { @camels.sum(bits => Int((bits & 0x3ff).count_ones())) }
+
+fn Load.title(self) -> Text {
+  "{@slab_count().with_noun("slab", "slabs")} in {@scale} at {@tempo}"
+}
+
 fn label(camel: Int, button: Button) -> Text {
   if button == 10 { return "Camel {camel + 1}, kneel" }
   "Camel {camel + 1}, {if button < 5 { "rear" } else { "front" }} slab {button % 5 + 1}"
@@ -44,24 +50,33 @@ type Step =
   | copy_link
   | open(LinkNumber)
   | reload
+  | slide_in_another_tab(Tempo)
+
+data Earlier { load: Load, was_left_for_a_link: Bool = false }
 
 data Model {
   shown: Load = opening,
-  kept: Load? = none,
+  kept: List<Load> = [],
   in_address: Load? = none,
-  earlier: List<Load> = [],
+  earlier: List<Earlier> = [],
   is_arriving: Bool = false,
   is_sliding: Bool = false,
   is_listening: Bool = false,
 }
 
-fn Model.keep(edit self, load: Load) {
-  self = Model { shown: load, kept: load, earlier: @earlier, is_arriving: @is_arriving }
+fn Model.store(edit self, load: Load, in_place_of: Load?) {
+  @kept.retain(other => other != load and other != in_place_of)
+  @kept.insert(0, load)
+}
+
+fn Model.keep(edit self, load: Load, leaves_a_link: Bool = false) {
+  @store(load, if leaves_a_link { none } else { copy @shown })
+  self = Model { shown: load, kept: @kept, earlier: @earlier, is_arriving: @is_arriving }
 }
 
 fn Model.change(edit self, load: Load, is_slide: Bool = false) {
   if load == @shown { return }
-  if not (is_slide and @is_sliding) { @earlier.push(@shown) }
+  if not (is_slide and @is_sliding) { @earlier.push(Earlier { load: @shown }) }
   @keep(load)
   @is_sliding = is_slide
 }
@@ -69,7 +84,10 @@ fn Model.change(edit self, load: Load, is_slide: Bool = false) {
 fn Model.open(edit self, link: Load) {
   @in_address = link
   if link == @shown { return }
-  if not @is_listening { @earlier.push(@shown) }
+  if not @is_listening {
+    @earlier.push(Earlier { load: @shown, was_left_for_a_link: true })
+  }
+
   self = Model { shown: link, kept: @kept, in_address: link, earlier: @earlier, is_listening: true }
 }
 
@@ -83,15 +101,21 @@ fn Model.follow(edit self, step: Step) {
     :choose(scale) => @change(Load { ..@shown, scale: scale.label })
     :slide(tempo) => @change(Load { ..@shown, tempo }, is_slide: true)
     :clear => if not @is_arriving { @change(Load { ..@shown, camels: [0; 8] }) }
-    :undo => if not @is_arriving and @earlier.pop() is some(load) { @keep(load) }
+    :undo => if not @is_arriving and @earlier.pop() is some(last) {
+      @keep(last.load, leaves_a_link: last.was_left_for_a_link)
+    }
     :arrive_or_call_back => @is_arriving = not @is_arriving
     :play_or_pause => {}
     :copy_link => @in_address = @shown
     :open(number) => @open(links[number])
     :reload => {
       address = copy @in_address
-      self = Model { shown: @kept else opening, kept: @kept }
+      self = Model { shown: @kept.first() else opening, kept: @kept }
       if address is some(link) { @open(link) }
+    }
+    :slide_in_another_tab(tempo) => {
+      latest = copy (@kept.first() else opening)
+      if tempo != latest.tempo { @store(Load { ..latest, tempo }, latest) }
     }
   }
 }
@@ -108,6 +132,11 @@ fn take_step(tab: BrowserTab, step: Step) {
     :copy_link => tab.click("Copy link")
     :open(number) => tab.visit("/#{links[number].spelled()}")
     :reload => tab.reload()
+    :slide_in_another_tab(tempo) => {
+      other = open_tab("/")
+      other.type("Tempo", "{tempo}")
+      other.close()
+    }
   }
 }
 
@@ -118,12 +147,15 @@ fn expect_agreement(steps: [Step]) {
   for step in steps {
     take_step(tab, step)
     model.follow(step)
-    expect tab.stored(:local, "tune") == model.kept.map(load => load.spelled())
+    expect tab.stored(:local, "tune") == model.kept.first().map(load => load.spelled())
+    others = model.kept.filter(load => load != model.shown and load.camels != [0; 8])
+    offered: List<Text> = if model.is_arriving { [] } else { others.map(load => load.title()) }
+    expect tab.texts(css(".others a")) == offered
     expect tab.has_text(css(".arrive"), "Call the caravan back") == model.is_arriving
     expect tab.is_disabled("Undo") == (model.is_arriving or model.earlier.is_empty())
     expect tab.value("Scale") == model.shown.scale.lower_ascii()
     expect tab.value("Tempo") == "{model.shown.tempo}"
-    expect slab_count(tab) == model.shown.camels.sum(bits => Int((bits & 0x3ff).count_ones()))
+    expect slab_count(tab) == model.shown.slab_count()
   }
 
   tab.click("Copy link")

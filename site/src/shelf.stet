@@ -10,5 +10,5 @@ pub fn shelve(shelf: [Text], tune: Text, made_from: Text?) -> List<Text> {
   // Its earlier versions don't pile up.
   claim every other in result[1..] { shelf.has(other) and other != tune and other != made_from }
 
-  [tune]
+  [tune] + shelf.filter(kept => kept != tune and kept != made_from)
 }
