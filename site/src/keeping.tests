@@ -104,3 +104,11 @@ test "two tabs that take turns each keep one tune, and offer the other's" {
   expect one.texts(css(".others a")) == ["14 slabs in Dusk at 103"]
   expect other.texts(css(".others a")) == ["17 slabs in Dusk at 100"]
 }
+
+test "Back from a friend's link shows your own tune" {
+  tab = open_tab("/")
+  tab.click("Camel 1, rear slab 2")
+  tab.visit(friends_link)
+  tab.back()
+  expect slab_count(tab) == 15
+}
