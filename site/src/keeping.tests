@@ -112,3 +112,19 @@ test "Back from a friend's link shows your own tune" {
   tab.back()
   expect slab_count(tab) == 15
 }
+
+test "however you move among links, a tab shows what a fresh one at its address would" {
+  tab = open_tab("/")
+  tab.type("Tempo", "70")
+  for link in [friends_link, "/#noon-90-7-0-0-0-0-0-0-0"] { tab.visit(link) }
+
+  // Each round starts from the middle one of the three addresses.
+  tab.back()
+  for _ in 0..2 {
+    goes_back = each(true, false)
+    for is_back in [goes_back, not goes_back] {
+      if is_back { tab.back() } else { tab.forward() }
+      expect tab.value("Tempo") == open_tab(tab.address()).value("Tempo")
+    }
+  }
+}
