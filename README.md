@@ -47,7 +47,7 @@ test/listen.mjs records the built page through Chromium's Web Audio, and measure
 - During the arrival you can still load the camels that are waiting, and that counts as how you loaded them. Slabs on the sand can't be touched, and New load, Clear and Undo wait for the call back.
 - The slabs of a camel that you left kneeling lie lower on the sand, so the ghost keeps the melody's shape.
 - The page opens on the tune that was last changed, in any tab. A change replaces only the tune that it was made to. So if you change a friend's tune, or work in two tabs, the rest are listed under the controls as your other tunes. To be rid of one, open it and Clear it.
-- A linked tune isn't kept until you change it. Undo goes back to your own, even after several links.
+- A linked tune isn't kept until you change it. Back returns to your own, and so does one Undo, even after several links.
 - New load and Clear are changes too, and Undo can only take them back until the page is closed or reloaded.
 - On a phone the picture slides sideways, and a strip under it shows every slab.
 

@@ -142,12 +142,21 @@ pub fn undo_change() {
 task open_link {
   restart on router.fragment()
 
-  if router.fragment().is_empty() { return }
+  if router.fragment().is_empty() {
+    // A change empties the address too, but straight after a link, it was Back that did.
+    if @last_change == :link { listen_to(keeping.kept_tune()) }
+    return
+  }
+
   linked = waybill.parse(router.fragment()) else return toasts.show(
     "That link has no tune in it. It may have been cut short.",
     kind: :warning,
   )
 
+  listen_to(linked)
+}
+
+fn listen_to(linked: Tune) {
   if linked == @caravan.tune { return }
   record(@caravan.tune, :link)
   @caravan = Caravan(linked)
