@@ -124,6 +124,7 @@ test("the notes that were missed during a phone call don't all sound after it", 
     await person.wait(0.3)
     person.takePhoneCall()
     await person.wait(2.4)
+    person.hangUp()
     await person.click("Pause")
     await person.click("Play")
     await person.wait(1.5)
@@ -142,9 +143,34 @@ test("a slab that's hung while paused is heard, even after a phone call", async 
     await person.click("Pause")
     person.takePhoneCall()
     await person.wait(1)
+    person.hangUp()
     await person.click("Camel 8, rear slab 1")
     await person.wait(1)
   })
 
   assertPitch(both, "D5", 0.35, 0.6)
+})
+
+test("no slab glows in the silence of a phone call", async () => {
+  await record(chromium, "dusk-100-0-4-4-4-0-0-0-0", 1, async person => {
+    await person.click("Play")
+    await person.wait(0.3)
+    person.takePhoneCall()
+    await person.wait(2)
+    person.seeNoGlow()
+  })
+})
+
+test("asking for sound during a phone call doesn't save up its notes", async () => {
+  const { both } = await record(chromium, "dusk-100-0-4-4-4-4-4-4-0", 3, async person => {
+    await person.click("Play")
+    await person.wait(0.3)
+    person.takePhoneCall()
+    await person.click("Let the caravan arrive")
+    await person.wait(3.5)
+    person.hangUp()
+    await person.wait(1)
+  })
+
+  assertBetween(0.2, peak(both, 0, 1.2), 0.75, "The peak, which should be one slab's,")
 })

@@ -6,10 +6,12 @@ function openStudio(rate, tapeSeconds) {
   const rollTape = tape.resume.bind(tape)
   let rendering
 
-  // As in a browser, the audio's clock stands still until the page resumes it.
-  let state = "suspended"
+  // As in a browser, the audio's clock stands still until the page resumes it, and a request
+  // to resume that can't be granted yet is left waiting.
+  let state = "suspended", phoneCall
   Object.defineProperty(tape, "state", { get: () => state })
   tape.resume = async () => {
+    if (phoneCall) await phoneCall.promise
     await nextTask()
     state = "running"
   }
@@ -61,7 +63,16 @@ function openStudio(rate, tapeSeconds) {
       await nextTask()
     },
 
-    takePhoneCall() { state = "suspended" },
+    takePhoneCall() {
+      state = "suspended"
+      phoneCall = Promise.withResolvers()
+    },
+
+    hangUp() { phoneCall.resolve() },
+
+    seeNoGlow() {
+      if (document.querySelector(".glow")) throw new Error("A slab is glowing.")
+    },
   }
 
   // Does what `perform` says, and gives the left and right channels.
