@@ -6,6 +6,7 @@ pub data FakeSpeaker { can_sound: Bool = true }
 
 pub FakeSpeaker is Speaker {
   fn wake(self) -> Bool { @can_sound }
+  fn is_running(self) -> Bool { @can_sound }
   fn play(self, _sound: Sound) {}
 }
 

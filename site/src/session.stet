@@ -65,6 +65,9 @@ pub fn strike(note: Note) {
   claim before Speaker.play(sound) { last Air.strike returned made and identical(made, sound) }
   claim Air.strike.calls.size == 1 and Speaker.play.calls.size == 1
 
+  // Otherwise the slab would glow in silence, and its note would wait for the audio to start again.
+  claim before Air.strike(_, _, _) { last Speaker.is_running returned true }
+
   Speaker.play(@air.strike(note, @step_time))
 }
 

@@ -8,6 +8,9 @@ import ./timing { Timing }
 pub port Speaker {
   // A browser only allows this after a click or a key press. It's false if there can be no sound.
   wake() -> Bool
+
+  // It's false until a while after `wake`, and whenever the browser suspends the audio.
+  is_running() -> Bool
   play(sound: Sound)
 }
 
@@ -15,6 +18,7 @@ pub data WebSpeaker {}
 
 pub WebSpeaker is Speaker {
   fn wake(self) -> Bool { wake_audio() }
+  fn is_running(self) -> Bool { is_audio_running() }
   fn play(self, sound: Sound) { start(sound) }
 }
 
@@ -34,6 +38,8 @@ fn wake_audio() -> Bool {
   resume((@output else return false).context)
   true
 }
+
+fn is_audio_running() -> Bool { (@output else return false).context.state == :running }
 
 // A phone suspends the audio for a call, and doesn't always start it again.
 action resume(context: AudioContext) {
