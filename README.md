@@ -21,7 +21,7 @@ It's written in Stet, whose pages are experimental. This one has only been tried
 
 | Rule | Proved | Only tested |
 |-|-|-|
-| What you see is what sounds. | At each step, every slab under the light gives one note, and no other slab does. That note is the nearest to the slab's height, even in mid-air, so a higher slab never gives a lower note. Striking a note marks its slab as glowing, and gives the speaker one sound, with that note's pitch and voice. | That the page strikes each of those notes, draws the slab, its glow and the light in those places, and fades the glow with the sound. |
+| What you see is what sounds. | At each step, every slab under the light gives one note, and no other slab does. That note is the nearest to the slab's height, even in mid-air, so a higher slab never gives a lower note. Striking a note marks its slab as glowing, and gives the speaker one sound, with that note's pitch and voice. If the speaker says that it isn't running, it does neither. | That the page strikes each of those notes, draws the slab, its glow and the light in those places, and fades the glow with the sound. |
 | Every slab keeps its beat. | A slab sounds at one place, within its own camel's beat, whatever that camel is doing. The beats are even, and a front slab is a third of a beat late. The light skips no place, and no edit of the tune moves it. | The timing in seconds, and the slowing to half the tempo. |
 | Any arrangement is in tune. | Every note, a hum too, is in the scale that's chosen. No two notes of a scale are a semitone or a tritone apart, in any octave. The speaker is told to damp the earlier notes just when one is in a different scale from the last, so no two undamped notes are that far apart either. | Turning a note into hertz, and into samples. That the speaker does damp them, which takes a fiftieth of a second, so two scales can overlap for that long. |
 | A camel kneels front first. | Its front slabs lead for the first half of the way. No slab rises as it goes down, and each ends four notes lower. | The drawing of its body and legs. |
@@ -41,7 +41,7 @@ test/listen.mjs records the built page through Chromium's Web Audio, and measure
 
 - The light waits for a first touch, since a browser would keep it silent until then. It also waits while the tab is hidden. A note that has begun still rings out.
 - Notes of two scales can clash, so the first note of a new scale damps whatever is still sounding, echo and all. Nothing else cuts a note short.
-- If the browser suspends the sound, as for a phone call, the light goes on and its notes are dropped. Pause and then Play asks for the sound back.
+- If the browser suspends the sound, as for a phone call, the page pauses, and Play asks for the sound back. Any notes that were ringing finish then, without their glow. If the sound hasn't come in two seconds, the page says so, and the light goes on without striking anything.
 - A slab that's hung while the light is still is knocked once, and glows, so that you can hear it.
 - The leader, on the right, leaves first, so the first beat is the last to sink. Pause holds the arrival too.
 - During the arrival you can still load the camels that are waiting, and that counts as how you loaded them. Slabs on the sand can't be touched, and New load, Clear and Undo wait for the call back.

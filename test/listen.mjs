@@ -118,22 +118,24 @@ test("damping takes a fiftieth of a second, and spares the notes that follow", a
   assertPitch(both, "D5", third, third + 0.3)
 })
 
-test("the notes that were missed during a phone call don't all sound after it", async () => {
-  const { both } = await record(chromium, "dusk-100-0-4-4-4-0-0-1-0", 4, async person => {
+test("a phone call pauses the tune, and Play goes on with no note missed or saved up", async () => {
+  const { both } = await record(chromium, "dusk-100-0-4-4-4-0-0-1-0", 5, async person => {
     await person.click("Play")
     await person.wait(0.3)
     person.takePhoneCall()
     await person.wait(2.4)
     person.hangUp()
-    await person.click("Pause")
     await person.click("Play")
-    await person.wait(1.5)
+    await person.wait(4)
   })
 
-  // The light has a second to go to the last slab, and the tape has none of the call.
-  const next = endOfSilence(both, 0)
-  assertBetween(1.2, next, 1.5, "The time of the next sound")
-  assertPitch(both, "D5", next, next + 0.2)
+  // The tape has none of the call.
+  const times = strikeTimes(both)
+  assert.equal(times.length, 4, `Slabs were struck at ${times}`)
+  for (const [i, beat] of [1, 2, 3, 6].entries()) {
+    assertBetween(0, times[i] - 0.125 - 0.6 * beat, 0.12, `The lag of note ${i + 1}`)
+    assertPitch(both, beat === 6 ? "D5" : "G5", times[i], times[i] + 0.2)
+  }
 })
 
 test("a slab that's hung while paused is heard, even after a phone call", async () => {
@@ -162,15 +164,18 @@ test("no slab glows in the silence of a phone call", async () => {
 })
 
 test("asking for sound during a phone call doesn't save up its notes", async () => {
-  const { both } = await record(chromium, "dusk-100-0-4-4-4-4-4-4-0", 3, async person => {
+  const { both } = await record(chromium, "dusk-100-0-4-4-0-1-0-0-0", 3, async person => {
     await person.click("Play")
     await person.wait(0.3)
     person.takePhoneCall()
     await person.click("Let the caravan arrive")
     await person.wait(3.5)
     person.hangUp()
-    await person.wait(1)
+    await person.wait(1.5)
   })
 
-  assertBetween(0.2, peak(both, 0, 1.2), 0.75, "The peak, which should be one slab's,")
+  // The light waited two seconds, and passed two slabs in silence. The third was 0.7 seconds off.
+  const next = endOfSilence(both, 0)
+  assertBetween(0.9, next, 1.2, "The time of the next sound")
+  assertPitch(both, "D5", next, next + 0.2)
 })

@@ -137,6 +137,18 @@ test "a browser with no sound says so" with Speaker = FakeSpeaker { can_sound: f
   expect tab.has_text(role(:alert), "can't make sound")
 }
 
+test "the light waits two seconds for audio that won't start, and then says so and goes on"
+    with Speaker = FakeSpeaker { is_stuck: true } {
+  tab = open_tab("/")
+  tab.click("Camel 7, front slab 5")
+  wait(1900ms)
+  expect tab.attribute(css(".overview .beam"), "x") == "16"
+    and not tab.is_visible(css("p[role=alert]"))
+  wait(1s)
+  expect tab.attribute(css(".overview .beam"), "x") != "16" and tab.is_visible(css("p[role=alert]"))
+  expect sounds().is_empty() and tab.count(css(".glow")) == 0
+}
+
 fn caption(tab: BrowserTab) -> Text { tab.texts(css(".caption")).join("") }
 
 // The last whole pass of the opening tune, which begins with two slabs on the far left.

@@ -2,11 +2,16 @@ import test_tabs { BrowserTab, css }
 import ./air { Sound }
 import ./speaker { Speaker }
 
-pub data FakeSpeaker { can_sound: Bool = true }
+pub data FakeSpeaker { can_sound: Bool = true, is_stuck: Bool = false }
 
 pub FakeSpeaker is Speaker {
   fn wake(self) -> Bool { @can_sound }
-  fn is_running(self) -> Bool { @can_sound }
+  fn is_running(self) -> Bool { @can_sound and not @is_stuck }
+
+  fn finish_waking(self) -> Speaker.finish_waking {
+    if @is_stuck { :timed_out } else { :ok }
+  }
+
   fn play(self, _sound: Sound) {}
 }
 

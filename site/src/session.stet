@@ -14,6 +14,10 @@ import ./waybill
 // The light waits for the first touch, since a browser would keep it silent until then.
 type Light = waiting | moving | held
 
+// The light also waits while the audio is waking, and only goes on without it once it's found mute.
+type Audio = asleep | waking(since: F64) | awake | mute
+const longest_waking_seconds = 2.0
+
 type ChangeKind = single | slide | link
 data Change { before: Tune, kind: ChangeKind }
 
@@ -22,7 +26,8 @@ const longest_frame = 0.25
 
 pub var caravan = Caravan(keeping.kept_tune())
 pub var air = Air()
-pub var is_mute = false
+var audio = Audio.asleep
+pub live is_mute = @audio is :mute
 var light = Light.waiting
 pub live is_playing = @light == :moving
 
@@ -49,9 +54,10 @@ task keep_time {
 fn pass_time(seconds: F64) {
   @air.pass_time(seconds)
   @frame_time += seconds
+  check_audio()
   while @step_time + @caravan.step_seconds() <= @frame_time {
     @step_time += @caravan.step_seconds()
-    if @is_playing {
+    if @is_playing and @audio is not :waking(_) {
       for note in @caravan.advance() { strike(note) }
     } else {
       @caravan.idle()
@@ -59,19 +65,35 @@ fn pass_time(seconds: F64) {
   }
 }
 
+// If the browser takes the audio away, as for a phone call, the page pauses, and Play asks for it
+// back.
+fn check_audio() {
+  if Speaker.is_running() {
+    @audio = :awake
+  } else if @audio is :awake {
+    @audio = :asleep
+    @light = :held
+  } else if @audio is :waking(since) and @frame_time - since > longest_waking_seconds {
+    @audio = :mute
+  }
+}
+
 // This is the only way to make a sound or a glow, so there's never one without the other.
 pub fn strike(note: Note) {
   claim before Air.strike(_, struck, _) { struck == note }
   claim before Speaker.play(sound) { last Air.strike returned made and identical(made, sound) }
-  claim Air.strike.calls.size == 1 and Speaker.play.calls.size == 1
+  claim Air.strike.calls.size == Speaker.play.calls.size
+  claim Speaker.play.calls.size == 1 or Speaker.is_running returned false
 
   // Otherwise the slab would glow in silence, and its note would wait for the audio to start again.
   claim before Air.strike(_, _, _) { last Speaker.is_running returned true }
 
-  Speaker.play(@air.strike(note, @step_time))
+  if Speaker.is_running() { Speaker.play(@air.strike(note, @step_time)) }
 }
 
-fn wake_speaker() { @is_mute = not Speaker.wake() }
+fn wake_speaker() {
+  @audio = if Speaker.wake() { :waking(@frame_time) } else { :mute }
+}
 
 fn play() {
   wake_speaker()
@@ -93,10 +115,15 @@ pub fn toggle_slab(slab: Slab) {
   was_still = not @is_playing
   if @light == :waiting { play() }
   change(it => it.toggle_slab(slab))
-  if was_still and @caravan.tune.slabs.has(slab) {
-    wake_speaker()
-    strike(@caravan.note(slab))
-  }
+  if was_still and @caravan.tune.slabs.has(slab) { knock(slab) }
+}
+
+action knock(slab: Slab) {
+  restart if running
+
+  wake_speaker()
+  if not Speaker.is_running() { _ = await Speaker.finish_waking() }
+  if @caravan.tune.slabs.has(slab) { strike(@caravan.note(slab)) }
 }
 
 pub fn toggle_kneeling(camel: Camel) {

@@ -11,6 +11,7 @@ pub port Speaker {
 
   // It's false until a while after `wake`, and whenever the browser suspends the audio.
   is_running() -> Bool
+  finish_waking() within 2s
   play(sound: Sound)
 }
 
@@ -20,6 +21,11 @@ pub WebSpeaker is Speaker {
   fn wake(self) -> Bool { wake_audio() }
   fn is_running(self) -> Bool { is_audio_running() }
   fn play(self, sound: Sound) { start(sound) }
+
+  fn finish_waking(self) -> Speaker.finish_waking {
+    await resume_audio()
+    :ok
+  }
 }
 
 // A sound that stopped any more suddenly would click.
@@ -35,16 +41,21 @@ var recordings = Map<(Voice, u64), AudioBuffer>()
 
 fn wake_audio() -> Bool {
   if @output is none and window.supports("AudioContext") { @output = open_output() }
-  resume((@output else return false).context)
-  true
+  resume()
+  @output is not none
 }
 
 fn is_audio_running() -> Bool { (@output else return false).context.state == :running }
 
 // A phone suspends the audio for a call, and doesn't always start it again.
-action resume(context: AudioContext) {
+action resume() {
   overlap if running
 
+  await resume_audio()
+}
+
+fn resume_audio() {
+  context = (@output else return).context
   await context.resume() catch _ {}
 }
 
@@ -73,9 +84,6 @@ fn open_mix(context: AudioContext, limiter: AudioNode) -> Mix {
 // An echo can't be emptied, so to damp the others, a sound fades their mix out and takes a new one.
 fn start(sound: Sound) {
   Output { context, limiter, mix: earlier } = @output else return
-
-  // The audio's clock stops while it's suspended, so these would all sound at once afterward.
-  if context.state != :running and not resume.running { return }
   mix = if sound.damps_others { open_mix(context, limiter) } else { earlier }
   source = AudioBufferSourceNode(context, buffer: recording(context, sound))
   panner = StereoPannerNode(context, pan: sound.pan)
