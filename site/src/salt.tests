@@ -42,3 +42,14 @@ test "the light is at its full strength when it reaches the last camel" {
   wait(2700ms)
   expect opacity(tab, ".amber-ink.current") == 1.0 and opacity(tab, ".black-ink .current") == 1.0
 }
+
+test "a slab isn't still glowing when you come back to a hidden tab" {
+  tab = open_one_slab()
+  tab.click("Let the caravan arrive")
+  expect becomes_true(4s, () => sounds().size == 1)
+  tab.hide()
+  wait(1m)
+  tab.show()
+  wait(200ms)
+  expect tab.count(css(".glow")) == 0
+}
