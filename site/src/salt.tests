@@ -53,3 +53,19 @@ test "a slab isn't still glowing when you come back to a hidden tab" {
   wait(200ms)
   expect tab.count(css(".glow")) == 0
 }
+
+test "a glow lasts as long as its sound, however seldom the frames come" {
+  tab = open_one_slab()
+  tab.click("Let the caravan arrive")
+  expect becomes_true(4s, () => sounds().size == 1)
+  tab.click("Pause")
+  tab.set_frame_rate(each(2, 3, 20))
+  hidden = each(0s, 1s, 3s)
+  tab.hide()
+  wait(hidden)
+  tab.show()
+  wait(4700ms - hidden)
+  expect tab.count(css(".glow")) == 1
+  wait(900ms)
+  expect tab.count(css(".glow")) == 0
+}
