@@ -21,7 +21,8 @@ const longest_waking_seconds = 2.0
 type ChangeKind = single | slide | link
 data Change { before: Tune, kind: ChangeKind }
 
-// A hidden tab gets no frames, so a longer gap than this many seconds counts as a pause.
+// A hidden tab gets no frames, so a longer gap than this many seconds holds the light. Notes
+// ring on through it, so their glows fade by the whole gap.
 const longest_frame = 0.25
 
 pub var caravan = Caravan(keeping.kept_tune())
@@ -46,14 +47,14 @@ task keep_time {
   var last_frame = await Window.next_frame()
   loop {
     now = await Window.next_frame()
-    pass_time(min((now - last_frame) / 1000.0, longest_frame))
+    pass_time((now - last_frame) / 1000.0)
     last_frame = now
   }
 }
 
 fn pass_time(seconds: F64) {
   @air.pass_time(seconds)
-  @frame_time += seconds
+  @frame_time += min(seconds, longest_frame)
   check_audio()
   while @step_time + @caravan.step_seconds() <= @frame_time {
     @step_time += @caravan.step_seconds()
