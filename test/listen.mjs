@@ -46,6 +46,21 @@ test("each slab rings at its own pitch, on its beat and from its side, twice ove
   assertBetween(1.4, leaning(times[5]), 5, "The last note's lean to the right")
 })
 
+test("at seven frames a second, the beats are even by the second pass", async () => {
+  const { both } = await record(chromium, `dusk-100${"-4".repeat(8)}`, 11, async person => {
+    await person.click("Play")
+    person.setFrameGaps([0.13, 0.22, 0.08, 0.15, 0.18, 0.1, 0.12])
+    await person.wait(9.6)
+  })
+
+  const times = strikeTimes(both)
+  assert.equal(times.length, 16, `Slabs were struck at ${times}`)
+  for (let i = 8; i < 16; i++) {
+    assertBetween(0.598, times[i] - times[i - 1], 0.602, `The length of beat ${i}`)
+    assertBetween(0, times[i] - 0.125 - 0.6 * i, 0.3, `The lag of note ${i + 1}`)
+  }
+})
+
 test("the first slab that's hung is heard at once, rings out after Pause, and echoes", async () => {
   const { both } = await record(chromium, "noon-100-0-0-0-0-0-0-0-0", 6, async person => {
     await person.click("Camel 8, rear slab 3")

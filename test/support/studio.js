@@ -18,7 +18,7 @@ function openStudio(rate, tapeSeconds) {
   window.AudioContext = function () { return tape }
 
   // These are uneven, so that a note which starts when its frame comes is out of time.
-  const frameGaps = [0.011, 0.034, 0.017, 0.029, 0.008, 0.037, 0.023]
+  let frameGaps = [0.011, 0.034, 0.017, 0.029, 0.008, 0.037, 0.023]
   const wantingFrames = new Map()
   let requests = 0, frames = 0, pageTime = 0, tapeTime = 0
   window.requestAnimationFrame = callback => (wantingFrames.set(++requests, callback), requests)
@@ -62,6 +62,8 @@ function openStudio(rate, tapeSeconds) {
       select.dispatchEvent(new Event("change", { bubbles: true }))
       await nextTask()
     },
+
+    setFrameGaps(gaps) { frameGaps = gaps },
 
     takePhoneCall() {
       state = "suspended"
