@@ -35,3 +35,22 @@ test "a note is never in the past or far behind its light" (times: List<(u16, u1
     expect audio_now <= timing.start_time(F64(due) / 100.0, audio_now) <= audio_now + 0.12
   }
 }
+
+type FrameMilliseconds = Int where 5 <= it <= 250
+
+test "however slow the frames are, no beat is rushed, and all slips add up to one frame at most" (
+  frames: [FrameMilliseconds; 6],
+) {
+  slowest = F64(frames.max() else 0) / 1000.0
+  var timing = Timing(), now = 0.0, due = 0.125, last_lag = 0.0
+  for i in 0..120 {
+    seconds = F64(frames[i % 6]) / 1000.0
+    now += seconds
+    while due <= now {
+      lag = timing.start_time(due, now) - due
+      expect last_lag - 1e-9 <= lag <= 0.04 + slowest + 1e-9
+      last_lag = lag
+      due += 0.125
+    }
+  }
+}
