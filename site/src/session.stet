@@ -8,6 +8,7 @@ import ./keeping
 import ./loads
 import ./scale { Scale }
 import ./speaker { Speaker }
+import ./timing { longest_frame }
 import ./tune { Camel, Slab, Tempo, Tune }
 import ./waybill
 
@@ -20,10 +21,6 @@ const longest_waking_seconds = 2.0
 
 type ChangeKind = single | slide | link
 data Change { before: Tune, kind: ChangeKind }
-
-// A hidden tab gets no frames, so a longer gap than this many seconds holds the light. Notes
-// ring on through it, so their glows fade by the whole gap.
-const longest_frame = 0.25
 
 pub var caravan = Caravan(keeping.kept_tune())
 pub var air = Air()
@@ -53,6 +50,7 @@ task keep_time {
 }
 
 fn pass_time(seconds: F64) {
+  // Notes ring on through a long gap between frames, though the light waits.
   @air.pass_time(seconds)
   @frame_time += min(seconds, longest_frame)
   check_audio()

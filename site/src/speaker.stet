@@ -39,6 +39,15 @@ var output: Output? = none
 var clocks = Timing()
 var recordings = Map<(Voice, u64), AudioBuffer>()
 
+task time_frames {
+  var last_frame = await Window.next_frame()
+  loop {
+    now = await Window.next_frame()
+    @clocks.add_frame((now - last_frame) / 1000.0)
+    last_frame = now
+  }
+}
+
 fn wake_audio() -> Bool {
   if @output is none and window.supports("AudioContext") { @output = open_output() }
   resume()

@@ -5,15 +5,28 @@
 const usual_lead = 0.04
 const longest_lead = 0.12
 
+// A hidden tab gets no frames, so a longer gap than this holds the light.
+pub const longest_frame = 0.25
+
+// This is enough to tell a slow machine, and few enough that one stall is soon forgotten.
+const frames_remembered = 32
+
 // `offset` is what turns a time on the page's clock into one on the audio's.
-pub type Timing { offset: F64? = none }
+pub type Timing { offset: F64? = none, recent_frames: List<F64> = [] }
 
 pub fn Timing.new() -> Timing { Timing {} }
+
+pub fn Timing.add_frame(edit self, seconds: F64) {
+  @recent_frames.insert(0, min(seconds, longest_frame))
+  @recent_frames.truncate(frames_remembered)
+}
 
 // When to start a note that was due at `due` on the page's clock. If the two clocks have drifted
 // apart, as they do after a stall, this lines them up afresh.
 pub fn Timing.start_time(edit self, due: F64, audio_now: F64) -> F64 {
-  if @offset is some(offset) and audio_now <= due + offset <= audio_now + longest_lead {
+  // A note is found up to a frame after it's due, so that much difference in its lead isn't drift.
+  allowed_lead = max(longest_lead, (@recent_frames.max() else 0.0) + 2.0 * usual_lead)
+  if @offset is some(offset) and audio_now <= due + offset <= audio_now + allowed_lead {
     return due + offset
   }
 
@@ -46,6 +59,7 @@ test "however slow the frames are, no beat is rushed, and all slips add up to on
   for i in 0..120 {
     seconds = F64(frames[i % 6]) / 1000.0
     now += seconds
+    timing.add_frame(seconds)
     while due <= now {
       lag = timing.start_time(due, now) - due
       expect last_lag - 1e-9 <= lag <= 0.04 + slowest + 1e-9
