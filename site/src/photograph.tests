@@ -1,4 +1,4 @@
-import test_tabs { css, open_blank_tab, open_tab, wait }
+import test_tabs { BrowserTab, css, open_blank_tab, open_tab, wait }
 import ./helpers { has_slab_at }
 
 with test_tabs
@@ -26,13 +26,26 @@ test "on a phone the picture follows the camel that's being unloaded" {
   expect 0.0 < tab.bounding_box(css(".slab[transform^='translate(1424 ']")).x < 360.0
 }
 
-test "a click on the hump hangs a slab on the nearer rope" {
-  tab = open_tab("/")
+// The point is in the picture's own units.
+fn click_at(tab: BrowserTab, x: F64, y: F64) {
   scale = tab.bounding_box(css(".photograph")).width / 1640.0
-  tab.point_at(css(".photograph"), 499.0 * scale, 236.0 * scale)
+  tab.point_at(css(".photograph"), x * scale, y * scale)
   tab.pointer_down()
   tab.pointer_up()
+}
+
+test "a click on the hump hangs a slab on the nearer rope" {
+  tab = open_tab("/")
+  click_at(tab, 499.0, 236.0)
   expect has_slab_at(tab, 528, 236)
+}
+
+test "a click on a muzzle kneels its camel, unless a slab hangs in front of it" {
+  tab = open_tab("/#dusk-100-0-0-0-8-0-0-0-0")
+  click_at(tab, 636.0, 200.0)
+  expect tab.count(css("[aria-pressed=true]")) == 0
+  click_at(tab, 636.0, 200.0)
+  expect tab.attribute("Camel 3, kneel", "aria-pressed") == "true"
 }
 
 test "the arrival's button stays put when the caption changes, at any width" {
