@@ -48,6 +48,24 @@ test "a click on a muzzle kneels its camel, unless a slab hangs in front of it" 
   expect tab.attribute("Camel 3, kneel", "aria-pressed") == "true"
 }
 
+test "every head takes a click from its ear to its nose, standing or kneeling" {
+  set_time_limit(120s)
+  tab = open_tab("/#dusk-100{each("-0", "-400").repeat(8)}")
+  picture = tab.bounding_box(css(".photograph"))
+  scale = 1640.0 / picture.width
+  for camel in 0..8 {
+    drawn = ".camel[transform='translate({112 + 192 * camel} 416)'] > :not(.shadow)"
+    eye = tab.bounding_box(css("{drawn} .eye"))
+    x = (eye.x + eye.width / 2.0 - picture.x) * scale
+    y = (eye.y + eye.height / 2.0 - picture.y) * scale
+    for (right, down) in [(-20.0, -5.0), (24.0, 0.0)] {
+      before = tab.attribute("Camel {camel + 1}, kneel", "aria-pressed")
+      click_at(tab, x + right, y + down)
+      expect tab.attribute("Camel {camel + 1}, kneel", "aria-pressed") != before
+    }
+  }
+}
+
 test "the arrival's button stays put when the caption changes, at any width" {
   tab = open_tab("/")
   tab.resize(each(360, 820, 1100), 1000)
