@@ -19,7 +19,7 @@ pub view Camels(caravan: Caravan) {
 
   // The leader is drawn first, so that each head is in front of the camel that it follows.
   for camel in reverse 0..camel_count {
-    <OneCamel camel={camel} motion={caravan.motions[camel]} warmth={warmth(caravan, camel)}/>
+    <OneCamel camel={camel} motion={caravan.motions[camel]} neck_angle={neck_angle_of(caravan, camel)}/>
   }
 }
 
@@ -30,12 +30,15 @@ fn warmth(caravan: Caravan, camel: Camel) -> F64 {
   max(1.0 - (wrapped / 220.0).powi(2), 0.0).powi(2)
 }
 
-view OneCamel(camel: Camel, motion: Motion, warmth: F64) {
-  pose = pose_of(motion)
+// A camel lifts its head a little as the light goes by, and draws it back when it kneels.
+pub fn neck_angle_of(caravan: Caravan, camel: Camel) -> F64 {
+  pose = pose_of(caravan.motions[camel])
+  lift = 5.0 * warmth(caravan, camel) + 9.0 * share_folded(pose.middle.y)
+  neck_angles[camel] + 12.0 * pose.gait - lift
+}
 
-  // A camel lifts its head a little as the light goes by, and draws it back when it kneels.
-  neck_angle =
-    neck_angles[camel] - 5.0 * warmth + 12.0 * pose.gait - 9.0 * share_folded(pose.middle.y)
+view OneCamel(camel: Camel, motion: Motion, neck_angle: F64) {
+  pose = pose_of(motion)
 
   <g class="camel" transform="translate({F64(hump_x(camel)) + pose.distance} {ground_y})">
     <g class="shadow" transform="matrix(1 0 -0.62 -0.8 0 -2)">

@@ -12,7 +12,12 @@ button {
 }
 
 button:focus-visible { outline: 3px solid var(--rust); outline-offset: 0; box-shadow: 0 0 0 5px var(--salt) }
-.head { border-radius: 50% }
+.head { z-index: 1; border-radius: 50% }
+.head svg { position: absolute; inset: 0; width: 100%; height: 100%; overflow: visible; pointer-events: none }
+.head rect { fill: none; pointer-events: fill }
+
+/* A slab is drawn in front of any head. */
+.peg[aria-pressed="true"] { z-index: 2 }
 
 /* A click on the hump, between the two ropes, goes to the nearer one. */
 .peg::before { content: ""; position: absolute; inset: 0 }

@@ -1,5 +1,6 @@
 // The unseen buttons over the picture: one on each peg, and one on each head.
 import ./anatomy { pose_of }
+import ./camels { neck_angle_of }
 import ./caravan { Caravan }
 import ./cursor { Cursor, on_head, on_slab }
 import ./layout { beat_width, ground_y, hump_x, picture_height, picture_width, rung_height, slab_x }
@@ -34,7 +35,7 @@ pub view Handles(caravan: Caravan) {
         }
       }
       kneels = caravan.tune.kneeling.has(camel)
-      <HeadHandle camel={camel} motion={caravan.motions[camel]} kneels={kneels}/>
+      <HeadHandle camel={camel} motion={caravan.motions[camel]} neck_angle={neck_angle_of(caravan, camel)} kneels={kneels}/>
     }
   </div>
 }
@@ -58,8 +59,9 @@ view PegHandle(slab: Slab, y: Int, is_hung: Bool) {
 }
 
 // This takes in the top of the neck too, and fills the gap between two camels' pegs.
-view HeadHandle(camel: Camel, motion: Motion, kneels: Bool) {
-  head_y = F64(ground_y) + pose_of(motion).neck().y - 70.0
+view HeadHandle(camel: Camel, motion: Motion, neck_angle: F64, kneels: Bool) {
+  neck = pose_of(motion).neck()
+  head_y = F64(ground_y) + neck.y - 70.0
   number = on_head(camel).button_number()
 
   <button
@@ -74,7 +76,12 @@ view HeadHandle(camel: Camel, motion: Motion, kneels: Bool) {
     style.height="{down(72.0)}%"
     on.focus={@last_focused.column = on_head(camel).column}
     on.click={session.toggle_kneeling(camel)}
-  ></button>
+  >
+    // The head can reach out over empty pegs, so this follows it. It's measured from the neck's root.
+    <svg viewBox="{58.5 - neck.x} -106 75 72" aria-hidden="true">
+      <rect x="36" y="-95" width="53" height="35" rx="6" transform="rotate({neck_angle})"/>
+    </svg>
+  </button>
 }
 
 // These turn the picture's units into percentages.
