@@ -37,3 +37,10 @@ test "the shortcuts do what the list says, and Undo waits for the call back" {
   for key in ["a", "ctrl+z"] { tab.press(key) }
   expect tab.is_visible("Let the caravan arrive") and slab_count(tab) == 14
 }
+
+test "the left arrow still works once the focused leader has set off" {
+  tab = open_tab("/")
+  tab.press_in("Camel 8, kneel", "a")
+  tab.press("left")
+  expect tab.is_focused("Camel 1, rear slab 1")
+}
