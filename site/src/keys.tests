@@ -1,4 +1,4 @@
-import test_tabs { open_tab }
+import test_tabs { css, open_tab, wait }
 import ./helpers { FakeSpeaker, has_slab_at, slab_count }
 import ./speaker { Speaker }
 
@@ -43,4 +43,13 @@ test "the left arrow still works once the focused leader has set off" {
   tab.press_in("Camel 8, kneel", "a")
   tab.press("left")
   expect tab.is_focused("Camel 1, rear slab 1")
+}
+
+test "while any camel is in the line, an arrow in the picture ends on a peg or a head" {
+  tab = open_tab("/#dusk-160-0-0-0-0-0-0-0-0")
+  tab.set_frame_rate(4)
+  tab.press_in("Camel {each(6, 7, 8)}, {each("rear slab 1", "kneel")}", "a")
+  wait(4s)
+  tab.press(each("left", "right", "up", "down"))
+  expect tab.count(css(".peg:focus, .head:focus")) == 1
 }
