@@ -21,7 +21,8 @@ fn move_focus(key: KeyEvent) {
   if key.alt or key.ctrl or key.meta { return }
   next = @last_focused.after_key(key.key) else return
   key.prevent_default()
-  if session.caravan.is_in_line(next.camel()) { Window.focus("handle-{next.button_number()}") }
+  number = if session.caravan.is_in_line(next.camel()) { next.button_number() } else { @tab_stop }
+  Window.focus("handle-{number}")
 }
 
 pub view Handles(caravan: Caravan) {

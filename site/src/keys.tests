@@ -53,3 +53,16 @@ test "while any camel is in the line, an arrow in the picture ends on a peg or a
   tab.press(each("left", "right", "up", "down"))
   expect tab.count(css(".peg:focus, .head:focus")) == 1
 }
+
+test "the arrows outlast an empty picture, and work again after the call back" {
+  set_time_limit(120s)
+  tab = open_tab("/#dusk-160-0-0-0-0-0-0-0-0")
+  tab.set_frame_rate(4)
+  tab.press_in("Camel 1, rear slab 1", "a")
+  wait(35s)
+  expect tab.count(css(".peg")) == 0
+  for key in ["up", "a"] { tab.press(key) }
+  wait(6s)
+  tab.press("up")
+  expect tab.is_focused("Camel 1, rear slab 2")
+}
