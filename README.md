@@ -25,15 +25,15 @@ It's written in Stet, whose pages are experimental. This one has only been tried
 | Every slab keeps its beat. | A slab sounds at one place, within its own camel's beat, whatever that camel is doing. The beats are even, and a front slab is a third of a beat late. The light skips no place, and no edit of the tune moves it. | The timing in seconds, and the slowing to half the tempo. |
 | Any arrangement is in tune. | Every note, a hum too, is in the scale that's chosen. No two notes of a scale are a semitone or a tritone apart, in any octave. The speaker is told to damp the earlier notes just when one is in a different scale from the last, so no two undamped notes are that far apart either. | Turning a note into hertz, and into samples. That the speaker does damp them, which takes a fiftieth of a second, so two scales can overlap for that long. |
 | A camel kneels front first. | Its front slabs lead for the first half of the way. No slab rises as it goes down, and each ends four notes lower. | The drawing of its body and legs. |
-| The ghost is your melody. | The leader sets off at once, and one more camel on each pass. Each is unloaded in less than a pass, and its slabs only sink. A slab then hums exactly two octaves below the note that it was loaded to play. Hanging a slab, kneeling a camel or setting the scale or the tempo never ends or hurries the arrival. | That the page empties. |
-| You can always call it back as you loaded it. | Arriving, calling back and the passing of time never change the tune, and each of those four edits changes only its own part of it. From anywhere, a camel that's called back is in its place and posture in less than a pass, even while the light is paused. | That the buttons do this, and that a change during the arrival is kept and can be undone. |
+| The ghost is your melody. | The leader sets off at once, and one more camel on each pass. Each is unloaded in less than a pass, and its slabs only sink. A slab hums just when it lies on the sand, exactly two octaves below the note that it was loaded to play. Hanging a slab, kneeling a camel or setting the scale or the tempo never ends or hurries the arrival. | That the page empties. |
+| You can always call it back as you loaded it. | Arriving, calling back and the passing of time never change the tune, and each of those four edits changes only its own part of it. From anywhere, a camel that's called back is in its place and posture in less than a pass, even while the light is paused. Going or coming, it never jumps along the road, nor do its slabs jump up or down. | That the buttons do this, and that a change during the arrival is kept and can be undone. |
 | One tune never replaces another. | Putting a tune on the shelf of kept tunes takes off only the one that it's said to have been made from. | That the page names the right one, saves the shelf, and offers what's on it. Two tabs that save within a few milliseconds can still lose one of the saves. |
 
-**Where the proofs stop.** They cover the rules' files, and `strike` in session.stet. They don't cover the rest of that file, which decides when to call the rules, nor any view, nor speaker.stet. A link starts a new caravan, so it does move the light and end an arrival. Nothing is proved about panics: an index or a sum that the compiler can't show to be safe is checked at run time.
+**Where the proofs stop.** They cover the rules' files, and `strike` in session.stet. They don't cover the rest of that file, which decides when to call the rules, nor any view, nor speaker.stet. A link starts a new caravan, so it does move the light and the camels, and end an arrival. New load, Clear or Undo during a call back can move slabs that are still off their camel. Nothing is proved about panics: an index or a sum that the compiler can't show to be safe is checked at run time.
 
 The compiler checks that only `strike` can play a sound or start a glow, that only `keep` can save a tune, and that only speaker.stet can use the browser's audio.
 
-Links, the kept tunes, Undo, the keyboard and the phone's layout are only tested. session.tests compares the first three with a plain model, on random steps.
+Links, saving, Undo, the keyboard and the phone's layout are only tested. session.tests compares the first three with a plain model, on random steps.
 
 test/listen.mjs records the built page through Chromium's Web Audio, and measures its pitch, timing, panning, echo, damping and loudness. It supplies the clock and the frames itself, and only pretends to take a phone call, so it doesn't try a real device. Nobody has yet judged the sound by ear.
 

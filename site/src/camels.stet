@@ -19,7 +19,11 @@ pub view Camels(caravan: Caravan) {
 
   // The leader is drawn first, so that each head is in front of the camel that it follows.
   for camel in reverse 0..camel_count {
-    <OneCamel camel={camel} motion={caravan.motions[camel]} neck_angle={neck_angle_of(caravan, camel)}/>
+    <OneCamel
+      camel={camel}
+      motion={caravan.motions[camel]}
+      neck_angle={neck_angle_of(caravan, camel)}
+    />
   }
 }
 

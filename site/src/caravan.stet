@@ -236,6 +236,13 @@ pub proof fn the_ghost_is_the_melody(caravan: Caravan, slab: Slab) {
   }
 }
 
+// A slab hums just when it's drawn in its place on the sand, and never while it's in the air.
+pub proof fn only_slabs_on_the_sand_hum(caravan: Caravan, slab: Slab) {
+  spec lowest_y = if caravan.tune.kneeling.has(slab.camel) { rung_y(1) } else { rung_y(5) }
+  spec is_on_sand = caravan.slab_y(slab) == lowest_y - slab.peg * layout.rung_height
+  claim (caravan.note(slab).voice == :hum) == is_on_sand
+}
+
 // A slab never hides another, so each one that sounds can be seen.
 pub proof fn slabs_never_overlap(caravan: Caravan, one: Slab, other: Slab) {
   claim one == other

@@ -36,7 +36,12 @@ pub view Handles(caravan: Caravan) {
         }
       }
       kneels = caravan.tune.kneeling.has(camel)
-      <HeadHandle camel={camel} motion={caravan.motions[camel]} neck_angle={neck_angle_of(caravan, camel)} kneels={kneels}/>
+      <HeadHandle
+        camel={camel}
+        motion={caravan.motions[camel]}
+        neck_angle={neck_angle_of(caravan, camel)}
+        kneels={kneels}
+      />
     }
   </div>
 }
@@ -78,7 +83,8 @@ view HeadHandle(camel: Camel, motion: Motion, neck_angle: F64, kneels: Bool) {
     on.focus={@last_focused.column = on_head(camel).column}
     on.click={session.toggle_kneeling(camel)}
   >
-    // The head can reach out over empty pegs, so this follows it. It's measured from the neck's root.
+    // The head can reach out over empty pegs, so this follows it. It's measured from the neck's
+    // root.
     <svg viewBox="{58.5 - neck.x} -106 75 72" aria-hidden="true">
       <rect x="36" y="-95" width="53" height="35" rx="6" transform="rotate({neck_angle})"/>
     </svg>

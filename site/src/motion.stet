@@ -162,3 +162,15 @@ pub proof fn kneels_front_first_and_only_downward(
 pub proof fn no_slab_rises_as_its_camel_leaves(motion: Motion, slab: Slab, kneels: Bool) {
   claim motion.leaving().drop(slab, kneels) >= motion.drop(slab, kneels)
 }
+
+// Going or coming, a camel walks and its slabs are carried. One step moves it six paces at most,
+// and a slab less than a quarter of a rung.
+pub proof fn nothing_jumps(motion: Motion, slab: Slab, kneels: Bool, is_leaving: Bool) {
+  spec next = if is_leaving { motion.leaving() } else { motion.returning(kneels) }
+  claim (next.paces_away() - motion.paces_away()).abs() <= 6
+  claim 4 * (next.drop(slab, kneels) - motion.drop(slab, kneels)).abs() < layout.rung_height
+}
+
+spec fn Motion.paces_away(self) -> Int {
+  if self is :walking(paces, _) { paces } else { 0 }
+}

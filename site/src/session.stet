@@ -78,7 +78,7 @@ fn check_audio() {
 }
 
 // This is the only way to make a sound or a glow, so there's never one without the other.
-pub fn strike(note: Note) {
+fn strike(note: Note) {
   claim before Air.strike(_, struck, _) { struck == note }
   claim before Speaker.play(sound) { last Air.strike returned made and identical(made, sound) }
   claim Air.strike.calls.size == Speaker.play.calls.size
