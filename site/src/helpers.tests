@@ -40,3 +40,28 @@ pub fn opacity(tab: BrowserTab, selector: Str) -> F64 {
   written = tab.attribute(css(selector), "opacity") else style.cut_text("opacity: ").1 else "1"
   written.cut(';').0.to_float() else panic("an opacity is a number")
 }
+
+// Makes a tune of eight slabs by touching a linked one. Its first slab is on `first_peg`, from 0.
+pub fn make_tune(tab: BrowserTab, first_peg: Int = 0) {
+  tab.visit("/#dusk-100-{1 << first_peg}-2-4-8-10-8-4-0")
+  tab.click("Camel 8, rear slab 2")
+}
+
+pub const tune_a = "dusk-100-1-2-4-8-10-8-4-2"
+
+// The waybills of the tunes under "Your other tunes".
+pub fn other_tunes(tab: BrowserTab) -> List<Text> {
+  List.filled_by(tab.count(css(".others a")), i => {
+    link = tab.attribute(css(".others a:nth-of-type({i + 1})"), "href") else ""
+    copy (link.cut('#').1 else panic("an entry is a link to its tune"))
+  })
+}
+
+// Where each slab is drawn.
+pub fn slab_places(tab: BrowserTab) -> List<Text> {
+  places = List.filled_by(slab_count(tab), i => {
+    tab.attribute(css(".slab:nth-last-child({i + 1})"), "transform") else panic("a slab has a place")
+  })
+
+  places.sorted()
+}

@@ -1,5 +1,7 @@
 import test_tabs { css, open_blank_tab, open_tab, wait }
-import ./helpers { FakeSpeaker, has_slab_at, slab_count }
+import ./helpers {
+  FakeSpeaker, has_slab_at, make_tune, other_tunes, slab_count, slab_places, tune_a,
+}
 import ./speaker { Speaker }
 
 with test_tabs, Speaker = FakeSpeaker {}
@@ -127,4 +129,31 @@ test "however you move among links, a tab shows what a fresh one at its address 
       expect tab.value("Tempo") == open_tab(tab.address()).value("Tempo")
     }
   }
+}
+
+test "five new loads and a reload leave the fifth showing, and your tune as the only other" {
+  tab = open_tab("/")
+  make_tune(tab)
+  for _ in 0..5 { tab.click("New load") }
+  wait(1500ms)
+  fifth = slab_places(tab)
+  tab.reload()
+  expect slab_places(tab) == fifth and other_tunes(tab) == [tune_a]
+}
+
+test "Clear and a reload leave the camels empty, and your tune as the only other" {
+  tab = open_tab("/")
+  make_tune(tab)
+  tab.click("Clear")
+  tab.reload()
+  expect slab_count(tab) == 0 and other_tunes(tab) == [tune_a]
+}
+
+test "a random load that you've changed outlasts the next" {
+  tab = open_tab("/")
+  tab.click("New load")
+  tab.click("Camel 1, rear slab 1")
+  changed = tab.stored(:local, "tune") else ""
+  tab.click("New load")
+  expect other_tunes(tab) == [changed]
 }
