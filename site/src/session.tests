@@ -43,6 +43,7 @@ type Step =
   | touch(Follower, Button)
   | choose(Scale)
   | slide(Tempo)
+  | new_load
   | clear
   | undo
   | arrive_or_call_back
@@ -52,11 +53,14 @@ type Step =
   | reload
   | slide_in_another_tab(Tempo)
 
-data Earlier { load: Load, was_left_for_a_link: Bool = false }
+// `made` is the tune that the step made, if any.
+data Earlier { load: Load, was_only_heard: Bool, made: Load? }
 
 data Model {
   shown: Load = opening,
+  is_only_heard: Bool = true,
   kept: List<Load> = [],
+  unchanged_random: List<Load> = [],
   in_address: Load? = none,
   earlier: List<Earlier> = [],
   is_arriving: Bool = false,
@@ -64,34 +68,66 @@ data Model {
   is_listening: Bool = false,
 }
 
-fn Model.store(edit self, load: Load, in_place_of: Load?) {
-  @kept.retain(other => other != load and other != in_place_of)
+fn Model.drop(edit self, load: Load) { @kept.retain(other => other != load) }
+
+fn Model.store(edit self, load: Load) {
+  @drop(load)
   @kept.insert(0, load)
 }
 
-fn Model.keep(edit self, load: Load, leaves_a_link: Bool = false) {
-  @store(load, if leaves_a_link { none } else { copy @shown })
-  self = Model { shown: load, kept: @kept, earlier: @earlier, is_arriving: @is_arriving }
+fn Model.show_own(edit self, load: Load) {
+  @store(load)
+  (@shown, @in_address) = (load, none)
+  (@is_only_heard, @is_sliding, @is_listening) = (false, false, false)
+}
+
+fn Model.show_link(edit self, load: Load) {
+  (@shown, @in_address) = (load, load)
+  (@is_only_heard, @is_sliding, @is_listening) = (not @kept.has(load), false, true)
 }
 
 fn Model.change(edit self, load: Load, is_slide: Bool = false) {
-  if load == @shown { return }
-  if not (is_slide and @is_sliding) { @earlier.push(Earlier { load: @shown }) }
-  @keep(load)
+  before = copy @shown
+  if load == before { return }
+  start = if is_slide and @is_sliding and @earlier.pop() is some(last) { last.load } else { before }
+  @earlier.push(Earlier { load: start, was_only_heard: false, made: load })
+  @unchanged_random.retain(other => other != before and other != load)
+  @drop(before)
+  @show_own(load)
   @is_sliding = is_slide
+}
+
+fn Model.begin(edit self, load: Load, is_random: Bool) {
+  before = copy @shown
+  if @is_arriving or load == before { return }
+  @earlier.push(Earlier { load: before, was_only_heard: @is_only_heard, made: load })
+  if @unchanged_random.has(before) { @drop(before) }
+  if is_random and not @kept.has(load) { @unchanged_random.push(load) }
+  @show_own(load)
 }
 
 fn Model.open(edit self, link: Load) {
   @in_address = link
   if link == @shown { return }
-  if not @is_listening {
-    @earlier.push(Earlier { load: @shown, was_left_for_a_link: true })
+  if not @is_listening or @earlier.is_empty() {
+    @earlier.push(Earlier { load: @shown, was_only_heard: @is_only_heard, made: none })
   }
 
-  self = Model { shown: link, kept: @kept, in_address: link, earlier: @earlier, is_listening: true }
+  @show_link(link)
+  @is_arriving = false
 }
 
-fn Model.follow(edit self, step: Step) {
+fn Model.undo(edit self) {
+  if @is_arriving { return }
+  last = @earlier.pop() else return
+  if last.made is some(made) { @drop(made) }
+  if not last.was_only_heard { return @show_own(last.load) }
+  @show_link(last.load)
+  if last.load == (@kept.first() else opening) { @in_address = none }
+}
+
+// The model can't know what New load will draw, so it's told the `latest` tune's camels.
+fn Model.follow(edit self, step: Step, latest: [Int; 8]) {
   match step {
     :touch(camel, button) => {
       var camels = @shown.camels
@@ -100,24 +136,40 @@ fn Model.follow(edit self, step: Step) {
     }
     :choose(scale) => @change(Load { ..@shown, scale: scale.label })
     :slide(tempo) => @change(Load { ..@shown, tempo }, is_slide: true)
-    :clear => if not @is_arriving { @change(Load { ..@shown, camels: [0; 8] }) }
-    :undo => if not @is_arriving and @earlier.pop() is some(last) {
-      @keep(last.load, leaves_a_link: last.was_left_for_a_link)
-    }
+    :new_load => @begin(Load { ..@shown, camels: latest }, is_random: true)
+    :clear => @begin(Load { ..@shown, camels: [0; 8] }, is_random: false)
+    :undo => @undo()
     :arrive_or_call_back => @is_arriving = not @is_arriving
     :play_or_pause => {}
     :copy_link => @in_address = @shown
     :open(number) => @open(links[number])
     :reload => {
       address = copy @in_address
-      self = Model { shown: @kept.first() else opening, kept: @kept }
+      self = Model {
+        shown: @kept.first() else opening,
+        is_only_heard: @kept.is_empty(),
+        kept: @kept,
+      }
+
       if address is some(link) { @open(link) }
     }
     :slide_in_another_tab(tempo) => {
-      latest = copy (@kept.first() else opening)
-      if tempo != latest.tempo { @store(Load { ..latest, tempo }, latest) }
+      opened = copy (@kept.first() else opening)
+      if tempo == opened.tempo { return }
+      @drop(opened)
+      @store(Load { ..opened, tempo })
     }
   }
+}
+
+fn latest_camels(tab: BrowserTab) -> [Int; 8] {
+  var camels = [0; 8]
+  latest = tab.stored(:local, "tune") else return camels
+  for camel, number in latest.split('-').list()[2..] {
+    camels[camel] = number.parse_digits(16) else panic("a camel is kept as a hex number")
+  }
+
+  camels
 }
 
 fn take_step(tab: BrowserTab, step: Step) {
@@ -125,6 +177,7 @@ fn take_step(tab: BrowserTab, step: Step) {
     :touch(camel, button) => tab.click(label(camel, button))
     :choose(scale) => tab.type("Scale", scale.label)
     :slide(tempo) => tab.type("Tempo", "{tempo}")
+    :new_load => if tab.is_enabled("New load") { tab.click("New load") }
     :clear => if tab.is_enabled("Clear") { tab.click("Clear") }
     :undo => tab.press_in(css(".play"), "ctrl+z")
     :arrive_or_call_back => tab.click(css(".arrive"))
@@ -146,7 +199,7 @@ fn expect_agreement(steps: [Step]) {
   var model = Model {}
   for step in steps {
     take_step(tab, step)
-    model.follow(step)
+    model.follow(step, latest_camels(tab))
     expect tab.stored(:local, "tune") == model.kept.first().map(load => load.spelled())
     others = model.kept.filter(load => load != model.shown and load.camels != [0; 8])
     offered: List<Text> = if model.is_arriving { [] } else { others.map(load => load.title()) }
@@ -180,4 +233,21 @@ test "a slide of the tempo is a new change after an Undo, a link or a touch" {
 
 test "Undo goes back to your own tune, however many links you've listened to" {
   expect_agreement([:touch(0, 1), :open(0), :open(1), :undo, :reload])
+}
+
+test "New load and Clear leave a tune on the shelf just if it was made, however it came to show" {
+  set_time_limit(120s)
+  ways: List<List<Step>> = [
+    [],
+    [:open(0)],
+    [:touch(0, 1)],
+    [:new_load],
+    [:new_load, :slide(90)],
+    [:new_load, :touch(0, 10), :undo],
+    [:new_load, :reload],
+    [:new_load, :open(0), :undo],
+  ]
+
+  press = each(Step.new_load, Step.clear)
+  expect_agreement(ways[each(0..ways.size)] + [press, :undo, press])
 }
