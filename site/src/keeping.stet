@@ -19,17 +19,13 @@ pub fn kept_tune() -> Tune {
 
 // "tunes" is the whole shelf. "tune" is the latest, which is all that an older page reads or
 // writes.
-fn read_shelf() -> List<Text> {
+pub fn read_shelf() -> List<Text> {
   all: List<Text> = (Storage.get(:local, "tunes") else "").words().map(word => copy word)
   shelve(all, Storage.get(:local, "tune") else return all, none)
 }
 
-// `made_from` is the tune that was changed to get this one. No other is taken off the shelf.
-pub fn keep(tune: Tune, made_from: Tune?) {
-  // A link to the tune as it was would otherwise replace it at the next reload.
-  if not router.fragment().is_empty() { router.replace("#") }
-  all = shelve(read_shelf(), waybill.write(tune), made_from.map(waybill.write))
-  is_kept = Storage.set(:local, "tunes", all.join(" ")) and Storage.set(:local, "tune", all[0])
+pub fn keep(all: [Text]) {
+  is_kept = Storage.set(:local, "tunes", all.join(" ")) and Storage.set(:local, "tune", all.first())
   @shelved = read_shelf()
   if is_kept or @has_warned { return }
   @has_warned = true

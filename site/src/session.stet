@@ -1,6 +1,5 @@
 // The page's state, and everything that a person can do to it.
 import router
-import extra/undo
 import widgets/toasts
 import ./air { Air }
 import ./caravan { Caravan, Note }
@@ -10,6 +9,7 @@ import ./scale { Scale }
 import ./speaker { Speaker }
 import ./timing { longest_frame }
 import ./tune { Camel, Slab, Tempo, Tune }
+import ./visit { Change, Visit }
 import ./waybill
 
 // The light waits for the first touch, since a browser would keep it silent until then.
@@ -19,9 +19,6 @@ type Light = waiting | moving | held
 type Audio = asleep | waking(since: F64) | awake | mute
 const longest_waking_seconds = 2.0
 
-type ChangeKind = single | slide | link
-data Change { before: Tune, kind: ChangeKind }
-
 pub var caravan = Caravan(keeping.kept_tune())
 pub var air = Air()
 var audio = Audio.asleep
@@ -29,9 +26,8 @@ pub live is_mute = @audio is :mute
 var light = Light.waiting
 pub live is_playing = @light == :moving
 
-var history = undo.History<Change>.new()
-var last_change = ChangeKind.single
-pub live can_undo = @history.can_undo() and not @caravan.is_arriving()
+var visit = Visit(keeping.read_shelf(), waybill.write(keeping.kept_tune()))
+pub live can_undo = @visit.can_undo() and not @caravan.is_arriving()
 
 // The ink leaves the page as the salt leaves the camels. This goes from 1 to 0.
 pub live ink = (1.0 - @caravan.share_unloaded()).round_to(3)
@@ -132,48 +128,47 @@ pub fn toggle_kneeling(camel: Camel) {
 
 pub fn set_scale(scale: Scale) { change(it => it.set_scale(scale)) }
 pub fn set_tempo(tempo: Tempo) { change(it => it.set_tempo(tempo), kind: :slide) }
-pub fn clear() { change(it => it.reload(loads.emptied(it.tune))) }
+
+pub fn clear() {
+  change(it => it.reload(loads.emptied(it.tune)), kind: :clear)
+}
 
 pub fn load_at_random() {
   if @light == :waiting { play() }
   seed = Random.bytes(8).load_le64(0)
-  change(it => it.reload(loads.random_tune(it.tune, seed)))
+  change(it => it.reload(loads.random_tune(it.tune, seed)), kind: :new_load)
 }
 
-fn change(make_change: pure fn(edit Caravan), kind: ChangeKind = :single) {
+fn change(make_change: pure fn(edit Caravan), kind: Change = :touch) {
   before = copy @caravan.tune
   make_change(edit @caravan)
   if @caravan.tune == before { return }
-  record(before, kind)
-  keeping.keep(@caravan.tune, before)
-}
-
-// A slider sends many changes in a row, and Undo takes those back together. It does the same for
-// links, or it would stop at one that was only listened to, and keep that over the person's own.
-fn record(before: Tune, kind: ChangeKind) {
-  if kind == :single or kind != @last_change { @history.record(Change { before, kind }) }
-  @last_change = kind
+  keeping.keep(@visit.change(keeping.read_shelf(), waybill.write(@caravan.tune), kind))
+  update_address()
 }
 
 pub fn undo_change() {
   if not @can_undo { return }
-  shown = copy @caravan.tune
-  var undone = Change { before: shown, kind: :single }
-  @history.undo(edit undone)
-  @caravan.reload(undone.before)
-  @last_change = :single
-
-  // Leaving a linked tune is no change to it, so if it's on the shelf, it stays there.
-  keeping.keep(@caravan.tune, if undone.kind == :link { none } else { shown })
+  keeping.keep(@visit.undo(keeping.read_shelf()))
+  @caravan.reload(waybill.parse(@visit.tune()) else panic("the page wrote this waybill"))
+  update_address()
 }
 
-// A linked tune isn't kept until it's changed.
+// A reload opens the address's link, or else the latest tune. Either has to be the one on show.
+fn update_address() {
+  if @visit.is_listening() and @caravan.tune != keeping.kept_tune() {
+    router.replace("#{waybill.write(@caravan.tune)}")
+  } else if not router.fragment().is_empty() {
+    router.replace("#")
+  }
+}
+
 task open_link {
   restart on router.fragment()
 
   if router.fragment().is_empty() {
     // A change empties the address too, but straight after a link, it was Back that did.
-    if @last_change == :link { listen_to(keeping.kept_tune()) }
+    if @visit.is_listening() { listen_to(keeping.kept_tune()) }
     return
   }
 
@@ -187,6 +182,6 @@ task open_link {
 
 fn listen_to(linked: Tune) {
   if linked == @caravan.tune { return }
-  record(@caravan.tune, :link)
+  @visit.open(keeping.read_shelf(), waybill.write(linked))
   @caravan = Caravan(linked)
 }

@@ -1,0 +1,107 @@
+// The tunes that one tab has shown, for Undo, and what each step among them does to the shelf. As on
+// the shelf, a tune here is its waybill.
+import extra/undo
+import ./shelf { shelve, unshelve }
+
+pub table Change | begins_a_tune: Bool {
+  touch          | false
+  slide          | false
+  new_load       | true
+  clear          | true
+}
+
+// How a tune came to show. The first one of a visit counts as opened, like a link.
+type Step = opened | changed(Change)
+
+// `was_kept` is whether the tune was on the shelf even without this step.
+data Version { tune: Text, step: Step, was_kept: Bool }
+
+fn Version.is_only_heard(self) -> Bool { @step is :opened and not @was_kept }
+
+pub type Visit {
+  shown: Version,
+  history: undo.History<Version>,
+  // The latest step, while another like it could still join it.
+  run: Step? = none,
+  // This visit's random loads that were never changed.
+  browsed: Set<Text> = Set(),
+}
+  claim every method except [change] { @browsed == old @browsed }
+
+pub fn Visit.new(shelf: [Text], tune: Text) -> Visit {
+  claim result.tune() == tune and result.browsed.is_empty()
+
+  shown = Version { tune, step: :opened, was_kept: shelf.has(tune) }
+  Visit { shown, history: undo.History<Version>.new() }
+}
+
+pub fn Visit.tune(self) -> Text { @shown.tune }
+pub fn Visit.is_listening(self) -> Bool { @run is some(:opened) }
+pub fn Visit.can_undo(self) -> Bool { @history.can_undo() }
+
+// A linked tune isn't kept until it's changed.
+pub fn Visit.open(edit self, shelf: [Text], tune: Text) {
+  @record(:opened)
+  @shown = Version { tune, step: :opened, was_kept: shelf.has(tune) }
+}
+
+// This returns the new shelf, as `undo` does.
+pub fn Visit.change(edit self, shelf: [Text], tune: Text, change: Change) -> List<Text> {
+  spec before = old @tune()
+  spec is_edit = change is (:touch | :slide)
+  claim @tune() == tune and result.first() == tune
+  claim every kept in result { kept == tune or shelf.has(kept) }
+
+  // No tune is lost but the very one that's changed, or a random load that's browsed past.
+  claim every kept in shelf {
+    result.has(kept) or (kept == before and (is_edit or (old @browsed).has(kept)))
+  }
+
+  // Only a new random load counts as browsed, and only until it's changed.
+  claim every load in @browsed {
+    (old @browsed).has(load) or (change == :new_load and load == tune and not shelf.has(load))
+  }
+
+  claim if is_edit { not @browsed.has(before) and not @browsed.has(tune) }
+
+  // Browsing doesn't fill the shelf.
+  claim if not is_edit and (old @browsed).has(before) and before != tune { not result.has(before) }
+
+  @record(:changed(change))
+  left = replace(edit @shown, Version { tune, step: :changed(change), was_kept: shelf.has(tune) })
+  is_replaced = not change.begins_a_tune or @browsed.has(left.tune)
+  if not change.begins_a_tune {
+    @browsed.swap_remove(left.tune)
+    @browsed.swap_remove(tune)
+  }
+
+  if change == :new_load and not shelf.has(tune) { @browsed.add(tune) }
+  shelve(shelf, tune, if is_replaced { left.tune } else { none })
+}
+
+// A slider sends many changes in a row, and Undo takes those back together. It does the same for
+// links, so that one Undo returns to the person's own tune.
+fn Visit.record(edit self, step: Step) {
+  joins = @run == step and step is (:opened | :changed(:slide))
+  if not joins or not @history.can_undo() { @history.record(@shown) }
+  @run = step
+}
+
+pub fn Visit.undo(edit self, shelf: [Text]) -> List<Text> {
+  // No tune is lost but the one whose making is undone.
+  claim every kept in shelf {
+    result.has(kept) or (kept == old @tune() and old @shown.step is :changed(_))
+  }
+
+  undone = copy @shown
+  if not @history.undo(edit @shown) { return shelf }
+
+  // Taking back an edit is a change too, so a tune that was opened is now the person's own.
+  if undone.step is :changed(change) and not change.begins_a_tune and @shown.step is :opened {
+    @shown.was_kept = true
+  }
+
+  made: Text? = if undone.step is :opened { none } else { undone.tune }
+  @run = if @shown.is_only_heard() { :opened } else { none }
+  if @shown.is_only_heard() { unshelve(shelf, made) } else { shelve(shelf, @shown.tune, made) }
+}
