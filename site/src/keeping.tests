@@ -157,3 +157,20 @@ test "a random load that you've changed outlasts the next" {
   tab.click("New load")
   expect other_tunes(tab) == [changed]
 }
+
+test "a tempo that slides past another tune's doesn't take that tune with it" {
+  tab = open_tab("/")
+  make_tune(tab)
+  tab.visit("/#dusk-99-1-2-4-8-10-8-4-2")
+  for tempo in ["100", "101"] { tab.type("Tempo", tempo) }
+  expect other_tunes(tab) == [tune_a]
+}
+
+test "making a tune a second time, and undoing that, leaves the first" {
+  tab = open_tab("/")
+  make_tune(tab)
+  tab.reload()
+  make_tune(tab)
+  tab.click("Undo")
+  expect other_tunes(tab) == [tune_a]
+}
