@@ -1,5 +1,5 @@
-// The tunes that one tab has shown, for Undo, and what each step among them does to the shelf. As on
-// the shelf, a tune here is its waybill.
+// The tunes that one tab has shown, for Undo, and what each step among them does to the shelf. As
+// on the shelf, a tune here is its waybill.
 import extra/undo
 import ./shelf { shelve, unshelve }
 
