@@ -47,7 +47,7 @@ test/listen.mjs records the built page through Chromium's Web Audio, and measure
 - The leader, on the right, leaves first, so the first beat is the last to sink. Pause holds the arrival too.
 - During the arrival you can still load the camels that are waiting, and that counts as how you loaded them. Slabs on the sand can't be touched, and New load, Clear and Undo wait for the call back.
 - The slabs of a camel that you left kneeling lie lower on the sand, so the ghost keeps the melody's shape.
-- The page opens on the tune that was last changed, in any tab. A change replaces only the tune that it was made to. So if you change a friend's tune, or work in two tabs, the rest are listed under the controls as your other tunes.
+- The page opens on the tune that was last changed, in any tab. A change replaces only the tune that it was made to. So if you change a friend's tune, or work in two tabs, the rest are listed under the controls as your other tunes. If a change happens to make the same notes as one of those, that one stays when you go on, or undo it.
 - A linked tune isn't kept until you change it. Back returns to your own, and so does one Undo, even after several links.
 - New load and Clear begin a new tune, and leave the one that they were pressed on among your others. They replace only a random load that was drawn since the page opened, and was never changed. Empty camels aren't listed.
 - On a phone the picture slides sideways, and a strip under it shows every slab.

@@ -60,7 +60,8 @@ pub fn other_tunes(tab: BrowserTab) -> List<Text> {
 // Where each slab is drawn.
 pub fn slab_places(tab: BrowserTab) -> List<Text> {
   places = List.filled_by(slab_count(tab), i => {
-    tab.attribute(css(".slab:nth-last-child({i + 1})"), "transform") else panic("a slab has a place")
+    tab.attribute(css(".slab:nth-last-child({i + 1})"), "transform")
+      else panic("a slab has a place")
   })
 
   places.sorted()

@@ -53,12 +53,12 @@ type Step =
   | reload
   | slide_in_another_tab(Tempo)
 
-// `made` is the tune that the step made, if any.
-data Earlier { load: Load, was_only_heard: Bool, made: Load? }
+data Earlier { load: Load, was_only_heard: Bool, was_like_another: Bool, was_left_for_a_link: Bool }
 
 data Model {
   shown: Load = opening,
   is_only_heard: Bool = true,
+  is_like_another: Bool = false,
   kept: List<Load> = [],
   unchanged_random: List<Load> = [],
   in_address: Load? = none,
@@ -75,44 +75,51 @@ fn Model.store(edit self, load: Load) {
   @kept.insert(0, load)
 }
 
-fn Model.show_own(edit self, load: Load) {
+fn Model.show_own(edit self, load: Load, is_like_another: Bool) {
+  @is_like_another = is_like_another
   @store(load)
   (@shown, @in_address) = (load, none)
   (@is_only_heard, @is_sliding, @is_listening) = (false, false, false)
 }
 
 fn Model.show_link(edit self, load: Load) {
-  (@shown, @in_address) = (load, load)
+  (@shown, @in_address, @is_like_another) = (load, load, false)
   (@is_only_heard, @is_sliding, @is_listening) = (not @kept.has(load), false, true)
+}
+
+fn Model.remember(edit self, was_left_for_a_link: Bool = false) {
+  @earlier.push(Earlier {
+    load: @shown,
+    was_only_heard: @is_only_heard,
+    was_like_another: @is_like_another,
+    was_left_for_a_link,
+  })
 }
 
 fn Model.change(edit self, load: Load, is_slide: Bool = false) {
   before = copy @shown
   if load == before { return }
-  start = if is_slide and @is_sliding and @earlier.pop() is some(last) { last.load } else { before }
-  @earlier.push(Earlier { load: start, was_only_heard: false, made: load })
+  @is_only_heard = false
+  if not (is_slide and @is_sliding) { @remember() }
   @unchanged_random.retain(other => other != before and other != load)
-  @drop(before)
-  @show_own(load)
+  if not @is_like_another { @drop(before) }
+  @show_own(load, @kept.has(load))
   @is_sliding = is_slide
 }
 
 fn Model.begin(edit self, load: Load, is_random: Bool) {
   before = copy @shown
   if @is_arriving or load == before { return }
-  @earlier.push(Earlier { load: before, was_only_heard: @is_only_heard, made: load })
+  @remember()
   if @unchanged_random.has(before) { @drop(before) }
   if is_random and not @kept.has(load) { @unchanged_random.push(load) }
-  @show_own(load)
+  @show_own(load, @kept.has(load))
 }
 
 fn Model.open(edit self, link: Load) {
   @in_address = link
   if link == @shown { return }
-  if not @is_listening or @earlier.is_empty() {
-    @earlier.push(Earlier { load: @shown, was_only_heard: @is_only_heard, made: none })
-  }
-
+  if not @is_listening or @earlier.is_empty() { @remember(was_left_for_a_link: true) }
   @show_link(link)
   @is_arriving = false
 }
@@ -120,8 +127,8 @@ fn Model.open(edit self, link: Load) {
 fn Model.undo(edit self) {
   if @is_arriving { return }
   last = @earlier.pop() else return
-  if last.made is some(made) { @drop(made) }
-  if not last.was_only_heard { return @show_own(last.load) }
+  if not last.was_left_for_a_link and not @is_like_another { @drop(copy @shown) }
+  if not last.was_only_heard { return @show_own(last.load, last.was_like_another) }
   @show_link(last.load)
   if last.load == (@kept.first() else opening) { @in_address = none }
 }

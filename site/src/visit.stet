@@ -17,6 +17,11 @@ type Step = opened | changed(Change)
 data Version { tune: Text, step: Step, was_kept: Bool }
 
 fn Version.is_only_heard(self) -> Bool { @step is :opened and not @was_kept }
+fn Version.is_newly_made(self) -> Bool { @step is :changed(_) and not @was_kept }
+
+// A change can happen to arrive at a tune that's already kept. That one isn't the tune being worked
+// on, so it stays when the work goes on.
+fn Version.is_lookalike(self) -> Bool { @step is :changed(_) and @was_kept }
 
 pub type Visit {
   shown: Version,
@@ -57,6 +62,11 @@ pub fn Visit.change(edit self, shelf: [Text], tune: Text, change: Change) -> Lis
     result.has(kept) or (kept == before and (is_edit or (old @browsed).has(kept)))
   }
 
+  claim @shown.is_lookalike() == shelf.has(tune)
+  claim if is_edit and before != tune and shelf.has(before) {
+    result.has(before) == old @shown.is_lookalike()
+  }
+
   // Only a new random load counts as browsed, and only until it's changed.
   claim every load in @browsed {
     (old @browsed).has(load) or (change == :new_load and load == tune and not shelf.has(load))
@@ -69,7 +79,7 @@ pub fn Visit.change(edit self, shelf: [Text], tune: Text, change: Change) -> Lis
 
   @record(:changed(change))
   left = replace(edit @shown, Version { tune, step: :changed(change), was_kept: shelf.has(tune) })
-  is_replaced = not change.begins_a_tune or @browsed.has(left.tune)
+  is_replaced = if change.begins_a_tune { @browsed.has(left.tune) } else { not left.is_lookalike() }
   if not change.begins_a_tune {
     @browsed.swap_remove(left.tune)
     @browsed.swap_remove(tune)
@@ -90,7 +100,7 @@ fn Visit.record(edit self, step: Step) {
 pub fn Visit.undo(edit self, shelf: [Text]) -> List<Text> {
   // No tune is lost but the one whose making is undone.
   claim every kept in shelf {
-    result.has(kept) or (kept == old @tune() and old @shown.step is :changed(_))
+    result.has(kept) or (kept == old @tune() and old @shown.is_newly_made())
   }
 
   undone = copy @shown
@@ -101,7 +111,7 @@ pub fn Visit.undo(edit self, shelf: [Text]) -> List<Text> {
     @shown.was_kept = true
   }
 
-  made: Text? = if undone.step is :opened { none } else { undone.tune }
+  made: Text? = if undone.is_newly_made() { undone.tune } else { none }
   @run = if @shown.is_only_heard() { :opened } else { none }
   if @shown.is_only_heard() { unshelve(shelf, made) } else { shelve(shelf, @shown.tune, made) }
 }
