@@ -48,6 +48,7 @@ test/listen.mjs records the built page through Chromium's Web Audio, and measure
 - During the arrival you can still load the camels that are waiting, and that counts as how you loaded them. Slabs on the sand can't be touched, and New load, Clear and Undo wait for the call back.
 - The slabs of a camel that you left kneeling lie lower on the sand, so the ghost keeps the melody's shape.
 - The page opens on the tune that was last changed, in any tab. A change replaces only the tune that it was made to. So if you change a friend's tune, or work in two tabs, the rest are listed under the controls as your other tunes. If a change happens to make the same notes as one of those, that one stays when you go on, or undo it.
+- Remove takes one tune off that list. Its offer to put the tune back lasts until you dismiss it, or close or reload the page.
 - A linked tune isn't kept until you change it. Back returns to your own, and so does one Undo, even after several links.
 - New load and Clear begin a new tune, and leave the one that they were pressed on among your others. They replace only a random load that was drawn since the page opened, and was never changed. Empty camels aren't listed.
 - On a phone the picture slides sideways, and a strip under it shows every slab.
@@ -61,7 +62,7 @@ It's all in site/src, apart from the listening script in test.
 | The rules | caravan (start here), air, motion, layout, tune, scale, shelf, visit |
 | Other plain functions | anatomy, timbre, timing, waybill, loads, caption, cursor |
 | State and the browser | session, speaker, keeping |
-| Views | app, photograph, landscape, camels, salt, handles, overview, controls, story, keys |
+| Views | app, photograph, landscape, camels, salt, handles, overview, controls, others, story, keys |
 
 The picture is SVG in plain grays, which photograph.css prints as halftone dots.
 

@@ -1,6 +1,6 @@
-// The picture's caption, which follows what's happening in it.
+// The picture's caption, which follows what's happening in it, and a kept tune's title.
 import ./caravan { Caravan }
-import ./tune { camel_count }
+import ./tune { Tune, camel_count }
 
 pub data Caption { lead: Text, rest: Text }
 
@@ -37,4 +37,8 @@ fn still_waiting(caravan: Caravan) -> Text {
     1 => "One camel waits its turn."
     count => "{number_words[count]} camels wait their turn."
   }
+}
+
+pub fn title_of(tune: Tune) -> Text {
+  "{tune.slabs.size.with_noun("slab", "slabs")} in {tune.scale.label} at {tune.tempo}"
 }

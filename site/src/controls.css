@@ -17,10 +17,6 @@ select { width: 5.5rem; border-color: var(--ink); background-color: var(--paper)
 input { width: 6rem; accent-color: var(--ink) }
 .tempo { width: 3ch; font-variant-numeric: tabular-nums }
 
-.others { display: flex; flex-wrap: wrap; column-gap: 1rem; margin: 0; line-height: 2.2 }
-.others a { color: var(--ink); text-decoration: underline 1px; text-underline-offset: 0.25em }
-.waiting { visibility: hidden }
-
 @media (hover: hover) {
   button:hover:enabled { background: var(--amber); color: var(--ink) }
 }

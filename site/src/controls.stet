@@ -2,10 +2,10 @@ import icons { Icon }
 import ./caption { caption_of }
 import ./keeping
 import ./loads
+import ./others { OtherTunes }
 import ./scale { Scale }
 import ./session
 import ./tune { fastest_tempo, slowest_tempo }
-import ./waybill
 
 pub view Controls() {
   live words = caption_of(session.caravan)
@@ -32,22 +32,6 @@ pub view Controls() {
     <p role="alert">"This browser can't make sound, so the salt is silent."</p>
   }
   <OtherTunes/>
-}
-
-// Opening one would end the arrival, so these are hidden until the call back.
-view OtherTunes() {
-  live loaded = session.caravan.tune
-  live kept = keeping.shelved.filter_map(text => waybill.parse(text))
-  live others = @kept.filter(other => other != @loaded and other != loads.emptied(other))
-
-  <p class="others" class.waiting={session.caravan.is_arriving()} tabindex="-1">
-    if not @others.is_empty() { "Your other tunes:" }
-    for i, other in @others key i {
-      <a href="#{waybill.write(other)}">
-        "{other.slabs.size.with_noun("slab", "slabs")} in {other.scale.label} at {other.tempo}"
-      </a>
-    }
-  </p>
 }
 
 // These fade with the rest of the page.

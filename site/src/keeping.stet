@@ -3,8 +3,9 @@ import browser
 import router
 import storage
 import widgets/toasts
+import ./caption { title_of }
 import ./loads
-import ./shelf { shelve }
+import ./shelf { reshelve, shelve, unshelve }
 import ./tune { Tune }
 import ./waybill
 
@@ -30,6 +31,25 @@ pub fn keep(all: [Text]) {
   if is_kept or @has_warned { return }
   @has_warned = true
   toasts.show("This browser won’t keep your tune. Copy its link to save it.", kind: :warning)
+}
+
+// The offer is the only way back to the tune, so it stays until it has worked or been dismissed.
+pub action remove(tune: Tune) {
+  overlap if running
+
+  text = waybill.write(tune)
+  place = read_shelf().find(text) else return
+  keep(unshelve(read_shelf(), text))
+  while not read_shelf().has(text) {
+    if not await toasts.show_with_button("Removed {title_of(tune)}.", "Put it back", duration: 0s) {
+      return
+    }
+
+    // With no link in the address, the first place is for the tune on show, so a reload opens it.
+    keep(
+      reshelve(read_shelf(), text, if router.fragment().is_empty() { max(place, 1) } else { place })
+    )
+  }
 }
 
 pub action copy_link(tune: Tune) {

@@ -1,4 +1,4 @@
-import test_tabs { css, open_blank_tab, open_tab, wait }
+import test_tabs { BrowserTab, css, open_blank_tab, open_tab, wait }
 import ./helpers {
   FakeSpeaker, has_slab_at, make_tune, other_tunes, slab_count, slab_places, tune_a,
 }
@@ -173,4 +173,78 @@ test "making a tune a second time, and undoing that, leaves the first" {
   make_tune(tab)
   tab.click("Undo")
   expect other_tunes(tab) == [tune_a]
+}
+
+const tune_b = "dusk-100-2-2-4-8-10-8-4-2"
+const tune_c = "dusk-100-4-2-4-8-10-8-4-2"
+
+fn open_with_three_others() -> BrowserTab {
+  tab = open_tab("/")
+  tab.set_frame_rate(1)
+  for first_peg in 0..3 { make_tune(tab, first_peg: first_peg) }
+  tab.click("Clear")
+  expect other_tunes(tab) == [tune_c, tune_b, tune_a]
+  tab
+}
+
+fn remove_entry(tab: BrowserTab, number: Int) {
+  tab.click(css(".others li:nth-child({number}) button", text: "Remove"))
+}
+
+test "Remove takes off that tune alone, for good" {
+  tab = open_with_three_others()
+  remove_entry(tab, 2)
+  expect tab.has_text(css(".toast"), "Removed 8 slabs in Dusk at 100.")
+  tab.reload()
+  expect slab_count(tab) == 0 and other_tunes(tab) == [tune_c, tune_a]
+}
+
+test "a removed tune can be put back in its place, even a minute later" {
+  tab = open_with_three_others()
+  remove_entry(tab, 2)
+  wait(1m)
+  tab.click("Put it back")
+  tab.reload()
+  expect slab_count(tab) == 0 and other_tunes(tab) == [tune_c, tune_b, tune_a]
+}
+
+test "each removed tune has its own offer" {
+  tab = open_with_three_others()
+  for _ in 0..3 { remove_entry(tab, 1) }
+  expect other_tunes(tab).is_empty() and tab.count("Put it back") == 3
+}
+
+test "the latest tune can be removed from behind a link, and put back" {
+  tab = open_tab("/")
+  make_tune(tab)
+  tab.visit(friends_link)
+  remove_entry(tab, 1)
+  expect other_tunes(tab).is_empty() and slab_count(open_tab("/")) == 14
+  tab.click("Put it back")
+  expect slab_count(open_tab("/")) == 8
+}
+
+test "putting a tune back disturbs nothing that was made meanwhile, in any tab" {
+  (tab, other) = (open_tab("/"), open_tab("/"))
+  make_tune(tab)
+  tab.visit(friends_link)
+  remove_entry(tab, 1)
+  other.type("Tempo", "70")
+  tab.type("Tempo", "90")
+  tab.click("Put it back")
+  tab.reload()
+  expect tab.texts(css(".others a")) == ["8 slabs in Dusk at 100", "14 slabs in Dusk at 70"]
+  expect other.texts(css(".others a")) == ["2 slabs in Haze at 90", "8 slabs in Dusk at 100"]
+}
+
+test "the offer stands if there's no room to put the tune back" {
+  tab = open_with_three_others()
+  remove_entry(tab, 2)
+  tab.set_storage_full(true)
+  tab.click("Put it back")
+  expect other_tunes(tab) == [tune_c, tune_a]
+  tab.set_storage_full(false)
+  wait(2s)
+  tab.click("Put it back")
+  expect other_tunes(tab) == [tune_c, tune_b, tune_a]
 }

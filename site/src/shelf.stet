@@ -16,3 +16,12 @@ pub fn unshelve(shelf: [Text], tune: Text?) -> List<Text> {
 
   shelf.filter(kept => kept != tune)
 }
+
+// The shelf may have got shorter since the tune was taken from `place`.
+pub fn reshelve(shelf: [Text], tune: Text, place: Size) -> List<Text> {
+  claim every other: Text { result.has(other) == (shelf.has(other) or other == tune) }
+
+  var all: List<Text> = shelf
+  if not all.has(tune) { all.insert(min(place, all.size), tune) }
+  all
+}

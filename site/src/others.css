@@ -1,0 +1,10 @@
+p { margin: 0.5rem 0 0.3rem }
+ul { display: grid; grid-template-columns: repeat(auto-fill, minmax(min(22rem, 100%), 1fr)); gap: 0.5rem 1.75rem; margin: 0; padding: 0 }
+li { display: flex; align-items: center; gap: 0.4rem; margin: 0 }
+a, button { color: var(--ink); text-decoration: underline 1px; text-underline-offset: 0.25em }
+button { flex: none; padding: 0.5rem 0.4rem; font-size: 0.9rem; font-style: italic }
+.waiting { visibility: hidden }
+
+@media (hover: hover) {
+  button:hover { background: var(--amber) }
+}
