@@ -1,5 +1,8 @@
 import test_tabs { css, open_tab, wait }
-import ./helpers { FakeSpeaker, has_slab_at, note_names, slab_count, sounds }
+import ./helpers {
+  FakeSpeaker, has_slab_at, make_tune, note_names, other_tunes, slab_count, slab_places, sounds,
+  tune_a,
+}
 import ./speaker { Speaker }
 
 with test_tabs, Speaker = FakeSpeaker {}
@@ -58,4 +61,29 @@ test "nothing can replace the tune while the caravan is arriving" {
   for button in ["Undo", "Clear", "New load"] { expect tab.is_disabled(button) }
   tab.click("Call the caravan back")
   for button in ["Undo", "Clear", "New load"] { expect tab.is_enabled(button) }
+}
+
+test "Redo brings back a random load, waits for the call back, and ends at the next change" {
+  tab = open_tab("/")
+  tab.set_frame_rate(4)
+  make_tune(tab)
+  made = slab_places(tab)
+  tab.click("New load")
+  wait(2s)
+  drawn = slab_places(tab)
+  tab.click("Undo")
+  wait(2s)
+  expect slab_places(tab) == made and other_tunes(tab).is_empty()
+  tab.click("Redo")
+  wait(2s)
+  expect slab_places(tab) == drawn and other_tunes(tab) == [tune_a]
+
+  for button in ["Undo", "Let the caravan arrive"] { tab.click(button) }
+  tab.press("ctrl+shift+z")
+  expect tab.is_disabled("Redo") and tab.stored(:local, "tune") == tune_a
+  wait(2s)
+  tab.click("Call the caravan back")
+  expect tab.is_enabled("Redo")
+  tab.click("Camel 1, rear slab 1")
+  expect tab.is_disabled("Redo")
 }
