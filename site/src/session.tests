@@ -1,5 +1,5 @@
-// Compares the page with a plain model of what README.md says about edits, Undo, links and the kept
-// tunes. The model shares no code with the page.
+// Compares the page with a plain model of what README.md says about edits, Undo, Redo, links and
+// the kept tunes. The model shares no code with the page.
 import test_tabs { BrowserTab, css, open_tab }
 import ./helpers { FakeSpeaker, slab_count }
 
@@ -46,6 +46,8 @@ type Step =
   | new_load
   | clear
   | undo
+  | redo
+  | remove_first_other
   | arrive_or_call_back
   | play_or_pause
   | copy_link
@@ -53,7 +55,9 @@ type Step =
   | reload
   | slide_in_another_tab(Tempo)
 
-data Earlier { load: Load, was_only_heard: Bool, was_like_another: Bool, was_left_for_a_link: Bool }
+type Way = by_link | by_edit | by_beginning
+data Earlier { load: Load, was_only_heard: Bool, was_like_another: Bool, left: Way }
+data Later { load: Load, reached: Way }
 
 data Model {
   shown: Load = opening,
@@ -63,9 +67,15 @@ data Model {
   unchanged_random: List<Load> = [],
   in_address: Load? = none,
   earlier: List<Earlier> = [],
+  later: List<Later> = [],
   is_arriving: Bool = false,
   is_sliding: Bool = false,
   is_listening: Bool = false,
+}
+
+fn Model.others(self) -> List<Load> {
+  if @is_arriving { return [] }
+  @kept.filter(load => load != @shown and load.camels != [0; 8])
 }
 
 fn Model.drop(edit self, load: Load) { @kept.retain(other => other != load) }
@@ -83,54 +93,74 @@ fn Model.show_own(edit self, load: Load, is_like_another: Bool) {
 }
 
 fn Model.show_link(edit self, load: Load) {
-  (@shown, @in_address, @is_like_another) = (load, load, false)
+  (@shown, @is_like_another) = (load, false)
+  @in_address = if load == (@kept.first() else opening) { none } else { load }
   (@is_only_heard, @is_sliding, @is_listening) = (not @kept.has(load), false, true)
 }
 
-fn Model.remember(edit self, was_left_for_a_link: Bool = false) {
-  @earlier.push(Earlier {
-    load: @shown,
-    was_only_heard: @is_only_heard,
-    was_like_another: @is_like_another,
-    was_left_for_a_link,
-  })
+fn Model.remember(edit self, left: Way) {
+  was_only_heard = @is_only_heard and left != :by_edit
+  @earlier.push(Earlier { load: @shown, was_only_heard, was_like_another: @is_like_another, left })
+}
+
+fn Model.go(edit self, load: Load, way: Way) {
+  before = copy @shown
+  match way {
+    :by_link => return @show_link(load)
+    :by_beginning => if @unchanged_random.has(before) { @drop(before) }
+    :by_edit => {
+      @unchanged_random.retain(other => other != before and other != load)
+      if not @is_like_another { @drop(before) }
+    }
+  }
+
+  @show_own(load, @kept.has(load))
 }
 
 fn Model.change(edit self, load: Load, is_slide: Bool = false) {
-  before = copy @shown
-  if load == before { return }
-  @is_only_heard = false
-  if not (is_slide and @is_sliding) { @remember() }
-  @unchanged_random.retain(other => other != before and other != load)
-  if not @is_like_another { @drop(before) }
-  @show_own(load, @kept.has(load))
+  if load == @shown { return }
+  if not (is_slide and @is_sliding) { @remember(:by_edit) }
+  @go(load, :by_edit)
+  @later.clear()
   @is_sliding = is_slide
 }
 
 fn Model.begin(edit self, load: Load, is_random: Bool) {
-  before = copy @shown
-  if @is_arriving or load == before { return }
-  @remember()
-  if @unchanged_random.has(before) { @drop(before) }
+  if @is_arriving or load == @shown { return }
+  @remember(:by_beginning)
   if is_random and not @kept.has(load) { @unchanged_random.push(load) }
-  @show_own(load, @kept.has(load))
+  @go(load, :by_beginning)
+  @later.clear()
 }
 
 fn Model.open(edit self, link: Load) {
+  if link != @shown {
+    if not @is_listening or @earlier.is_empty() { @remember(:by_link) }
+    @go(link, :by_link)
+    @later.clear()
+    @is_arriving = false
+  }
+
   @in_address = link
-  if link == @shown { return }
-  if not @is_listening or @earlier.is_empty() { @remember(was_left_for_a_link: true) }
-  @show_link(link)
-  @is_arriving = false
 }
 
 fn Model.undo(edit self) {
   if @is_arriving { return }
   last = @earlier.pop() else return
-  if not last.was_left_for_a_link and not @is_like_another { @drop(copy @shown) }
-  if not last.was_only_heard { return @show_own(last.load, last.was_like_another) }
-  @show_link(last.load)
-  if last.load == (@kept.first() else opening) { @in_address = none }
+  @later.push(Later { load: @shown, reached: last.left })
+  if last.left != :by_link and not @is_like_another { @drop(copy @shown) }
+  if last.was_only_heard {
+    @show_link(last.load)
+  } else {
+    @show_own(last.load, last.was_like_another)
+  }
+}
+
+fn Model.redo(edit self) {
+  if @is_arriving { return }
+  next = @later.pop() else return
+  @remember(next.reached)
+  @go(next.load, next.reached)
 }
 
 // The model can't know what New load will draw, so it's told the `latest` tune's camels.
@@ -146,6 +176,11 @@ fn Model.follow(edit self, step: Step, latest: [Int; 8]) {
     :new_load => @begin(Load { ..@shown, camels: latest }, is_random: true)
     :clear => @begin(Load { ..@shown, camels: [0; 8] }, is_random: false)
     :undo => @undo()
+    :redo => @redo()
+    :remove_first_other => {
+      others = @others()
+      if others.first() is some(load) { @drop(load) }
+    }
     :arrive_or_call_back => @is_arriving = not @is_arriving
     :play_or_pause => {}
     :copy_link => @in_address = @shown
@@ -187,6 +222,11 @@ fn take_step(tab: BrowserTab, step: Step) {
     :new_load => if tab.is_enabled("New load") { tab.click("New load") }
     :clear => if tab.is_enabled("Clear") { tab.click("Clear") }
     :undo => tab.press_in(css(".play"), "ctrl+z")
+    :redo => tab.press_in(css(".play"), "ctrl+shift+z")
+    :remove_first_other => {
+      button = css(".others li:first-child button")
+      if tab.is_visible(button) { tab.click(button) }
+    }
     :arrive_or_call_back => tab.click(css(".arrive"))
     :play_or_pause => tab.click(css(".play"))
     :copy_link => tab.click("Copy link")
@@ -208,11 +248,10 @@ fn expect_agreement(steps: [Step]) {
     take_step(tab, step)
     model.follow(step, latest_camels(tab))
     expect tab.stored(:local, "tune") == model.kept.first().map(load => load.spelled())
-    others = model.kept.filter(load => load != model.shown and load.camels != [0; 8])
-    offered: List<Text> = if model.is_arriving { [] } else { others.map(load => load.title()) }
-    expect tab.texts(css(".others a")) == offered
+    expect tab.texts(css(".others a")) == model.others().map(load => load.title())
     expect tab.has_text(css(".arrive"), "Call the caravan back") == model.is_arriving
     expect tab.is_disabled("Undo") == (model.is_arriving or model.earlier.is_empty())
+    expect tab.is_disabled("Redo") == (model.is_arriving or model.later.is_empty())
     expect tab.value("Scale") == model.shown.scale.lower_ascii()
     expect tab.value("Tempo") == "{model.shown.tempo}"
     expect slab_count(tab) == model.shown.slab_count()
@@ -257,4 +296,32 @@ test "New load and Clear leave a tune on the shelf just if it was made, however 
 
   press = each(Step.new_load, Step.clear)
   expect_agreement(ways[each(0..ways.size)] + [press, :undo, press])
+}
+
+test "Redo brings back any kind of step, one at a time, and a reload finds it" {
+  step = each(
+    Step.touch(0, 1),
+    Step.choose(:noon),
+    Step.slide(130),
+    Step.new_load,
+    Step.clear,
+    Step.open(0),
+  )
+  expect_agreement([:new_load, step, :undo, :undo, :redo, :redo, :reload])
+}
+
+test "Redo ends at a change or another tune, and at nothing else" {
+  step = each(
+    Step.slide(130),
+    Step.clear,
+    Step.open(0),
+    Step.open(1),
+    Step.copy_link,
+    Step.remove_first_other,
+  )
+  expect_agreement([:touch(0, 1), :open(0), :new_load, :undo, step, :redo, :undo])
+}
+
+test "redoing a slide that ended where it began leaves no stray copy" {
+  expect_agreement([:slide(110), :slide(100), :undo, :redo, :touch(0, 1)])
 }
