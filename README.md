@@ -7,7 +7,7 @@ A newspaper picture of a salt caravan that is also a step sequencer. Eight camel
 - **Let the caravan arrive.** On each pass one more camel is unloaded and walks away, and the ink leaves the page. The slabs are left humming your tune, two octaves down and at half its tempo.
 - **Call the caravan back** whenever you like.
 
-There are also three scales, a tempo, random loads, Undo, and a link to share. The keys are listed at the foot of the page.
+There are also three scales, a tempo, random loads, Undo and Redo, and a link to share. The keys are listed at the foot of the page.
 
     stet run --watch    # serves it at http://127.0.0.1:8080
     stet test           # needs Node 22.15 or later, and Chromium
@@ -29,7 +29,7 @@ It's written in Stet, whose pages are experimental. This one has only been tried
 | You can always call it back as you loaded it. | Arriving, calling back and the passing of time never change the tune, and each of those four edits changes only its own part of it. From anywhere, a camel that's called back is in its place and posture in less than a pass, even while the light is paused. Going or coming, it never jumps along the road, nor do its slabs jump up or down. | That the buttons do this, and that a change during the arrival is kept and can be undone. |
 | One tune never replaces another. | Putting a tune on the shelf of kept tunes takes off only the one that it's said to have been made from. | That the page names the right one, saves the shelf, and offers what's on it. Two tabs that save within a few milliseconds can still lose one of the saves. |
 
-**Where the proofs stop.** They cover the rules' files, and `strike` in session.stet. They don't cover the rest of that file, which decides when to call the rules, nor any view, nor speaker.stet. A link starts a new caravan, so it does move the light and the camels, and end an arrival. New load, Clear or Undo during a call back can move slabs that are still off their camel. Nothing is proved about panics: an index or a sum that the compiler can't show to be safe is checked at run time.
+**Where the proofs stop.** They cover the rules' files, and `strike` in session.stet. They don't cover the rest of that file, which decides when to call the rules, nor any view, nor speaker.stet. A link starts a new caravan, so it does move the light and the camels, and end an arrival. New load, Clear, Undo or Redo during a call back can move slabs that are still off their camel. Nothing is proved about panics: an index or a sum that the compiler can't show to be safe is checked at run time.
 
 The compiler checks that only `strike` can play a sound or start a glow, that only `keep` can save a tune, and that only speaker.stet can use the browser's audio.
 
@@ -45,12 +45,13 @@ test/listen.mjs records the built page through Chromium's Web Audio, and measure
 - On a slow machine the sound falls about one frame behind the light, to keep its beats even. Below four frames a second, the tune itself slows down.
 - A slab that's hung while the light is still is knocked once, and glows, so that you can hear it.
 - The leader, on the right, leaves first, so the first beat is the last to sink. Pause holds the arrival too.
-- During the arrival you can still load the camels that are waiting, and that counts as how you loaded them. Slabs on the sand can't be touched, and New load, Clear and Undo wait for the call back.
+- During the arrival you can still load the camels that are waiting, and that counts as how you loaded them. Slabs on the sand can't be touched, and New load, Clear, Undo and Redo wait for the call back, and then work at once.
 - The slabs of a camel that you left kneeling lie lower on the sand, so the ghost keeps the melody's shape.
 - The page opens on the tune that was last changed, in any tab. A change replaces only the tune that it was made to. So if you change a friend's tune, or work in two tabs, the rest are listed under the controls as your other tunes. If a change happens to make the same notes as one of those, that one stays when you go on, or undo it.
 - Remove takes one tune off that list. Its offer to put the tune back lasts until you dismiss it, or close or reload the page.
 - A linked tune isn't kept until you change it. Back returns to your own, and so does one Undo, even after several links.
 - New load and Clear begin a new tune, and leave the one that they were pressed on among your others. They replace only a random load that was drawn since the page opened, and was never changed. Empty camels aren't listed.
+- Redo brings back what Undo took, until you make another change or open another tune. Neither outlasts a reload. Remove isn't one of their steps, but if either brings back a tune of yours that you've removed, it's kept again.
 - On a phone the picture slides sideways, and a strip under it shows every slab.
 
 ## The code

@@ -67,6 +67,7 @@ view Settings() {
         "Clear"
       </button>
       <button disabled={not session.can_undo} on.click={session.undo_change()}>"Undo"</button>
+      <button disabled={not session.can_redo} on.click={session.redo_change()}>"Redo"</button>
       <button on.click={keeping.copy_link(@loaded)}>"Copy link"</button>
     </div>
   </div>

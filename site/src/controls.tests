@@ -47,7 +47,7 @@ test "Undo goes back a change at a time, and a slide of the tempo is one change"
   tab.click("New load")
   expect tab.screen() != loaded and tab.value("Tempo") == "130"
   tab.click("Undo")
-  expect tab.screen() == loaded
+  expect tab.screen() == loaded.replace("[Redo, disabled]", "[Redo]")
   tab.click("Undo")
   expect tab.value("Tempo") == "100" and has_slab_at(tab, 528, 262)
   tab.click("Undo")

@@ -2,12 +2,13 @@
 import widgets/shortcuts
 import ./session
 
-type Order = play | arrive | undo
+type Order = play | arrive | undo | redo
 
 const commands = [
   shortcuts.Command { id: Order.play, label: "Play or pause", keys: "p" },
   shortcuts.Command { id: Order.arrive, label: "Arrive or call back", keys: "a" },
   shortcuts.Command { id: Order.undo, label: "Undo a change", keys: "mod+z" },
+  shortcuts.Command { id: Order.redo, label: "Redo it", keys: "mod+shift+z" },
 ]
 
 var listener = shortcuts.Listener()
@@ -17,6 +18,7 @@ pub fn press(key: KeyEvent) {
     :play => if not key.repeat { session.toggle_playing() }
     :arrive => if not key.repeat { session.toggle_arrival() }
     :undo => session.undo_change()
+    :redo => session.redo_change()
   }
 }
 

@@ -28,6 +28,7 @@ pub live is_playing = @light == :moving
 
 var visit = Visit(keeping.read_shelf(), waybill.write(keeping.kept_tune()))
 pub live can_undo = @visit.can_undo() and not @caravan.is_arriving()
+pub live can_redo = @visit.can_redo() and not @caravan.is_arriving()
 
 // The ink leaves the page as the salt leaves the camels. This goes from 1 to 0.
 pub live ink = (1.0 - @caravan.share_unloaded()).round_to(3)
@@ -148,8 +149,15 @@ fn change(make_change: pure fn(edit Caravan), kind: Change = :touch) {
 }
 
 pub fn undo_change() {
-  if not @can_undo { return }
-  keeping.keep(@visit.undo(keeping.read_shelf()))
+  if @can_undo { restore(@visit.undo(keeping.read_shelf())) }
+}
+
+pub fn redo_change() {
+  if @can_redo { restore(@visit.redo(keeping.read_shelf())) }
+}
+
+fn restore(shelf: [Text]) {
+  keeping.keep(shelf)
   @caravan.reload(waybill.parse(@visit.tune()) else panic("the page wrote this waybill"))
   update_address()
 }

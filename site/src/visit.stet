@@ -1,5 +1,5 @@
-// The tunes that one tab has shown, for Undo, and what each step among them does to the shelf. As
-// on the shelf, a tune here is its waybill.
+// The tunes that one tab has shown, for Undo and Redo, and what each step among them does to the
+// shelf. As on the shelf, a tune here is its waybill.
 import extra/undo
 import ./shelf { shelve, unshelve }
 
@@ -31,7 +31,9 @@ pub type Visit {
   // This visit's random loads that were never changed.
   browsed: Set<Text> = Set(),
 }
-  claim every method except [change] { @browsed == old @browsed }
+  claim every method except [change] {
+    every load in @browsed { (old @browsed).has(load) }
+  }
 
 pub fn Visit.new(shelf: [Text], tune: Text) -> Visit {
   claim result.tune() == tune and result.browsed.is_empty()
@@ -43,6 +45,7 @@ pub fn Visit.new(shelf: [Text], tune: Text) -> Visit {
 pub fn Visit.tune(self) -> Text { @shown.tune }
 pub fn Visit.is_listening(self) -> Bool { @run is some(:opened) }
 pub fn Visit.can_undo(self) -> Bool { @history.can_undo() }
+pub fn Visit.can_redo(self) -> Bool { @history.can_redo() }
 
 // A linked tune isn't kept until it's changed.
 pub fn Visit.open(edit self, shelf: [Text], tune: Text) {
@@ -50,7 +53,7 @@ pub fn Visit.open(edit self, shelf: [Text], tune: Text) {
   @shown = Version { tune, step: :opened, was_kept: shelf.has(tune) }
 }
 
-// This returns the new shelf, as `undo` does.
+// This returns the new shelf, as `undo` and `redo` do.
 pub fn Visit.change(edit self, shelf: [Text], tune: Text, change: Change) -> List<Text> {
   spec before = old @tune()
   spec is_edit = change is (:touch | :slide)
@@ -62,7 +65,8 @@ pub fn Visit.change(edit self, shelf: [Text], tune: Text, change: Change) -> Lis
     result.has(kept) or (kept == before and (is_edit or (old @browsed).has(kept)))
   }
 
-  claim @shown.is_lookalike() == shelf.has(tune)
+  // An edit leaves no earlier version behind, unless that was a kept tune in its own right.
+  claim if before != tune { @shown.is_lookalike() == shelf.has(tune) }
   claim if is_edit and before != tune and shelf.has(before) {
     result.has(before) == old @shown.is_lookalike()
   }
@@ -78,22 +82,29 @@ pub fn Visit.change(edit self, shelf: [Text], tune: Text, change: Change) -> Lis
   claim if not is_edit and (old @browsed).has(before) and before != tune { not result.has(before) }
 
   @record(:changed(change))
-  left = replace(edit @shown, Version { tune, step: :changed(change), was_kept: shelf.has(tune) })
-  is_replaced = if change.begins_a_tune { @browsed.has(left.tune) } else { not left.is_lookalike() }
+  if change == :new_load and not shelf.has(tune) { @browsed.add(tune) }
+  @apply(shelf, tune, change)
+}
+
+fn Visit.apply(edit self, shelf: [Text], tune: Text, change: Change) -> List<Text> {
+  before = @tune()
+  is_replaced = if change.begins_a_tune { @browsed.has(before) } else { not @shown.is_lookalike() }
   if not change.begins_a_tune {
-    @browsed.swap_remove(left.tune)
+    @browsed.swap_remove(before)
     @browsed.swap_remove(tune)
   }
 
-  if change == :new_load and not shelf.has(tune) { @browsed.add(tune) }
-  shelve(shelf, tune, if is_replaced { left.tune } else { none })
+  replaced: Text? = if is_replaced { before } else { none }
+  @shown = Version { tune, step: :changed(change), was_kept: shelf.has(tune) and tune != replaced }
+  shelve(shelf, tune, replaced)
 }
 
 // A slider sends many changes in a row, and Undo takes those back together. It does the same for
 // links, so that one Undo returns to the person's own tune.
 fn Visit.record(edit self, step: Step) {
-  joins = @run == step and step is (:opened | :changed(:slide))
-  if not joins or not @history.can_undo() { @history.record(@shown) }
+  var before = copy @shown
+  if @run == step and step is (:opened | :changed(:slide)) { @history.undo(edit before) }
+  @history.record(before)
   @run = step
 }
 
@@ -114,4 +125,22 @@ pub fn Visit.undo(edit self, shelf: [Text]) -> List<Text> {
   made: Text? = if undone.is_newly_made() { undone.tune } else { none }
   @run = if @shown.is_only_heard() { :opened } else { none }
   if @shown.is_only_heard() { unshelve(shelf, made) } else { shelve(shelf, @shown.tune, made) }
+}
+
+// The step is taken afresh, since the shelf may have changed since it was undone.
+pub fn Visit.redo(edit self, shelf: [Text]) -> List<Text> {
+  claim every kept in shelf {
+    result.has(kept)
+      or (kept == old @tune()
+        and (@shown.step is :changed(:touch | :slide) or (old @browsed).has(kept)))
+  }
+
+  claim if @shown.step is :opened { result == shelf }
+
+  var next = copy @shown
+  if not @history.redo(edit next) { return shelf }
+  @run = if next.step is :opened { :opened } else { none }
+  if next.step is :changed(change) { return @apply(shelf, next.tune, change) }
+  @shown = Version { ..next, was_kept: shelf.has(next.tune) }
+  shelf
 }

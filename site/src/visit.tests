@@ -1,6 +1,6 @@
 // There are so few tunes here that one often turns into another.
 type Name = Int where 0 <= it < 4
-type Move = open(Name) | change(Name, Change) | undo
+type Move = open(Name) | change(Name, Change) | undo | redo
 
 test "an earlier visit's tune is kept unless it's opened, whatever happens to tunes like it" (
   moves: List<Move>,
@@ -14,6 +14,7 @@ test "an earlier visit's tune is kept unless it's opened, whatever happens to tu
         shelf = visit.change(shelf, "{name}", change)
       }
       :undo => shelf = visit.undo(shelf)
+      :redo => shelf = visit.redo(shelf)
     }
 
     expect shelf.has("0")
