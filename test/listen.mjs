@@ -194,3 +194,30 @@ test("asking for sound during a phone call doesn't save up its notes", async () 
   assertBetween(0.9, next, 1.2, "The time of the next sound")
   assertPitch(both, "D5", next, next + 0.2)
 })
+
+test("five hums that a phone call cut off are gone, until the light comes round", async () => {
+  const { both, noted } = await record(chromium, "dusk-160-1f-0-0-0-0-0-0-0", 70, async person => {
+    await person.click("Let the caravan arrive")
+    person.setFrameGaps([0.25])
+    await person.waitUntil(() => person.readCaption().startsWith("Set down"))
+    await person.waitUntil(() => person.countGlows() === 0)
+    person.setFrameGaps([0.04])
+    await person.waitUntil(() => person.countGlows() === 5)
+    await person.wait(0.4)
+    person.takePhoneCall()
+    await person.wait(8)
+    person.hangUp()
+    await person.click("Play")
+    const resumed = person.readTape()
+    await person.waitUntil(() => person.countGlows() > 0)
+    const [struck, glows] = [person.readTape(), person.countGlows()]
+    await person.wait(1.2)
+    return { resumed, struck, glows }
+  })
+
+  const { resumed, struck, glows } = noted
+  assertBetween(5.5, struck - resumed, 5.7, "The wait for the next glow")
+  assertBetween(0, peak(both, resumed, struck), 1e-6, "The sound before it")
+  assert.equal(glows, 5)
+  for (const note of ["D3", "F3", "G3", "A3", "C4"]) assertPitch(both, note, struck, struck + 1.1)
+})

@@ -7,9 +7,9 @@ const studio = await readFile(new URL("studio.js", import.meta.url), "utf8")
 // `perform` is sent to the tab as text, so it can only use its argument, `person` in studio.js.
 export async function record(chromium, waybill, seconds, perform) {
   const script = `${studio}\nopenStudio(${rate}, ${seconds})`
-  const channels = await chromium.evaluate(`/#${waybill}`, script, `record(${perform})`)
+  const { channels, noted } = await chromium.evaluate(`/#${waybill}`, script, `record(${perform})`)
   const [left, right] = channels.map(text => Float32Array.from(text.split(",")))
-  return { left, right, both: left.map((sample, i) => sample + right[i]) }
+  return { left, right, both: left.map((sample, i) => sample + right[i]), noted }
 }
 
 const noteNames = ["C", "C#", "D", "D#", "E", "F", "F#", "G", "G#", "A", "A#", "B"]

@@ -50,6 +50,10 @@ function openStudio(rate, tapeSeconds) {
       }
     },
 
+    async waitUntil(isDone) {
+      while (!isDone()) await person.wait(0.001)
+    },
+
     async click(name) {
       const buttons = [...document.querySelectorAll("button")]
       buttons.find(it => (it.ariaLabel ?? it.textContent) === name).click()
@@ -72,12 +76,16 @@ function openStudio(rate, tapeSeconds) {
 
     hangUp() { phoneCall.resolve() },
 
+    readTape: () => tape.currentTime,
+    readCaption: () => document.querySelector(".caption").textContent,
+    countGlows: () => document.querySelectorAll(".glow").length,
+
     seeNoGlow() {
       if (document.querySelector(".glow")) throw new Error("A slab is glowing.")
     },
   }
 
-  // Does what `perform` says, and gives the left and right channels.
+  // Does what `perform` says, and gives the left and right channels, and what it returned.
   window.record = async perform => {
     while (wantingFrames.size === 0 || !document.querySelector("button")) {
       await new Promise(resolve => setTimeout(resolve, 10))
@@ -86,12 +94,13 @@ function openStudio(rate, tapeSeconds) {
     // Printing the halftone would take most of the time.
     document.body.style.display = "none"
     await person.wait(0.1)
-    await perform(person)
+    const noted = await perform(person)
     if (!rendering) throw new Error("The page never started its audio.")
     rollTape()
     const sound = await rendering
 
     // Whatever was only scheduled, and hadn't yet been played, is left off.
-    return [0, 1].map(channel => sound.getChannelData(channel).subarray(0, rate * tapeTime).join())
+    const played = channel => sound.getChannelData(channel).subarray(0, rate * tapeTime).join()
+    return { channels: [0, 1].map(played), noted }
   }
 }
