@@ -221,3 +221,34 @@ test("five hums that a phone call cut off are gone, until the light comes round"
   assert.equal(glows, 5)
   for (const note of ["D3", "F3", "G3", "A3", "C4"]) assertPitch(both, note, struck, struck + 1.1)
 })
+
+// The first slab is struck an eighth of a second in, and heard a moment later.
+const moments = { "about to sound": 0.14, "ringing": 0.5, "only an echo": 2.1 }
+
+for (const [moment, seconds] of Object.entries(moments)) {
+  for (const page of ["playing", "paused", "hidden"]) {
+    test(`a call ends a note that's ${moment} on a ${page} page, and spares the next`, async () => {
+      const perform = async (person, { seconds, page }) => {
+        await person.click("Play")
+        await person.wait(seconds)
+        if (page === "paused") await person.click("Pause")
+        person.takePhoneCall()
+        await (page === "hidden" ? person.lookAway(0.3) : person.wait(0.3))
+        person.hangUp()
+        await person.getSoundBack()
+        const resumed = person.readTape()
+        await person.wait(0.3)
+        person.seeNoGlow()
+        const knocked = person.readTape()
+        await person.click("Camel 8, rear slab 3")
+        await person.wait(0.4)
+        return { resumed, knocked }
+      }
+
+      const tune = "dusk-100-1-0-0-0-0-0-0-0"
+      const { both, noted } = await record(chromium, tune, 4, perform, { seconds, page })
+      assertBetween(0, peak(both, noted.resumed, noted.knocked), 1e-6, "The sound after the call")
+      assertPitch(both, "G5", noted.knocked + 0.05, noted.knocked + 0.3)
+    })
+  }
+}

@@ -32,7 +32,8 @@ function connect(browser) {
   const waiting = new Map()
   let sent = 0, unread = ""
   browser.stdio[4].setEncoding("utf8").on("data", text => {
-    const messages = (unread + text).split("\0")
+    const messages = text.split("\0")
+    messages[0] = unread + messages[0]
     unread = messages.pop()
     for (const reply of messages.map(it => JSON.parse(it))) waiting.get(reply.id)?.(reply)
   })

@@ -4,10 +4,12 @@ import { readFile } from "node:fs/promises"
 const rate = 22050
 const studio = await readFile(new URL("studio.js", import.meta.url), "utf8")
 
-// `perform` is sent to the tab as text, so it can only use its argument, `person` in studio.js.
-export async function record(chromium, waybill, seconds, perform) {
+// `perform` is sent to the tab as text, so it can only use its arguments: `person` in studio.js, and
+// `given`.
+export async function record(chromium, waybill, seconds, perform, given) {
   const script = `${studio}\nopenStudio(${rate}, ${seconds})`
-  const { channels, noted } = await chromium.evaluate(`/#${waybill}`, script, `record(${perform})`)
+  const call = `record(${perform}, ${JSON.stringify(given)})`
+  const { channels, noted } = await chromium.evaluate(`/#${waybill}`, script, call)
   const [left, right] = channels.map(text => Float32Array.from(text.split(",")))
   return { left, right, both: left.map((sample, i) => sample + right[i]), noted }
 }

@@ -10,10 +10,15 @@ function openStudio(rate, tapeSeconds) {
   // to resume that can't be granted yet is left waiting.
   let state = "suspended", phoneCall
   Object.defineProperty(tape, "state", { get: () => state })
+  function setState(next) {
+    state = next
+    tape.dispatchEvent(new Event("statechange"))
+  }
+
   tape.resume = async () => {
     if (phoneCall) await phoneCall.promise
     await nextTask()
-    state = "running"
+    setState("running")
   }
   window.AudioContext = function () { return tape }
 
@@ -70,11 +75,21 @@ function openStudio(rate, tapeSeconds) {
     setFrameGaps(gaps) { frameGaps = gaps },
 
     takePhoneCall() {
-      state = "suspended"
       phoneCall = Promise.withResolvers()
+      setState("suspended")
     },
 
     hangUp() { phoneCall.resolve() },
+
+    // Some browsers give the sound back without being asked.
+    getSoundBack: () => tape.resume(),
+
+    // A hidden tab gets no frames.
+    async lookAway(seconds) {
+      pageTime += seconds
+      if (state === "running") await recordFor(seconds)
+      await nextTask()
+    },
 
     readTape: () => tape.currentTime,
     readCaption: () => document.querySelector(".caption").textContent,
@@ -86,7 +101,7 @@ function openStudio(rate, tapeSeconds) {
   }
 
   // Does what `perform` says, and gives the left and right channels, and what it returned.
-  window.record = async perform => {
+  window.record = async (perform, given) => {
     while (wantingFrames.size === 0 || !document.querySelector("button")) {
       await new Promise(resolve => setTimeout(resolve, 10))
     }
@@ -94,7 +109,7 @@ function openStudio(rate, tapeSeconds) {
     // Printing the halftone would take most of the time.
     document.body.style.display = "none"
     await person.wait(0.1)
-    const noted = await perform(person)
+    const noted = await perform(person, given)
     if (!rendering) throw new Error("The page never started its audio.")
     rollTape()
     const sound = await rendering
