@@ -40,8 +40,8 @@ test/listen.mjs records the built page through Chromium's Web Audio, and measure
 ## What the brief left open
 
 - The light waits for a first touch, since a browser would keep it silent until then. It also waits while the tab is hidden. A note that has begun still rings out.
-- Notes of two scales can clash, so the first note of a new scale damps whatever is still sounding, echo and all. Nothing else cuts a note short.
-- If the browser suspends the sound, as for a phone call, the page pauses, and Play asks for the sound back. Any notes that were ringing finish then, without their glow. If the sound hasn't come in two seconds, the page says so, and the light goes on without striking anything.
+- Notes of two scales can clash, so the first note of a new scale damps whatever is still sounding, echo and all. Staying in tune comes first: a new echo has to be built, so one beat may then be about 50 ms late.
+- If the browser suspends the sound, as for a phone call, the page pauses, and Play asks for the sound back. The notes that were sounding end, with their echo and their glow, though an ordinary Pause lets them ring out. If the sound hasn't come in two seconds, the page says so, and the light goes on without striking anything.
 - On a slow machine the sound falls about one frame behind the light, to keep its beats even. Below four frames a second, the tune itself slows down.
 - A slab that's hung while the light is still is knocked once, and glows, so that you can hear it.
 - The leader, on the right, leaves first, so the first beat is the last to sink. Pause holds the arrival too.

@@ -14,6 +14,9 @@ with Speaker = WebSpeaker {}
 claim never uses Speaker.play except [session.strike]
 claim never uses Air.strike except [session.strike]
 
+// Only the browser's taking the sound away silences the speaker, so Pause lets notes ring out.
+claim never uses Speaker.silence except [session.check_audio]
+
 // Nothing is saved except by way of the shelf.
 claim never uses Storage.set except [keeping.keep]
 

@@ -13,6 +13,7 @@ pub FakeSpeaker is Speaker {
   }
 
   fn play(self, _sound: Sound) {}
+  fn silence(self) {}
 }
 
 pub fn sounds() -> List<Sound> { Speaker.play.calls.map(call => call.args.sound) }

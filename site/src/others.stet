@@ -18,7 +18,13 @@ pub view OtherTunes() {
         for other in @others key waybill.write(other) {
           <li>
             <a href="#{waybill.write(other)}">{title_of(other)}</a>
-            <button class="plain" aria-label="Remove {title_of(other)}" on.click={keeping.remove(other)}>"Remove"</button>
+            <button
+              class="plain"
+              aria-label="Remove {title_of(other)}"
+              on.click={keeping.remove(other)}
+            >
+              "Remove"
+            </button>
           </li>
         }
       </ul>

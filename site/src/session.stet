@@ -61,14 +61,25 @@ fn pass_time(seconds: F64) {
   }
 }
 
+// A hidden tab gets no frames, and its audio may have gone and come back before the next.
+task watch_audio {
+  restart on speaker.state_changes
+
+  check_audio()
+}
+
 // If the browser takes the audio away, as for a phone call, the page pauses, and Play asks for it
-// back.
+// back. The notes end, or the rest of them would be heard then, with no slab being struck.
 fn check_audio() {
+  claim before Speaker.silence() { last Speaker.is_running returned false }
+
   if Speaker.is_running() {
     @audio = :awake
   } else if @audio is :awake {
     @audio = :asleep
     @light = :held
+    @air = Air()
+    Speaker.silence()
   } else if @audio is :waking(since) and @frame_time - since > longest_waking_seconds {
     @audio = :mute
   }
@@ -88,6 +99,8 @@ fn strike(note: Note) {
 }
 
 fn wake_speaker() {
+  check_audio()
+  if @audio is :awake { return }
   @audio = if Speaker.wake() { :waking(@frame_time) } else { :mute }
 }
 

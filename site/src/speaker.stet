@@ -13,6 +13,9 @@ pub port Speaker {
   is_running() -> Bool
   finish_waking() within 2s
   play(sound: Sound)
+
+  // Ends every sound and its echo, even one that hasn't begun.
+  silence()
 }
 
 pub data WebSpeaker {}
@@ -21,6 +24,7 @@ pub WebSpeaker is Speaker {
   fn wake(self) -> Bool { wake_audio() }
   fn is_running(self) -> Bool { is_audio_running() }
   fn play(self, sound: Sound) { start(sound) }
+  fn silence(self) { replace_output() }
 
   fn finish_waking(self) -> Speaker.finish_waking {
     await resume_audio()
@@ -39,6 +43,15 @@ var output: Output? = none
 var clocks = Timing()
 var recordings = Map<(Voice, u64), AudioBuffer>()
 
+// This counts the times that the browser has started or suspended the audio.
+pub var state_changes = 0
+
+task count_state_changes {
+  run while @output is not none
+
+  (@output else return).context.on_statechange(_ => @state_changes += 1)
+}
+
 task time_frames {
   var last_frame = await Window.next_frame()
   loop {
@@ -49,7 +62,7 @@ task time_frames {
 }
 
 fn wake_audio() -> Bool {
-  if @output is none and window.supports("AudioContext") { @output = open_output() }
+  if @output is none and window.supports("AudioContext") { @output = open_output(AudioContext()) }
   resume()
   @output is not none
 }
@@ -68,9 +81,17 @@ fn resume_audio() {
   await context.resume() catch _ {}
 }
 
-fn open_output() -> Output {
-  context = AudioContext()
+// The limiter holds a few milliseconds of sound too, so it goes with the mix.
+fn replace_output() {
+  earlier = @output else return
+  earlier.limiter.disconnect()
+  @output = open_output(earlier.context)
 
+  // The audio's clock stands still while it's suspended, so the two have to be lined up afresh.
+  @clocks = Timing()
+}
+
+fn open_output(context: AudioContext) -> Output {
   // This keeps a caravan with every peg loaded from distorting.
   limiter = DynamicsCompressorNode(context, threshold: -12, knee: 8, ratio: 16, attack: 0.001)
   limiter.connect(context.destination)
