@@ -248,3 +248,27 @@ test "the offer stands if there's no room to put the tune back" {
   tab.click("Put it back")
   expect other_tunes(tab) == [tune_c, tune_b, tune_a]
 }
+
+test "a copied link gives the warning wherever it's cut, and opens whole, as the older form does" {
+  set_time_limit(120s)
+  tab = open_tab("/")
+  tab.set_frame_rate(1)
+  tab.click("Copy link")
+  link = tab.address()
+  expect (tab.copied() else "").ends_with(link)
+  make_tune(tab)
+  for size in 3..link.size {
+    wait(6s)
+    expect tab.count(css(".toast")) == 0
+    tab.visit(link.first_bytes(size))
+    expect slab_count(tab) == 8 and other_tunes(tab).is_empty()
+    expect tab.has_text(css(".toast"), "It may have been cut short.")
+  }
+
+  for whole in [link, "/#dusk-100-9-104-10-88-a-504-1-44"] {
+    tab.visit(whole)
+    expect slab_count(tab) == 14
+    tab.click("Undo")
+    expect slab_count(tab) == 8
+  }
+}
