@@ -48,3 +48,8 @@ fn load_camel(edit tune: Tune, camel: Camel, bits: Int) {
     }
   }
 }
+
+pub proof fn a_cut_link_opens_nothing(tune: Tune, start: Str) {
+  spec link = write(tune)
+  claim if link.starts_with(start) and start != link { parse(start) is none }
+}
