@@ -54,7 +54,7 @@ pub const tune_a = "dusk-100-1-2-4-8-10-8-4-2"
 pub fn other_tunes(tab: BrowserTab) -> List<Text> {
   List.filled_by(tab.count(css(".others a")), i => {
     link = tab.attribute(css(".others li:nth-child({i + 1}) a"), "href") else ""
-    copy (link.cut('#').1 else panic("an entry is a link to its tune"))
+    copy (link.cut('-').1 else panic("an entry is a link to its tune"))
   })
 }
 

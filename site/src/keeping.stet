@@ -55,7 +55,7 @@ pub action remove(tune: Tune) {
 pub action copy_link(tune: Tune) {
   skip if running
 
-  router.replace("#{waybill.write(tune)}")
+  router.replace("#{waybill.write_link(tune)}")
   if await Clipboard.write(window.location.href) {
     toasts.show("Copied a link to this tune.")
   } else {

@@ -24,7 +24,7 @@ test "a copied link opens the same tune in another browser" {
   tab = open_tab("/")
   tab.click("Camel 1, rear slab 2")
   tab.click("Copy link")
-  expect (tab.copied() else "").ends_with("/#dusk-100-b-104-10-88-a-504-1-44")
+  expect (tab.copied() else "").ends_with("/#31-dusk-100-b-104-10-88-a-504-1-44")
   expect tab.texts(css(".toast")).size == 1
   friend = open_tab(tab.address(), browser: "friend")
   expect slab_count(friend) == 15 and has_slab_at(friend, 80, 262)

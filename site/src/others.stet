@@ -17,7 +17,7 @@ pub view OtherTunes() {
       <ul>
         for other in @others key waybill.write(other) {
           <li>
-            <a href="#{waybill.write(other)}">{title_of(other)}</a>
+            <a href="#{waybill.write_link(other)}">{title_of(other)}</a>
             <button
               class="plain"
               aria-label="Remove {title_of(other)}"

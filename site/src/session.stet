@@ -178,7 +178,7 @@ fn restore(shelf: [Text]) {
 // A reload opens the address's link, or else the latest tune. Either has to be the one on show.
 fn update_address() {
   if @visit.is_listening() and @caravan.tune != keeping.kept_tune() {
-    router.replace("#{waybill.write(@caravan.tune)}")
+    router.replace("#{waybill.write_link(@caravan.tune)}")
   } else if not router.fragment().is_empty() {
     router.replace("#")
   }
@@ -193,7 +193,7 @@ task open_link {
     return
   }
 
-  linked = waybill.parse(router.fragment()) else return toasts.show(
+  linked = waybill.parse_link(router.fragment()) else return toasts.show(
     "That link has no tune in it. It may have been cut short.",
     kind: :warning,
   )

@@ -258,7 +258,7 @@ fn expect_agreement(steps: [Step]) {
   }
 
   tab.click("Copy link")
-  expect tab.address() == "/#{model.shown.spelled()}"
+  expect tab.address() == "/#{model.shown.spelled().size}-{model.shown.spelled()}"
 }
 
 test "the page agrees with a plain model of its tune" (steps: [Step; 8]) { expect_agreement(steps) }

@@ -49,7 +49,25 @@ fn load_camel(edit tune: Tune, camel: Camel, bits: Int) {
   }
 }
 
+// A waybill that's cut within its last number is another tune's. So a link gives its length first,
+// as in "31-dusk-100-9-104-10-88-a-504-1-44".
+pub fn write_link(tune: Tune) -> Text {
+  waybill = write(tune)
+  "{waybill.size}-{waybill}"
+}
+
+// An older link is a bare waybill.
+pub fn parse_link(link: Str) -> Tune? {
+  (first, some(waybill)) = link.cut('-') else return none
+  length = first.to_int() else return parse(link)
+  if waybill.size == length { parse(waybill) } else { none }
+}
+
 pub proof fn a_cut_link_opens_nothing(tune: Tune, start: Str) {
-  spec link = write(tune)
-  claim if link.starts_with(start) and start != link { parse(start) is none }
+  spec link = write_link(tune)
+  claim if link.starts_with(start) and start != link { parse_link(start) is none }
+}
+
+pub proof fn a_whole_link_opens_its_waybill(tune: Tune) {
+  claim identical(parse_link(write_link(tune)), parse(write(tune)))
 }
