@@ -48,7 +48,7 @@ test/listen.mjs records the built page through Chromium's Web Audio, and measure
 - During the arrival you can still load the camels that are waiting, and that counts as how you loaded them. Slabs on the sand can't be touched, and New load, Clear, Undo and Redo wait for the call back, and then work at once.
 - The slabs of a camel that you left kneeling lie lower on the sand, so the ghost keeps the melody's shape.
 - The page opens on the tune that was last changed, in any tab. A change replaces only the tune that it was made to. So if you change a friend's tune, or work in two tabs, the rest are listed under the controls as your other tunes. If a change happens to make the same notes as one of those, that one stays when you go on, or undo it.
-- Remove takes one tune off that list. Its offer to put the tune back lasts until you dismiss it, or close or reload the page.
+- Each tune in that list has a small picture of its slabs. Remove takes that one tune off. Its offer to put the tune back lasts until you dismiss it, or close or reload the page.
 - A copied link begins with the length of the rest, as in `#31-dusk-100-9-104-10-88-a-504-1-44`, so it gets a warning wherever it's cut after the `#`. With nothing left after the `#`, it's just the page's address. Older links, which begin with the scale, still open. Their limit is that one cut within its last number opens a slightly different tune, with no warning.
 - A linked tune isn't kept until you change it. Back returns to your own, and so does one Undo, even after several links.
 - New load and Clear begin a new tune, and leave the one that they were pressed on among your others. They replace only a random load that was drawn since the page opened, and was never changed. Empty camels aren't listed.

@@ -191,6 +191,28 @@ fn remove_entry(tab: BrowserTab, number: Int) {
   tab.click(css(".others li:nth-child({number}) button", text: "Remove"))
 }
 
+test "each entry has a picture of its own slabs, at their heights" {
+  tab = open_with_three_others()
+  for entry, first_y in [225, 251, 277] {
+    picture = ".others li:nth-child({entry + 1}) svg"
+    expect tab.count(css("{picture} rect")) == 8
+    for camel, y in [first_y, 251, 225, 199, 173, 199, 225, 251] {
+      expect tab.count(css("{picture} rect[x='{48 + 192 * camel}'][y='{y}']")) == 1
+    }
+  }
+}
+
+test "an entry's picture has room for the highest slab, and for a kneeling camel's lowest" {
+  tab = open_tab(friends_link)
+  tab.type("Tempo", "90")
+  tab.click("Clear")
+  picture = tab.bounding_box(css(".others svg"))
+  [high, low] = tab.bounding_boxes(css(".others rect")).sorted_by(box => box.y.to_int_clamped())
+    else panic("the tune has two slabs")
+  expect 0.0 < high.y - picture.y < 6.0
+  expect 0.0 < picture.y + picture.height - low.y - low.height < 6.0
+}
+
 test "Remove takes off that tune alone, for good" {
   tab = open_with_three_others()
   remove_entry(tab, 2)

@@ -1,8 +1,11 @@
 // The kept tunes, apart from the one on show.
 import ./caption { title_of }
+import ./caravan { Caravan }
 import ./keeping
+import ./layout { picture_width, rung_y, slab_x }
 import ./loads
 import ./session
+import ./tune { Tune }
 import ./waybill
 
 // Opening one would end the arrival, so these are hidden until the call back.
@@ -17,7 +20,7 @@ pub view OtherTunes() {
       <ul>
         for other in @others key waybill.write(other) {
           <li>
-            <a href="#{waybill.write_link(other)}">{title_of(other)}</a>
+            <a href="#{waybill.write_link(other)}"><Thumbnail tune={other}/>{title_of(other)}</a>
             <button
               class="plain"
               aria-label="Remove {title_of(other)}"
@@ -30,4 +33,23 @@ pub view OtherTunes() {
       </ul>
     }
   </div>
+}
+
+// Every slab of a camel in the line is between these.
+const top = rung_y(19) - 32
+const bottom = rung_y(11) + 32
+
+// This is stretched upward, so that a difference of one peg can be seen.
+view Thumbnail(tune: Tune) {
+  caravan = Caravan(tune)
+
+  <svg
+    viewBox="0 {top} {picture_width} {bottom - top}"
+    preserveAspectRatio="none"
+    aria-hidden="true"
+  >
+    for slab in tune.slabs key slab.number() {
+      <rect x={slab_x(slab) - 32} y={caravan.slab_y(slab) - 11} width="64" height="22"/>
+    }
+  </svg>
 }
