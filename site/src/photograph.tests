@@ -89,3 +89,22 @@ test "the page survives random use, with its real speaker" {
   tab.set_frame_rate(4)
   tab.run_random_steps(40)
 }
+
+fn open_phone(width: Int, height: Int, address: Str = "/") -> BrowserTab {
+  tab = open_blank_tab()
+  tab.add_touch_screen()
+  tab.resize(width, height)
+  tab.visit(address)
+  tab.set_frame_rate(4)
+  tab
+}
+
+test "16 seconds into the arrival, no slab in the strip touches any words" {
+  set_time_limit(120s)
+  tab = open_phone(390, 844)
+  tab.click("Let the caravan arrive")
+  wait(16s)
+  marks = tab.bounding_boxes(css(".mark"))
+  expect marks.size == 14 and tab.is_visible("Slide the picture to reach all eight camels.")
+  for words in tab.bounding_boxes(css("p")) { expect not marks.any(mark => mark.overlaps(words)) }
+}
