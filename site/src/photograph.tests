@@ -108,3 +108,10 @@ test "16 seconds into the arrival, no slab in the strip touches any words" {
   expect marks.size == 14 and tab.is_visible("Slide the picture to reach all eight camels.")
   for words in tab.bounding_boxes(css("p")) { expect not marks.any(mark => mark.overlaps(words)) }
 }
+
+test "the strip has a place of its own, so no slab in it can touch a word or a button" {
+  (width, height) = each((320, 568), (390, 844), (667, 375))
+  tab = open_phone(width, height)
+  strip = tab.bounding_box(css(".overview svg"))
+  for other in tab.bounding_boxes(css("h1, p, button")) { expect not strip.overlaps(other) }
+}
