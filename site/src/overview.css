@@ -1,6 +1,5 @@
-.overview { position: relative }
-svg { display: block; width: 100%; height: 4rem }
-p { position: absolute; inset: auto 0 0.2rem; margin: 0; font-size: 0.85rem; font-style: italic; text-align: center }
+svg { display: block; width: 100%; height: 3rem }
+p { margin: 0; line-height: 1.3; font-size: 0.85rem; font-style: italic; text-align: center }
 .beam { fill: var(--amber) }
 .ground { opacity: 0.25 }
 .mark { fill: var(--ink) }
