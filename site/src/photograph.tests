@@ -115,3 +115,22 @@ test "the strip has a place of its own, so no slab in it can touch a word or a b
   strip = tab.bounding_box(css(".overview svg"))
   for other in tab.bounding_boxes(css("h1, p, button")) { expect not strip.overlaps(other) }
 }
+
+fn expect_a_whole_first_screen(width: Int, height: Int, address: Str = "/") {
+  tab = open_phone(width, height, address: address)
+  handles = tab.bounding_boxes(css(".peg, .head"))
+  for name in ["Play", "Let the caravan arrive"] {
+    button = tab.bounding_box(name)
+    expect button.x >= 0.0 and button.x + button.width <= F64(width)
+    expect button.y >= 0.0 and button.y + button.height <= F64(height)
+    expect not button.overlaps(tab.bounding_box(css(".photograph")))
+  }
+
+  expect handles.size == 88 and handles.all(it => it.y + it.height <= F64(height))
+  expect not tab.overflows_horizontally(css("html"))
+}
+
+test "either way up, a phone's first screen has Play and the arrival, clear of the camels" {
+  (width, height) = each((390, 844), (844, 390))
+  expect_a_whole_first_screen(width, height)
+}
