@@ -134,3 +134,10 @@ test "either way up, a phone's first screen has Play and the arrival, clear of t
   (width, height) = each((390, 844), (844, 390))
   expect_a_whole_first_screen(width, height)
 }
+
+test "any phone's first screen has both buttons and the lowest pegs, under its browser's bars" {
+  set_time_limit(120s)
+  (short, long) = each((360, 640), (375, 667), (360, 800), (412, 915), (440, 956))
+  (width, height) = each((short, long - 110), (long, short - 25))
+  expect_a_whole_first_screen(width, height, address: "/#dusk-100{"-400".repeat(8)}")
+}
