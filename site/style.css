@@ -24,5 +24,12 @@ main {
   padding: 0.75rem clamp(0.75rem, 2.5vw, 2rem) 3rem;
 }
 
+/* Either way up, a phone's first screen is for the headline, the two main buttons and the picture.
+   story.css and controls.css put them in that order. */
+@media (width < 46rem), (height < 32rem) {
+  main { display: flex; flex-wrap: wrap; align-items: center; column-gap: 0.6rem; padding-top: 0 }
+  main > * { flex-basis: 100%; min-width: 0 }
+}
+
 .toast { border: 1px solid var(--ink); background: var(--salt); box-shadow: 3px 3px var(--ink); color: var(--ink) }
 kbd kbd { border-color: var(--ink); color: var(--ink) }

@@ -1,6 +1,7 @@
 .controls { display: flex; flex-wrap: wrap; align-items: center; gap: 0.6rem; margin-top: 0.6rem }
 button { border: 1px solid var(--ink); background: none; box-shadow: none; color: var(--ink); font-size: 1rem }
 button.primary { background: var(--ink); color: var(--paper) }
+.transport { display: flex; gap: 0.6rem }
 .play { width: 6.2rem }
 .arrive { width: 12.5rem }
 
@@ -29,6 +30,12 @@ input { width: 6rem; accent-color: var(--ink) }
 
 @media (width < 46rem) {
   .caption { min-height: 3lh; margin-top: 0.2rem; font-size: 0.95rem; line-height: 1.3 }
-  .arrive, .edits { flex: auto }
+  .transport, .arrive, .edits { flex: auto }
   .edits { justify-content: space-between }
+}
+
+@media (width < 46rem), (height < 32rem) {
+  .controls { display: contents }
+  .transport { order: -1; margin-block: 0.25rem }
+  .settings { flex-basis: 100%; margin-top: 0.4rem }
 }

@@ -59,7 +59,7 @@
 
 /* On a phone the picture stays large enough for a finger, and slides sideways. */
 @media (width < 46rem) {
-  .frame { margin-inline: -0.75rem; overflow-x: auto; overscroll-behavior-x: contain }
+  .frame { flex-grow: 1; margin-inline: -0.75rem; overflow-x: auto; overscroll-behavior-x: contain }
   .photograph { width: 68rem }
 }
 

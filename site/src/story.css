@@ -35,3 +35,15 @@ section p { margin: 0; font-size: 0.97rem; line-height: 1.35 }
   article { grid-template-columns: 1fr }
   .deck { max-width: none; font-size: 1rem }
 }
+
+@media (width < 46rem), (height < 32rem) {
+  header { display: contents }
+  h1 { flex: auto; order: -2; padding-top: 0.25rem }
+  .folio, .deck, article { order: 1 }
+  .folio { margin-block: 1rem 0.5rem }
+  .deck { max-width: none }
+}
+
+@media (height < 32rem) {
+  h1 { font-size: clamp(1.5rem, 4.6vw, 2.3rem) }
+}
