@@ -141,3 +141,11 @@ test "any phone's first screen has both buttons and the lowest pegs, under its b
   (width, height) = each((short, long - 110), (long, short - 25))
   expect_a_whole_first_screen(width, height, address: "/#dusk-100{"-400".repeat(8)}")
 }
+
+fn expect_pegs_to_fit_a_finger(tab: BrowserTab) {
+  pegs = tab.bounding_boxes(css(".peg"))
+  expect pegs.size == 80
+  for peg in pegs { expect peg.width >= 24.0 and peg.height >= 24.0 }
+}
+
+test "at 390 by 844, every peg fits a finger" { expect_pegs_to_fit_a_finger(open_phone(390, 844)) }
