@@ -149,3 +149,16 @@ fn expect_pegs_to_fit_a_finger(tab: BrowserTab) {
 }
 
 test "at 390 by 844, every peg fits a finger" { expect_pegs_to_fit_a_finger(open_phone(390, 844)) }
+
+test "on any upright phone, a finger at either end of a peg's 24 px takes that peg" {
+  set_time_limit(120s)
+  (width, height) = each((320, 568), (360, 640), (440, 956))
+  tab = open_phone(width, height, address: "/#dusk-100-1b-0-0-0-0-0-0-0")
+  for (offset, is_hung) in [(0.5, true), (23.5, false)] {
+    tab.finger_down("Camel 1, rear slab 3", offset, offset)
+    tab.finger_up()
+    expect has_slab_at(tab, 80, 236) == is_hung
+  }
+
+  expect_pegs_to_fit_a_finger(tab)
+}
