@@ -54,7 +54,7 @@ test/listen.mjs records the built page through Chromium's Web Audio, and measure
 - New load and Clear begin a new tune, and leave the one that they were pressed on among your others. They replace only a random load that was drawn since the page opened, and was never changed. Empty camels aren't listed.
 - Redo brings back what Undo took, until you make another change or open another tune. Neither outlasts a reload. Remove isn't one of their steps, but if either brings back a tune of yours that you've removed, it's kept again.
 - On a phone, either way up, Play and the arrival button are above the picture, and the lines around the headline move down to the story.
-- On a phone the picture slides sideways, and a strip under it shows every slab.
+- On an upright phone the picture is large enough for each peg to be 24 px high. It slides sideways, and a strip under it shows every slab.
 
 ## The code
 

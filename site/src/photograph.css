@@ -63,6 +63,11 @@
   .photograph { width: 68rem }
 }
 
+/* A peg is 26 of the picture's 1640 units high, so this makes it just over 24 px. */
+@media (width < 46rem) and (orientation: portrait) {
+  .photograph { width: 1520px }
+}
+
 @media (prefers-reduced-motion: no-preference) {
   .frame { scroll-behavior: smooth }
 }
