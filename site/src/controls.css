@@ -31,7 +31,9 @@ input { width: 6rem; accent-color: var(--ink) }
 @media (width < 46rem) {
   .caption { min-height: 3lh; margin-top: 0.2rem; font-size: 0.95rem; line-height: 1.3 }
   .transport, .arrive, .edits { flex: auto }
-  .edits { justify-content: space-between }
+  .arrive { width: 11rem }
+  .edits { flex-wrap: wrap; justify-content: space-between }
+  .edits button { padding-inline: 0.25rem }
 }
 
 @media (width < 46rem), (height < 32rem) {

@@ -68,7 +68,7 @@ test "every head takes a click from its ear to its nose, standing or kneeling" {
 
 test "the arrival's button stays put when the caption changes, at any width" {
   tab = open_tab("/")
-  tab.resize(each(360, 820, 1100), 1000)
+  tab.resize(each(320, 360, 820, 1100), 1000)
   before = tab.bounding_box("Let the caravan arrive")
   tab.click("Let the caravan arrive")
   expect tab.bounding_box("Call the caravan back").y.is_near(before.y, 0.5)
