@@ -66,3 +66,11 @@ test "the arrows outlast an empty picture, and work again after the call back" {
   tab.press("up")
   expect tab.is_focused("Camel 1, rear slab 2")
 }
+
+test "Shift with Undo's keys redoes, even when the focused Undo button has run out of steps" {
+  tab = open_tab("/")
+  for button in ["Clear", "Undo"] { tab.click(button) }
+  wait(100ms)
+  tab.press("ctrl+shift+z")
+  expect slab_count(tab) == 0
+}
