@@ -46,9 +46,8 @@ pub action remove(tune: Tune) {
     }
 
     // With no link in the address, the first place is for the tune on show, so a reload opens it.
-    keep(
-      reshelve(read_shelf(), text, if router.fragment().is_empty() { max(place, 1) } else { place })
-    )
+    first_free = if router.fragment().is_empty() { 1 } else { 0 }
+    keep(reshelve(read_shelf(), text, max(place, first_free)))
   }
 }
 
