@@ -21,19 +21,20 @@ It's written in Stet, whose pages are experimental. This one has only been tried
 
 | Rule | Proved | Only tested |
 |-|-|-|
-| What you see is what sounds. | At each step, every slab under the light gives one note, and no other slab does. That note is the nearest to the slab's height, even in mid-air, so a higher slab never gives a lower note. Striking a note marks its slab as glowing, and gives the speaker one sound, with that note's pitch and voice. If the speaker says that it isn't running, it does neither. | That the page strikes each of those notes, draws the slab, its glow and the light in those places, and fades the glow with the sound. |
+| What you see is what sounds. | At each step, every slab under the light gives one note, and no other slab does. That note is the nearest to the slab's height, even in mid-air, so a higher slab never gives a lower note. Striking a note marks its slab as glowing, and gives the speaker one sound, with that note's pitch and voice. If the speaker says that it isn't running, it does neither. The page silences the speaker only when it has just said that it isn't running, so Pause never does. | That the page strikes each of those notes, draws the slab, its glow and the light in those places, and fades the glow with the sound. That notes, echo and glow all end when the browser takes the sound away. |
 | Every slab keeps its beat. | A slab sounds at one place, within its own camel's beat, whatever that camel is doing. The beats are even, and a front slab is a third of a beat late. The light skips no place, and no edit of the tune moves it. | The timing in seconds, and the slowing to half the tempo. |
 | Any arrangement is in tune. | Every note, a hum too, is in the scale that's chosen. No two notes of a scale are a semitone or a tritone apart, in any octave. The speaker is told to damp the earlier notes just when one is in a different scale from the last, so no two undamped notes are that far apart either. | Turning a note into hertz, and into samples. That the speaker does damp them, which takes a fiftieth of a second, so two scales can overlap for that long. |
 | A camel kneels front first. | Its front slabs lead for the first half of the way. No slab rises as it goes down, and each ends four notes lower. | The drawing of its body and legs. |
 | The ghost is your melody. | The leader sets off at once, and one more camel on each pass. Each is unloaded in less than a pass, and its slabs only sink. A slab hums just when it lies on the sand, exactly two octaves below the note that it was loaded to play. Hanging a slab, kneeling a camel or setting the scale or the tempo never ends or hurries the arrival. | That the page empties. |
 | You can always call it back as you loaded it. | Arriving, calling back and the passing of time never change the tune, and each of those four edits changes only its own part of it. From anywhere, a camel that's called back is in its place and posture in less than a pass, even while the light is paused. Going or coming, it never jumps along the road, nor do its slabs jump up or down. | That the buttons do this, and that a change during the arrival is kept and can be undone. |
-| One tune never replaces another. | Putting a tune on the shelf of kept tunes takes off only the one that it's said to have been made from. | That the page names the right one, saves the shelf, and offers what's on it. Two tabs that save within a few milliseconds can still lose one of the saves. |
+| A tune that you made is lost only if you change that very tune, undo your making of it, or remove it. | No change, Undo or Redo takes any tune off the shelf of kept tunes but the one on show. New load and Clear take that off just if it's a random load from this visit that hasn't been edited. Undo takes it off only if it's marked as newly made. Taking a tune off the shelf leaves every other, and so does putting one back. | That Undo and Redo return to the right tune, with the right mark. That the page tells the rules what was pressed, saves the shelf, and offers what's on it. That a tune that's only listened to isn't kept. Two tabs that save within a few milliseconds can still lose one of the saves. |
+| A newly copied link opens exactly its tune, and never another if it's cut short. | No shorter beginning of any tune's link reads as a tune. The whole link reads just as that tune's saved text does. | That the saved text reads back as the same tune, that older links open, and that the page gives the warning. |
 
-**Where the proofs stop.** They cover the rules' files, and `strike` in session.stet. They don't cover the rest of that file, which decides when to call the rules, nor any view, nor speaker.stet. A link starts a new caravan, so it does move the light and the camels, and end an arrival. New load, Clear, Undo or Redo during a call back can move slabs that are still off their camel. Nothing is proved about panics: an index or a sum that the compiler can't show to be safe is checked at run time.
+**Where the proofs stop.** They cover the rules' files, the links in waybill.stet, and `strike` and `check_audio` in session.stet. They don't cover the rest of that file, which decides when to call the rules, nor any view, nor speaker.stet. A link starts a new caravan, so it does move the light and the camels, and end an arrival. New load, Clear, Undo or Redo during a call back can move slabs that are still off their camel. Nothing is proved about panics: an index or a sum that the compiler can't show to be safe is checked at run time.
 
-The compiler checks that only `strike` can play a sound or start a glow, that only `keep` can save a tune, and that only speaker.stet can use the browser's audio.
+The compiler checks that only `strike` can play a sound or start a glow, that only `check_audio` can silence the speaker, that only `keep` can save a tune, and that only speaker.stet can use the browser's audio.
 
-Links, saving, Undo, the keyboard and the phone's layout are only tested. session.tests compares the first three with a plain model, on random steps.
+The keyboard and the phone's layout are only tested. session.tests compares links, saving, Remove, Undo and Redo with a plain model, on random steps.
 
 test/listen.mjs records the built page through Chromium's Web Audio, and measures its pitch, timing, panning, echo, damping and loudness. It supplies the clock and the frames itself, and only pretends to take a phone call, so it doesn't try a real device. Nobody has yet judged the sound by ear.
 
@@ -42,6 +43,7 @@ test/listen.mjs records the built page through Chromium's Web Audio, and measure
 - The light waits for a first touch, since a browser would keep it silent until then. It also waits while the tab is hidden. A note that has begun still rings out.
 - Notes of two scales can clash, so the first note of a new scale damps whatever is still sounding, echo and all. Staying in tune comes first: a new echo has to be built, so one beat may then be about 50 ms late.
 - If the browser suspends the sound, as for a phone call, the page pauses, and Play asks for the sound back. The notes that were sounding end, with their echo and their glow, though an ordinary Pause lets them ring out. If the sound hasn't come in two seconds, the page says so, and the light goes on without striking anything.
+- A browser with no sound shows no glows.
 - On a slow machine the sound falls about one frame behind the light, to keep its beats even. Below four frames a second, the tune itself slows down.
 - A slab that's hung while the light is still is knocked once, and glows, so that you can hear it.
 - The leader, on the right, leaves first, so the first beat is the last to sink. Pause holds the arrival too.
@@ -50,7 +52,7 @@ test/listen.mjs records the built page through Chromium's Web Audio, and measure
 - The page opens on the tune that was last changed, in any tab. A change replaces only the tune that it was made to. So if you change a friend's tune, or work in two tabs, the rest are listed under the controls as your other tunes. If a change happens to make the same notes as one of those, that one stays when you go on, or undo it.
 - Each tune in that list has a small picture of its slabs. Remove takes that one tune off. Its offer to put the tune back lasts until you dismiss it, or close or reload the page.
 - A copied link begins with the length of the rest, as in `#31-dusk-100-9-104-10-88-a-504-1-44`, so it gets a warning wherever it's cut after the `#`. With nothing left after the `#`, it's just the page's address. Older links, which begin with the scale, still open. Their limit is that one cut within its last number opens a slightly different tune, with no warning.
-- A linked tune isn't kept until you change it. Back returns to your own, and so does one Undo, even after several links.
+- A linked tune isn't kept until you change it, and then stays kept even if you undo the change. Back returns to your own, and so does one Undo, even after several links.
 - New load and Clear begin a new tune, and leave the one that they were pressed on among your others. They replace only a random load that was drawn since the page opened, and was never changed. Empty camels aren't listed.
 - Redo brings back what Undo took, until you make another change or open another tune. Neither outlasts a reload. Remove isn't one of their steps, but if either brings back a tune of yours that you've removed, it's kept again.
 - On a phone, either way up, Play and the arrival button are above the picture, and the lines around the headline move down to the story.

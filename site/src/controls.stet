@@ -13,7 +13,11 @@ pub view Controls() {
   <p class="caption" role="status"><strong>{@words.lead}</strong>" {@words.rest}"</p>
   <div class="controls">
     <div class="transport">
-      <button class="play" class.primary={not session.is_playing} on.click={session.toggle_playing()}>
+      <button
+        class="play"
+        class.primary={not session.is_playing}
+        on.click={session.toggle_playing()}
+      >
         if session.is_playing {
           <Icon name={icons.pause}/>"Pause"
         } else {
@@ -25,7 +29,11 @@ pub view Controls() {
         class.primary={session.is_playing and not session.caravan.is_arriving()}
         on.click={session.toggle_arrival()}
       >
-        if session.caravan.is_arriving() { "Call the caravan back" } else { "Let the caravan arrive" }
+        if session.caravan.is_arriving() {
+          "Call the caravan back"
+        } else {
+          "Let the caravan arrive"
+        }
       </button>
     </div>
     <Settings/>
