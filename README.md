@@ -17,6 +17,22 @@ There are also three scales, a tempo, random loads, Undo and Redo, and a link to
 
 It's written in Stet, whose pages are experimental. This one has only been tried in Chromium.
 
+## Saving music
+
+**Save music**, beside Copy link, offers three things, each as WAV or MIDI, and says how long each lasts.
+
+- **The piece** is thirteen passes: two of the tune as loaded, and then the arrival, as if you'd asked for it just as the third began. It ends 8 s after its last note starts, by when that note and its echo have died.
+- **The tune** is one pass as loaded, as a loop.
+- **The ghost** is one pass of hums at half the tempo, as a loop.
+
+Each begins on camel 1's beat, and is named for its link, as in `salt-piece-24-dusk-120-1-0-0-0-0-0-0-0.wav`.
+
+A WAV is 16-bit stereo at 44,100 Hz, with the page's timbres, panning, echo and loudness, and never clips. A loop is eight beats long to the nearest sample, and whatever rings past its end is heard at its start.
+
+In MIDI a beat is a quarter note, every note is on its slab's beat, and the slowing is written as changes of tempo. The tracks "Rings" and "Hums" are on channels 1 and 2, and name no instrument. A ring lasts one beat and a hum four, unless its track strikes that pitch again first, or its loop ends. MIDI needs no sound from the browser.
+
+What's saved is the tune as it was loaded when you chose, whatever the page was doing, and whatever you change meanwhile. Saving isn't a change, makes no sound, and goes on in a hidden tab. One is made at a time, and a line under the controls says which, and offers Cancel. After Cancel, or if the browser can't make it, nothing is downloaded. With no slabs, Save music is disabled.
+
 ## The rules that it keeps
 
 | Rule | Proved | Only tested |
