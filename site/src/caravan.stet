@@ -40,6 +40,13 @@ pub fn Caravan.new(take tune: Tune) -> Caravan {
   Caravan { tune, motions }
 }
 
+// The caravan as its arrival leaves it, with the light at the left edge.
+pub fn Caravan.set_down(take tune: Tune) -> Caravan {
+  claim identical(result.tune, tune) and result.light == 0 and result.has_arrived()
+
+  Caravan { tune, motions: [gone; camel_count], arrival: arrival_length }
+}
+
 pub fn Caravan.light_x(self) -> Int { left_margin + @light }
 
 pub fn Caravan.slab_y(self, slab: Slab) -> Int {

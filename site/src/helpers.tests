@@ -1,6 +1,8 @@
 import test_tabs { BrowserTab, css }
 import ./air { Sound }
 import ./speaker { Speaker }
+import ./tune { Tune }
+import ./waybill
 
 pub data FakeSpeaker { can_sound: Bool = true, is_stuck: Bool = false }
 
@@ -67,3 +69,5 @@ pub fn slab_places(tab: BrowserTab) -> List<Text> {
 
   places.sorted()
 }
+
+pub fn tune_of(text: Str) -> Tune { waybill.parse(text) else panic("a test's waybill has a tune") }

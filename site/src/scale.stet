@@ -5,8 +5,9 @@ pub const rungs_per_octave = 5
 // The picture is an unseen ladder with one note of the scale on each rung. Rung 0 is the lowest.
 pub type Rung = Int where 0 <= it <= 19
 
-// This is a D, in hertz.
+// This is a D, in hertz and as a MIDI number.
 const lowest_frequency = 73.416
+const lowest_pitch = 38
 
 pub table Scale | label: Str {
   dusk          | "Dusk"
@@ -33,6 +34,8 @@ pub fn Scale.semitones(self, rung: Rung) -> Int {
 pub fn Scale.frequency(self, rung: Rung) -> F64 {
   lowest_frequency * (F64(@semitones(rung)) / 12.0).exp2()
 }
+
+pub fn Scale.pitch(self, rung: Rung) -> Int { lowest_pitch + @semitones(rung) }
 
 pub proof fn higher_rungs_sound_higher(scale: Scale, low: Rung, high: Rung) {
   claim if low < high { scale.semitones(low) < scale.semitones(high) }

@@ -19,3 +19,8 @@ test "every note is in equal temperament" (scale: Scale, rung: Rung) {
   from_concert_a = F64(scale.semitones(rung) - 31)
   expect (12.0 * (scale.frequency(rung) / 440.0).log2()).is_near(from_concert_a, 0.001)
 }
+
+test "a note's MIDI number is that of its frequency" (scale: Scale, rung: Rung) {
+  number = 69.0 + 12.0 * (scale.frequency(rung) / 440.0).log2()
+  expect number.is_near(F64(scale.pitch(rung)), 0.001)
+}
