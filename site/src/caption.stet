@@ -42,3 +42,9 @@ fn still_waiting(caravan: Caravan) -> Text {
 pub fn title_of(tune: Tune) -> Text {
   "{tune.slabs.size.with_noun("slab", "slabs")} in {tune.scale.label} at {tune.tempo}"
 }
+
+// A loop is only seconds long, so its tenths matter.
+pub fn length_in_words(seconds: F64) -> Text {
+  whole = seconds.round().to_int_clamped()
+  if whole < 60 { "{seconds.round_to(1)} s" } else { "{whole / 60} min {whole % 60} s" }
+}

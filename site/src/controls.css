@@ -3,16 +3,16 @@ button { border: 1px solid var(--ink); background: none; box-shadow: none; color
 button.primary { background: var(--ink); color: var(--paper) }
 .transport { display: flex; gap: 0.6rem }
 .play { width: 6.2rem }
-.arrive { width: 12.5rem }
+.arrive { width: 12rem }
 
 .caption { margin: 0.5rem 0 0; font-size: 1.05rem }
 .caption strong { font-size: 0.85em; font-weight: 700; letter-spacing: 0.06em; text-transform: uppercase }
 
-.settings, .edits, label { display: flex; align-items: center }
-.settings { flex: auto; flex-wrap: wrap; justify-content: end; gap: 0.4rem 1rem }
+.settings, .edits, .sharing, label { display: flex; align-items: center }
+.settings { flex: auto; flex-wrap: wrap; justify-content: end; gap: 0.4rem 0.75rem }
 .settings:hover, .settings:has(:focus-visible) { opacity: 1 !important }
-.edits button { padding-inline: 0.6rem; border-color: transparent }
-.edits button:enabled { text-decoration: underline 1px; text-underline-offset: 0.25em }
+.edits button, .sharing > :global(button) { padding-inline: 0.3rem; border-color: transparent }
+.edits button:enabled, .sharing > :global(button:enabled) { text-decoration: underline 1px; text-underline-offset: 0.25em }
 label { gap: 0.5rem; font-size: 1rem; font-weight: 400 }
 select { width: 5.5rem; border-color: var(--ink); background-color: var(--paper); font-size: 1rem }
 input { width: 6rem; accent-color: var(--ink) }
@@ -33,7 +33,7 @@ input { width: 6rem; accent-color: var(--ink) }
   .transport, .arrive, .edits { flex: auto }
   .arrive { width: 11rem }
   .edits { flex-wrap: wrap; justify-content: space-between }
-  .edits button { padding-inline: 0.25rem }
+  .edits button, .sharing > :global(button) { padding-inline: 0.25rem }
 }
 
 @media (width < 46rem), (height < 32rem) {

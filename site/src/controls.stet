@@ -1,5 +1,6 @@
 import icons { Icon }
 import ./caption { caption_of }
+import ./choices { Progress, SaveMusic }
 import ./keeping
 import ./loads
 import ./others { OtherTunes }
@@ -38,6 +39,7 @@ pub view Controls() {
     </div>
     <Settings/>
   </div>
+  <Progress/>
   if session.is_mute {
     <p role="alert">"This browser can't make sound, so the salt is silent."</p>
   }
@@ -78,7 +80,10 @@ view Settings() {
       </button>
       <button disabled={not session.can_undo} on.click={session.undo_change()}>"Undo"</button>
       <button disabled={not session.can_redo} on.click={session.redo_change()}>"Redo"</button>
-      <button on.click={keeping.copy_link(@loaded)}>"Copy link"</button>
+      <div class="sharing">
+        <button on.click={keeping.copy_link(@loaded)}>"Copy link"</button>
+        <SaveMusic tune={@loaded}/>
+      </div>
     </div>
   </div>
 }
