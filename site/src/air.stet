@@ -19,6 +19,16 @@ pub data Sound {
   damps_others: Bool,
 }
 
+pub fn sound_of(note: Note, due: F64) -> Sound {
+  Sound {
+    voice: note.voice,
+    frequency: note.scale.frequency(note.rung),
+    pan: F64(slab_x(note.slab)) / F64(picture_width) - 0.5,
+    due,
+    damps_others: false,
+  }
+}
+
 pub type Air {
   pub readonly sounding: Map<Slab, Sounding> = Map(),
   scale: Scale? = none,
@@ -57,13 +67,7 @@ pub fn Air.strike(edit self, note: Note, due: F64) -> Sound {
   @scale = note.scale
   @undamped = proof_only(@undamped + [note])
   @sounding[note.slab] = Sounding { voice: note.voice, age: 0.0 }
-  Sound {
-    voice: note.voice,
-    frequency: note.scale.frequency(note.rung),
-    pan: F64(slab_x(note.slab)) / F64(picture_width) - 0.5,
-    due,
-    damps_others,
-  }
+  Sound { ..sound_of(note, due), damps_others }
 }
 
 pub fn Air.pass_time(edit self, seconds: F64) {
