@@ -67,9 +67,13 @@ view Choices(tune: Tune) {
 // This doesn't fade, and stays even if Save music is disabled meanwhile.
 pub view Progress() {
   <div id="progress" class="progress" tabindex="-1">
-    <p aria-live="polite">if saving.making is some(what) { "Making {what}…" }</p>
+    <p aria-live="polite">
+      if saving.making is some(what) { "Making {what}…" }
+    </p>
     if saving.making is not none {
-      <button on.mount={Window.scroll_into_view("progress")} on.click={saving.cancel()}>"Cancel"</button>
+      <button on.mount={Window.scroll_into_view("progress")} on.click={saving.cancel()}>
+        "Cancel"
+      </button>
     }
   </div>
 }

@@ -70,4 +70,6 @@ pub fn slab_places(tab: BrowserTab) -> List<Text> {
   places.sorted()
 }
 
-pub fn tune_of(text: Str) -> Tune { waybill.parse(text) else panic("a test's waybill has a tune") }
+pub fn tune_of(text: Str) -> Tune {
+  waybill.parse(text) else panic("a test's waybill has a tune")
+}

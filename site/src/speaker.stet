@@ -104,7 +104,7 @@ fn open_mix(context: AudioContext, limiter: AudioNode) -> Mix {
   fader.connect(limiter)
 
   echo = ConvolverNode(context, buffer: record_echo(context))
-  echo_level = GainNode(context, gain: 0.4)
+  echo_level = GainNode(context, gain: timbre.echo_level)
   input.connect(echo)
   echo.connect(echo_level)
   echo_level.connect(fader)
@@ -143,7 +143,7 @@ fn recording(context: AudioContext, sound: Sound) -> AudioBuffer {
 }
 
 fn record_echo(context: AudioContext) -> AudioBuffer {
-  buffer_of(context, [timbre.echo(1, context.sample_rate), timbre.echo(2, context.sample_rate)])
+  buffer_of(context, timbre.echoes(context.sample_rate))
 }
 
 fn buffer_of(context: AudioContext, channels: [List<F32>]) -> AudioBuffer {

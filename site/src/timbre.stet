@@ -65,7 +65,12 @@ fn add_partial(edit wave: [F64], partial: Partial, frequency: F64, rate: F64) {
   }
 }
 
-// The echo of a wide, open place, which is dull noise that fades. Each ear has its own seed.
+pub const echo_level = 0.4
+
+// Each ear has its own echo.
+pub fn echoes(rate: F64) -> [List<F32>; 2] { [echo(1, rate), echo(2, rate)] }
+
+// The echo of a wide, open place, which is dull noise that fades.
 pub fn echo(seed: u64, rate: F64) -> List<F32> {
   var rng = random.new(seed), samples = List<F32>(), noise = 0.0
   for i in 0..sample_count(2.6, rate) {

@@ -31,7 +31,7 @@ pub fn take_of(score: Score) -> Take {
   Take { sounds, start: settling_frames + earlier * frames, frames }
 }
 
-fn frames_in(seconds: F64) -> Int { (seconds * F64(rate)).round().to_int_clamped() }
+pub fn frames_in(seconds: F64) -> Int { (seconds * F64(rate)).round().to_int_clamped() }
 
 pub fn header(frames: Int) -> List<u8> {
   var bytes = concat(["RIFF"])
