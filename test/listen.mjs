@@ -3,24 +3,12 @@
 import assert from "node:assert/strict"
 import { after, test } from "node:test"
 import { startChromium } from "./support/chromium.mjs"
-import { endOfSilence, hertz, peak, record, strength, strikeTimes } from "./support/recording.mjs"
+import {
+  assertBetween, assertPitch, endOfSilence, hertz, peak, record, strength, strikeTimes,
+} from "./support/recording.mjs"
 
 const chromium = await startChromium(process.env.SITE)
 after(() => chromium.stop())
-
-function assertBetween(low, value, high, what) {
-  assert(low <= value && value <= high, `${what} is ${value}, and not from ${low} to ${high}`)
-}
-
-// The note can be heard, and is stronger than a quarter tone to either side of it.
-function assertPitch(samples, name, from, to) {
-  const level = strength(samples, hertz(name), from, to)
-  assertBetween(0.02, level, 1, `The strength of ${name}`)
-  for (const ratio of [0.97, 1.03]) {
-    const beside = strength(samples, hertz(name) * ratio, from, to)
-    assertBetween(0, beside, level / 4, `The strength beside ${name}`)
-  }
-}
 
 test("each slab rings at its own pitch, on its beat and from its side, twice over", async () => {
   const notes = ["D5", "G5", "C6", "F5", "A4", "A5"]

@@ -1,50 +1,48 @@
 // Convolution by the fast Fourier transform, which is how a saved note gets its echo.
-import math { tau }
+import math { pi }
 
 pub data Stereo { left: List<F32>, right: List<F32> }
 
-// A list of complex numbers, whose length is a power of two.
-data Wave { real: List<F64>, imaginary: List<F64> }
-
 // What each ear hears of a sound, given what it hears of a single click. The two ears go through
-// together, as the real and the imaginary parts.
+// together, as the real and the imaginary parts of one wave.
 pub fn convolve(sound: [F32], response: Stereo) -> Stereo {
   length = sound.size + response.left.size - 1
-  var size = 2
-  while size < length { size *= 2 }
-  turns = Wave {
-    real: List.filled_by(size / 2, i => (tau * F64(i) / F64(size)).cos()),
-    imaginary: List.filled_by(size / 2, i => (tau * F64(i) / F64(size)).sin()),
-  }
-
-  var wave = Wave { real: padded(sound, size), imaginary: padded([], size) }
-  var ears = Wave { real: padded(response.left, size), imaginary: padded(response.right, size) }
-  wave.transform(turns)
-  ears.transform(turns)
+  var size = 1
+  while size <= length { size *= 2 }
+  var real = padded(sound, size), imaginary = padded([], size)
+  var left = padded(response.left, size), right = padded(response.right, size)
+  transform(edit real, edit imaginary)
+  transform(edit left, edit right)
   for i in 0..size {
-    wave.multiply(i, ears.real[i] / F64(size), ears.imaginary[i] / F64(size))
+    (x, y) = (real[i] / F64(size), imaginary[i] / F64(size))
+    (left[i], right[i]) = (left[i] * x - right[i] * y, left[i] * y + right[i] * x)
   }
 
-  wave.transform_back(turns)
-  Stereo {
-    left: List.filled_by(length, i => F32(wave.real[i])),
-    right: List.filled_by(length, i => F32(wave.imaginary[i])),
-  }
+  transform_back(edit left, edit right)
+  Stereo { left: left[..length].map(it => F32(it)), right: right[..length].map(it => F32(it)) }
 }
 
 fn padded(samples: [F32], size: Int) -> List<F64> {
-  List.filled_by(size, i => if i < samples.size { F64(samples[i]) } else { 0.0 })
+  var wave = List.filled(size, 0.0)
+  for i, sample in samples { wave[i] = F64(sample) }
+  wave
 }
 
-// This leaves the frequencies shuffled, in just the order that `transform_back` takes them.
-fn Wave.transform(edit self, turns: Wave) {
-  var span = turns.real.size
+// The size is a power of two. The frequencies come out shuffled, as `transform_back` takes them.
+fn transform(edit real: [F64], edit imaginary: [F64]) {
+  var span = real.size / 2
   while span >= 1 {
-    stride = turns.real.size / span
-    for start in 0..@real.size by 2 * span {
-      for i in 0..span {
-        @add_and_subtract(start + i, start + i + span)
-        @multiply(start + i + span, turns.real[i * stride], -turns.imaginary[i * stride])
+    (cosine, sine) = ((pi / F64(span)).cos(), -(pi / F64(span)).sin())
+    for start in 0..real.size by 2 * span {
+      var x = 1.0, y = 0.0
+      for one in start..start + span {
+        other = one + span
+        (across, up) = (real[one] - real[other], imaginary[one] - imaginary[other])
+        real[one] += real[other]
+        imaginary[one] += imaginary[other]
+        real[other] = across * x - up * y
+        imaginary[other] = across * y + up * x
+        (x, y) = (x * cosine - y * sine, x * sine + y * cosine)
       }
     }
 
@@ -52,34 +50,27 @@ fn Wave.transform(edit self, turns: Wave) {
   }
 }
 
-// Undoes each step of `transform`, and leaves the wave larger by a factor of its length.
-fn Wave.transform_back(edit self, turns: Wave) {
+// Undoes each step of `transform`, but leaves the wave multiplied by its size.
+fn transform_back(edit real: [F64], edit imaginary: [F64]) {
   var span = 1
-  while span <= turns.real.size {
-    stride = turns.real.size / span
-    for start in 0..@real.size by 2 * span {
-      for i in 0..span {
-        @multiply(start + i + span, turns.real[i * stride], turns.imaginary[i * stride])
-        @add_and_subtract(start + i, start + i + span)
+  while span < real.size {
+    (cosine, sine) = ((pi / F64(span)).cos(), (pi / F64(span)).sin())
+    for start in 0..real.size by 2 * span {
+      var x = 1.0, y = 0.0
+      for one in start..start + span {
+        other = one + span
+        across = real[other] * x - imaginary[other] * y
+        up = real[other] * y + imaginary[other] * x
+        real[other] = real[one] - across
+        imaginary[other] = imaginary[one] - up
+        real[one] += across
+        imaginary[one] += up
+        (x, y) = (x * cosine - y * sine, x * sine + y * cosine)
       }
     }
 
     span *= 2
   }
-}
-
-fn Wave.add_and_subtract(edit self, one: Int, other: Int) {
-  (x, y) = (@real[other], @imaginary[other])
-  @real[other] = @real[one] - x
-  @imaginary[other] = @imaginary[one] - y
-  @real[one] += x
-  @imaginary[one] += y
-}
-
-fn Wave.multiply(edit self, at: Int, real: F64, imaginary: F64) {
-  (x, y) = (@real[at], @imaginary[at])
-  @real[at] = x * real - y * imaginary
-  @imaginary[at] = x * imaginary + y * real
 }
 
 test "each ear gets what adding up every product would give" (

@@ -1,13 +1,19 @@
 // Makes a file of a tune's music, and hands it to the browser to download. The slow work is done in
 // workers, so that the page keeps its beat.
+import browser
 import worker
 import widgets/toasts
+import ./air { Sound }
 import ./midi
+import ./mixer { Mixer }
 import ./score { Part, score_of }
+import ./speaker { Tape }
 import ./tune { Tune }
+import ./wav
 import ./waybill
 
 pub table Format | label: Str | extension: Str | content_type: Str {
+  wav            | "WAV"      | "wav"          | "audio/wav"
   midi           | "MIDI"     | "mid"          | "audio/midi"
 }
 
@@ -33,9 +39,40 @@ pub fn cancel() { save.stop() }
 
 fn make(part: Part, format: Format, tune: Tune) -> File? {
   name = "salt-{part.name}-{waybill.write_link(tune)}.{format.extension}"
-  bytes = try await worker.run(() => midi.write(score_of(part, tune)))
-  Files.from_bytes(name, format.content_type, bytes)
+  content = try match format {
+    :wav => await make_wav(part, tune)
+    :midi => blob_of(try await worker.run(() => midi.write(score_of(part, tune))))
+  }
+
+  File([content], name, type: format.content_type)
 }
+
+// Samples come and go a second at a time, since copying them all at once would hold up the page.
+fn make_wav(part: Part, tune: Tune) -> Blob? {
+  plan = try await worker.run(() => wav.take_of(score_of(part, tune)))
+  end = plan.start + plan.frames
+  mixed = try await record(plan.sounds, end + speaker.limiter_delay)
+  tape = try await mixed.limited()
+  var pieces: List<Blob> = [blob_of(wav.header(plan.frames))]
+  for from in plan.start..end by wav.rate {
+    samples = tape.read(from, min(from + wav.rate, end))
+    pieces.push(blob_of(try await worker.run(() => wav.encode(samples.left, samples.right))))
+  }
+
+  Blob(pieces)
+}
+
+fn record(sounds: List<Sound>, frames: Int) -> Tape? {
+  tape = try Tape.blank(frames)
+  var mixer = try await worker.keep(() => Mixer(sounds))
+  for from in 0..frames by wav.rate {
+    tape.write(from, await mixer.run((edit it) => it.mix(from, min(from + wav.rate, frames))))
+  }
+
+  tape
+}
+
+fn blob_of(bytes: [u8]) -> Blob { Blob([Uint8Array(bytes)]) }
 
 // How long each part lasts, in seconds.
 pub fn measure(tune: Tune) -> List<F64>? {

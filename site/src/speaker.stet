@@ -2,8 +2,10 @@
 import browser
 import ./air { Sound }
 import ./caravan { Voice }
+import ./fourier { Stereo }
 import ./timbre
 import ./timing { Timing }
+import ./wav
 
 pub port Speaker {
   // A browser only allows this after a click or a key press. It's false if there can be no sound.
@@ -92,10 +94,15 @@ fn replace_output() {
 }
 
 fn open_output(context: AudioContext) -> Output {
-  // This keeps a caravan with every peg loaded from distorting.
+  limiter = open_limiter(context)
+  Output { context, limiter, mix: open_mix(context, limiter) }
+}
+
+// This keeps a caravan with every peg loaded from distorting.
+fn open_limiter(context: BaseAudioContext) -> AudioNode {
   limiter = DynamicsCompressorNode(context, threshold: -12, knee: 8, ratio: 16, attack: 0.001)
   limiter.connect(context.destination)
-  Output { context, limiter, mix: open_mix(context, limiter) }
+  limiter
 }
 
 fn open_mix(context: AudioContext, limiter: AudioNode) -> Mix {
@@ -150,4 +157,42 @@ fn buffer_of(context: AudioContext, channels: [List<F32>]) -> AudioBuffer {
   buffer = context.create_buffer(channels.size, channels[0].size, context.sample_rate)
   for channel, samples in channels { buffer.copy_to_channel(samples, channel) }
   buffer
+}
+
+// Sound that's to be saved. Nothing on a tape reaches the speaker. Its first sample is `delay` in.
+pub type Tape { buffer: AudioBuffer, delay: Int = 0 }
+
+// Web Audio's limiter lets a sound out 6 ms after it went in.
+pub const limiter_delay = wav.rate * 6 / 1000
+
+// It's none in a browser that has no sound, or no room.
+pub fn Tape.blank(frames: Int) -> Tape? {
+  if not window.supports("OfflineAudioContext") { return none }
+  buffer = AudioBuffer(length: frames, number_of_channels: 2, sample_rate: wav.rate) catch _ {
+    return none
+  }
+
+  Tape { buffer }
+}
+
+pub fn Tape.write(self, from: Int, samples: Stereo) {
+  @buffer.copy_to_channel(samples.left, 0, @delay + from)
+  @buffer.copy_to_channel(samples.right, 1, @delay + from)
+}
+
+pub fn Tape.read(self, from: Int, to: Int) -> Stereo {
+  (left, right) = (Float32Array(to - from), Float32Array(to - from))
+  @buffer.copy_from_channel(left, 0, @delay + from)
+  @buffer.copy_from_channel(right, 1, @delay + from)
+  Stereo { left: left.list(), right: right.list() }
+}
+
+// A copy, made through a limiter like the page's, which is what gives it the page's loudness.
+pub fn Tape.limited(self) -> Tape? {
+  context = OfflineAudioContext(2, @buffer.length, wav.rate) catch _ { return none }
+  source = AudioBufferSourceNode(context, buffer: @buffer)
+  source.connect(open_limiter(context))
+  source.start()
+  buffer = await context.start_rendering() catch _ { return none }
+  Tape { buffer, delay: @delay + limiter_delay }
 }

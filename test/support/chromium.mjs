@@ -5,6 +5,7 @@ import { mkdtemp, readFile, rm } from "node:fs/promises"
 import { createServer } from "node:http"
 import { tmpdir } from "node:os"
 import { extname, join } from "node:path"
+import { setTimeout as sleep } from "node:timers/promises"
 
 const contentTypes = { ".html": "text/html", ".css": "text/css", ".js": "text/javascript" }
 
@@ -27,15 +28,15 @@ function findChromium() {
   return found
 }
 
-// Returns a function that sends one DevTools command, and gives its result.
-function connect(browser) {
+// Returns a function that sends one DevTools command, and gives its result. `hear` gets the events.
+function connect(browser, hear) {
   const waiting = new Map()
   let sent = 0, unread = ""
   browser.stdio[4].setEncoding("utf8").on("data", text => {
     const messages = text.split("\0")
     messages[0] = unread + messages[0]
     unread = messages.pop()
-    for (const reply of messages.map(it => JSON.parse(it))) waiting.get(reply.id)?.(reply)
+    for (const reply of messages.map(it => JSON.parse(it))) (waiting.get(reply.id) ?? hear)(reply)
   })
   browser.on("exit", () => waiting.forEach(answer => answer({ error: { message: "it quit" } })))
 
@@ -61,7 +62,13 @@ export async function startChromium(folder) {
     timeout: 500_000,
   })
   const exited = once(browser, "exit")
-  const send = connect(browser)
+  const begun = [], finished = new Set()
+  const send = connect(browser, ({ method, params }) => {
+    if (method === "Browser.downloadWillBegin") begun.push(params)
+    if (method === "Browser.downloadProgress" && params.state !== "inProgress") finished.add(params.guid)
+  })
+  const downloads = { behavior: "allowAndName", downloadPath: profile, eventsEnabled: true }
+  await send("Browser.setDownloadBehavior", downloads)
 
   return {
     // Opens `address` in a new tab, with `script` run first, and gives the value of `expression`.
@@ -80,6 +87,16 @@ export async function startChromium(folder) {
       await send("Target.closeTarget", { targetId })
       if (reply.exceptionDetails) throw new Error(reply.exceptionDetails.exception.description)
       return reply.result.value
+    },
+
+    // Waits for the next file that the browser saves, and gives its name and its bytes.
+    async takeDownload() {
+      for (let tries = 0; !finished.has(begun[0]?.guid); tries++) {
+        if (tries === 1200) throw new Error("Nothing was downloaded.")
+        await sleep(50)
+      }
+      const { guid, suggestedFilename } = begun.shift()
+      return { name: suggestedFilename, bytes: await readFile(join(profile, guid)) }
     },
 
     async stop() {

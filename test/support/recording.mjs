@@ -1,17 +1,33 @@
 // Records the page, and measures what it played. Times are in seconds from when its audio started.
+import assert from "node:assert/strict"
 import { readFile } from "node:fs/promises"
+import { desk } from "./saved.mjs"
 
 const rate = 22050
 const studio = await readFile(new URL("studio.js", import.meta.url), "utf8")
 
-// `perform` is sent to the tab as text, so it can only use its arguments: `person` in studio.js, and
-// `given`.
-export async function record(chromium, waybill, seconds, perform, given) {
-  const script = `${studio}\nopenStudio(${rate}, ${seconds})`
+// `perform` is sent to the tab as text, so it can only use `person` in studio.js, `desk` in desk.js,
+// and `given`. The measures below only suit a tape at the usual rate.
+export async function record(chromium, waybill, seconds, perform, given, tapeRate = rate) {
+  const script = `${desk}\n${studio}\nopenStudio(${tapeRate}, ${seconds})`
   const call = `record(${perform}, ${JSON.stringify(given)})`
   const { channels, noted } = await chromium.evaluate(`/#${waybill}`, script, call)
   const [left, right] = channels.map(text => Float32Array.from(text.split(",")))
   return { left, right, both: left.map((sample, i) => sample + right[i]), noted }
+}
+
+export function assertBetween(low, value, high, what) {
+  assert(low <= value && value <= high, `${what} is ${value}, and not from ${low} to ${high}`)
+}
+
+// The note can be heard, and is stronger than a quarter tone to either side of it.
+export function assertPitch(samples, name, from, to) {
+  const level = strength(samples, hertz(name), from, to)
+  assertBetween(0.02, level, 1, `The strength of ${name}`)
+  for (const ratio of [0.97, 1.03]) {
+    const beside = strength(samples, hertz(name) * ratio, from, to)
+    assertBetween(0, beside, level / 4, `The strength beside ${name}`)
+  }
 }
 
 const noteNames = ["C", "C#", "D", "D#", "E", "F", "F#", "G", "G#", "A", "A#", "B"]

@@ -1,0 +1,122 @@
+#!/usr/bin/env node
+// Checks how long the built page takes to make a WAV, what it does meanwhile, and how it gives up.
+import assert from "node:assert/strict"
+import { after, test } from "node:test"
+import { startChromium } from "./support/chromium.mjs"
+import { assertBetween, record, strikeTimes } from "./support/recording.mjs"
+import { highest, readWav, saveWav, visit, wavRate } from "./support/saved.mjs"
+
+const chromium = await startChromium(process.env.SITE)
+after(() => chromium.stop())
+
+const fullLoad = "-3ff".repeat(8)
+const opening = "dusk-100-9-104-10-88-a-504-1-44"
+
+test("the longest, fullest piece is ready in 30 s, and nothing reaches full scale", async () => {
+  const began = performance.now()
+  const longest = await saveWav(chromium, `haze-60${fullLoad}`, "piece")
+  assertBetween(0, (performance.now() - began) / 1000, 30, "The wait")
+  assertBetween(167.616, longest.left.length / wavRate, 167.618, "The length")
+
+  const saved = [longest]
+  for (const part of ["piece", "tune", "ghost"]) saved.push(await saveWav(chromium, `haze-160${fullLoad}`, part))
+
+  // Below 0.9, the limiter has done it all, and no peak has had to be rounded off.
+  for (const { left, right } of saved) {
+    for (const ear of [left, right]) assertBetween(0.3, highest(ear), 0.9, "The peak")
+  }
+})
+
+test("the page plays on evenly through a save, and sounds as it would have without one", async () => {
+  const waybill = `dusk-100${"-4".repeat(8)}`
+  const perform = async (person, saves) => {
+    await person.click("Play")
+    await person.wait(1)
+    if (saves) await desk.choose("the piece as WAV")
+    await person.wait(2)
+    await desk.finish()
+    await person.wait(1.7)
+  }
+
+  const plain = await record(chromium, waybill, 5, perform, false)
+  const saving = await record(chromium, waybill, 5, perform, true)
+  assert.equal((await chromium.takeDownload()).name, `salt-piece-24-${waybill}.wav`)
+  assert.equal(strikeTimes(saving.both).length, 8)
+  assertBetween(0, highest(saving.both.map((it, i) => it - plain.both[i])), 1e-5, "The difference")
+})
+
+test("Clear doesn't change what's being made, Cancel downloads nothing, and Redo lasts", async () => {
+  const { noted, files } = await visit(chromium, `/#${opening}`, async () => {
+    // Printing the halftone would take most of the time.
+    document.querySelector(".photograph").style.display = "none"
+    for (const name of ["Play", "Camel 1, rear slab 1", "Undo"]) await desk.click(name)
+    await desk.save("the piece as WAV")
+    for (const name of ["Redo", "Undo"]) await desk.click(name)
+
+    await desk.choose("the piece as WAV")
+    await desk.click("Clear")
+    const cleared = [desk.readProgress(), desk.button("Save music").disabled]
+    await desk.finish()
+    await desk.click("Undo")
+
+    // One is canceled while its notes are mixed, and the other while it's in the limiter.
+    await desk.choose("the piece as WAV")
+    await desk.sleep(300)
+    await desk.click("Cancel")
+    const render = OfflineAudioContext.prototype.startRendering
+    const limited = new Promise(resolve => {
+      OfflineAudioContext.prototype.startRendering = function () {
+        OfflineAudioContext.prototype.startRendering = render
+        return desk.click("Cancel").then(() => render.call(this)).finally(resolve)
+      }
+    })
+    await desk.choose("the ghost as WAV")
+    await limited
+    await desk.save("the tune as WAV")
+    return cleared
+  })
+
+  assert.deepEqual(noted, ["Making the piece as WAV…Cancel", true])
+  const names = ["piece", "piece", "tune"].map(part => `salt-${part}-31-${opening}.wav`)
+  assert.deepEqual(files.map(it => it.name), names)
+  assert(files[1].bytes.equals(files[0].bytes), "The piece that was cleared is different.")
+  assertBetween(103.91, readWav(files[1].bytes).left.length / wavRate, 103.93, "The length")
+})
+
+test("saving needs no frames or timers, which a hidden tab would hold back", async () => {
+  const { files } = await visit(chromium, `/#${opening}`, async () => {
+    await desk.choose("the tune as WAV")
+    window.requestAnimationFrame = window.setTimeout = () => 0
+    await desk.until(() => desk.downloads > 0)
+  })
+
+  assert.equal(readWav(files[0].bytes).left.length, 211680)
+})
+
+for (const fault of ["no sound", "no room", "a recording that fails", "no workers"]) {
+  test(`a browser with ${fault} says that it couldn't, and downloads nothing`, async () => {
+    const perform = async fault => {
+      const refuse = function () { throw new DOMException("No.", "NotSupportedError") }
+      const worker = Worker
+      if (fault === "no sound") {
+        for (const name of ["AudioContext", "OfflineAudioContext", "AudioBuffer"]) delete window[name]
+      } else if (fault === "no room") {
+        window.AudioBuffer = refuse
+      } else if (fault === "a recording that fails") {
+        OfflineAudioContext.prototype.startRendering = async () => refuse()
+      } else {
+        window.Worker = function (_, options) { return new worker("/missing.js", options) }
+      }
+
+      await desk.save("the tune as WAV")
+      const said = document.querySelector(".toast").textContent
+      window.Worker = worker
+      await desk.save("the tune as MIDI")
+      return said
+    }
+
+    const { noted, files } = await visit(chromium, `/#${opening}`, perform, fault)
+    assert.match(noted, /This browser couldn’t make the tune as WAV, so nothing was saved/)
+    assert.deepEqual(files.map(it => it.name), [`salt-tune-31-${opening}.mid`])
+  })
+}

@@ -1,0 +1,106 @@
+#!/usr/bin/env node
+// Saves WAV files from the built page, with its real workers and Web Audio, and listens to them.
+import assert from "node:assert/strict"
+import { after, test } from "node:test"
+import { startChromium } from "./support/chromium.mjs"
+import { assertBetween, assertPitch, endOfSilence, peak, record, strikeTimes } from "./support/recording.mjs"
+import { bendsAtSeam, highest, loudness, readWav, saveWav, visit, wavRate } from "./support/saved.mjs"
+
+const chromium = await startChromium(process.env.SITE)
+after(() => chromium.stop())
+
+const oneSlab = "dusk-120-1-0-0-0-0-0-0-0"
+const fullLoad = "-3ff".repeat(8)
+
+test("a piece that's saved before the first touch has its notes, and wakes nothing", async () => {
+  const { noted, files } = await visit(chromium, `/#${oneSlab}`, async () => {
+    let wakings = 0
+    window.AudioContext = function () { wakings++ }
+    const readPage = () => [location.href, localStorage.length, document.querySelector("main").innerHTML]
+    await desk.click("Save music")
+    await desk.click("Save music")
+    const before = readPage()
+    await desk.save("the piece as WAV")
+    return { wakings, before, afterward: readPage() }
+  })
+
+  assert.equal(noted.wakings, 0)
+  assert.deepEqual(noted.afterward, noted.before)
+  assert.deepEqual(files.map(it => it.name), [`salt-piece-24-${oneSlab}.wav`])
+  const { left, right, both } = readWav(files[0].bytes)
+  const rings = [0, 4, 8, 12.309, 17.119, 22.428, 28.238, 34.547, 41.356, 48.666]
+  const times = strikeTimes(both)
+  assert.equal(times.length, 10, `Slabs were struck at ${times}`)
+  rings.forEach((due, i) => {
+    assertBetween(-0.002, times[i] - due, 0.002, `The lateness of ring ${i + 1}`)
+    assertPitch(both, "D5", due, due + 0.2)
+    const share = loudness(left, Math.round(due * wavRate)) / loudness(left, 8 * wavRate)
+    assertBetween(0.98, share, 1.02, `The loudness of ring ${i + 1}, beside the third,`)
+  })
+
+  for (const due of [56.475, 64.475, 72.475]) {
+    assertBetween(0, endOfSilence(both, due - 0.3) - due, 0.005, "The lateness of a hum")
+    assertPitch(both, "D3", due, due + 0.8)
+  }
+
+  assertBetween(1.5, highest(left) / highest(right), 3, "The lean to the left")
+  assertBetween(80.474, left.length / wavRate, 80.476, "The length")
+  for (const ear of [left, right]) assert.equal(highest(ear.subarray(-wavRate / 4)), 0)
+})
+
+test("a loop is eight beats long, to the nearest sample", async () => {
+  for (const [tempo, tune, ghost] of [[120, 176400, 352800], [97, 218227, 436454]]) {
+    for (const [part, length] of Object.entries({ tune, ghost })) {
+      const { left } = await saveWav(chromium, `dusk-${tempo}-1-0-0-0-0-0-0-0`, part)
+      assert.equal(left.length, length)
+    }
+  }
+})
+
+function assertNoClick({ left, right }) {
+  for (const { seam, nearby } of [left, right].map(bendsAtSeam)) {
+    assertBetween(0, seam, nearby + 2 / 32768, "The bend at the seam")
+  }
+}
+
+test("a loop begins with the rest of its last note, and the piece with silence", async () => {
+  const waybill = "noon-120-0-0-0-0-0-0-0-600"
+  const tune = await saveWav(chromium, waybill, "tune")
+  assertBetween(3.665, strikeTimes(tune.both)[0], 3.669, "The time of the ring")
+  assertPitch(tune.both, "D5", 0, 0.3)
+  const ghost = await saveWav(chromium, waybill, "ghost")
+  assertBetween(7.333, endOfSilence(ghost.both, 6.5), 7.338, "The time of the hum")
+  assertPitch(ghost.both, "D3", 0, 0.8)
+  for (const loop of [tune, ghost]) assertNoClick(loop)
+
+  const piece = await saveWav(chromium, waybill, "piece")
+  assert.equal(peak(piece.both, 0, 3.666), 0)
+  assertBetween(3.665, strikeTimes(piece.both)[0], 3.669, "The time of the first ring")
+})
+
+test("a loop has no click even where the limiter is hard at work", async () => {
+  for (const tempo of [131, 157, 160]) {
+    for (const part of ["tune", "ghost"]) {
+      assertNoClick(await saveWav(chromium, `haze-${tempo}-0${"-3ff".repeat(7)}`, part))
+    }
+  }
+})
+
+test("each moment of a loop is as loud in each ear as the page is, on its third pass", async () => {
+  for (const waybill of ["dusk-160-9-0-0-0-0-0-0-644", `haze-160${fullLoad}`]) {
+    const perform = async person => {
+      await person.click("Play")
+      await person.wait(9.4)
+    }
+
+    const page = await record(chromium, waybill, 10, perform, undefined, wavRate)
+    const loop = await saveWav(chromium, waybill, "tune")
+    const thirdPass = page.left.findIndex(it => Math.abs(it) > 1e-3) + 6 * wavRate
+    for (const ear of ["left", "right"]) {
+      for (let at = 0; at < 3 * wavRate; at += wavRate / 10) {
+        const share = loudness(loop[ear], at) / loudness(page[ear], thirdPass + at)
+        assertBetween(0.97, share, 1.03, `The ${ear} ear's loudness at ${at / wavRate} s`)
+      }
+    }
+  }
+})

@@ -1,0 +1,50 @@
+// Saves music from the page, and reads a WAV file as a player would.
+import assert from "node:assert/strict"
+import { readFile } from "node:fs/promises"
+
+export const wavRate = 44100
+export const desk = await readFile(new URL("desk.js", import.meta.url), "utf8")
+
+// `perform` is sent to the tab as text, so it can only use `desk` in desk.js, and `given`. This gives
+// what it returned, and the files that the browser saved.
+export async function visit(chromium, address, perform, given) {
+  const call = `desk.watch(${perform}, ${JSON.stringify(given)})`
+  const { noted, count } = await chromium.evaluate(address, desk, call)
+  const files = []
+  while (files.length < count) files.push(await chromium.takeDownload())
+  return { noted, files }
+}
+
+export async function saveWav(chromium, waybill, part) {
+  const { files } = await visit(chromium, `/#${waybill}`, it => desk.save(`the ${it} as WAV`), part)
+  assert.deepEqual(files.map(it => it.name), [`salt-${part}-${waybill.length}-${waybill}.wav`])
+  return readWav(files[0].bytes)
+}
+
+// Full scale is 1. `both` is at half the rate, which is what recording.mjs measures.
+export function readWav(bytes) {
+  assert.equal(bytes.toString("ascii", 0, 4) + bytes.toString("ascii", 8, 16), "RIFFWAVEfmt ")
+  assert.deepEqual([20, 22, 34].map(at => bytes.readUInt16LE(at)), [1, 2, 16])
+  const fields = [4, 24, 40].map(at => bytes.readUInt32LE(at))
+  assert.deepEqual(fields, [bytes.length - 8, wavRate, bytes.length - 44])
+  const [left, right] = [44, 46].map(first =>
+    new Float32Array((bytes.length - 44) / 4).map((_, i) => bytes.readInt16LE(first + 4 * i) / 32768)
+  )
+  const both = new Float32Array(left.length >> 1).map((_, i) => left[2 * i] + right[2 * i])
+  return { left, right, both }
+}
+
+export const highest = samples => samples.reduce((most, it) => Math.max(most, Math.abs(it)), 0)
+
+// The root mean square of a tenth of a second.
+export function loudness(samples, from) {
+  const stretch = samples.subarray(from, from + wavRate / 10)
+  return Math.sqrt(stretch.reduce((sum, it) => sum + it * it, 0) / stretch.length)
+}
+
+// How sharply a repeated loop bends where its end meets its start, and in the 10 ms to either side.
+export function bendsAtSeam(loop) {
+  const bend = i => Math.abs(loop.at(i) - 2 * loop.at(i - 1) + loop.at(i - 2))
+  const nearby = Array.from({ length: 441 }, (_, i) => [bend(-1 - i), bend(2 + i)]).flat()
+  return { seam: Math.max(bend(0), bend(1)), nearby: Math.max(...nearby) }
+}
