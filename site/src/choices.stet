@@ -62,6 +62,7 @@ view Choices(tune: Tune) {
       </li>
     }
   </ul>
+  if saving.making is some(what) { <p class="busy">"One at a time: {what} is being made."</p> }
 }
 
 // This doesn't fade, and stays even if Save music is disabled meanwhile.

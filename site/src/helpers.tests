@@ -1,4 +1,4 @@
-import test_tabs { BrowserTab, css }
+import test_tabs { BrowserTab, css, open_blank_tab }
 import ./air { Sound }
 import ./speaker { Speaker }
 import ./tune { Tune }
@@ -72,4 +72,13 @@ pub fn slab_places(tab: BrowserTab) -> List<Text> {
 
 pub fn tune_of(text: Str) -> Tune {
   waybill.parse(text) else panic("a test's waybill has a tune")
+}
+
+pub fn open_phone(width: Int, height: Int, address: Str = "/") -> BrowserTab {
+  tab = open_blank_tab()
+  tab.add_touch_screen()
+  tab.resize(width, height)
+  tab.visit(address)
+  tab.set_frame_rate(4)
+  tab
 }

@@ -1,5 +1,5 @@
 import test_tabs { BrowserTab, css, open_blank_tab, open_tab, wait }
-import ./helpers { has_slab_at }
+import ./helpers { has_slab_at, open_phone }
 
 with test_tabs
 
@@ -88,15 +88,6 @@ test "the page survives random use, with its real speaker" {
   tab = open_tab("/")
   tab.set_frame_rate(4)
   tab.run_random_steps(40)
-}
-
-fn open_phone(width: Int, height: Int, address: Str = "/") -> BrowserTab {
-  tab = open_blank_tab()
-  tab.add_touch_screen()
-  tab.resize(width, height)
-  tab.visit(address)
-  tab.set_frame_rate(4)
-  tab
 }
 
 test "16 seconds into the arrival, no slab in the strip touches any words" {

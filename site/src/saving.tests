@@ -1,6 +1,6 @@
 import test_tabs { BrowserTab, becomes_true, css, open_tab, wait }
-import ./helpers { FakeSpeaker, note_names, slab_count, sounds }
-import ./midi_reader { Song, read_song }
+import ./helpers { FakeSpeaker, slab_count, sounds }
+import ./midi_reader { read_song }
 import ./speaker { Speaker }
 
 with test_tabs, Speaker = FakeSpeaker {}
@@ -86,26 +86,53 @@ test "the piece is what the page plays, if the arrival is asked for as the third
   }
 }
 
-test "the choices are out of sight until asked for, and say how long each lasts" {
-  tab = open_tab("/#dusk-97-1-0-0-0-0-0-0-0")
-  expect not tab.is_visible("The piece")
-  tab.click("Save music")
-  wait(100ms)
-  expect tab.texts(css(".choices strong")) == ["The piece", "The tune", "The ghost"]
-  expect tab.texts(css(".length")) == ["1 min 38 s", "4.9 s", "9.9 s"]
+test "saving while the tune plays leaves its beats even, and Redo and the kept tune as they were" {
+  tab = open_tab("/#dusk-100{"-4".repeat(8)}")
+  for button in ["Play", "Camel 8, rear slab 3", "Undo"] { tab.click(button) }
+  before = (tab.address(), tab.stored(:local, "tune"), tab.stored(:local, "tunes"))
+  for part in ["piece", "tune", "ghost"] {
+    wait(1s)
+    _ = save_midi(tab, part)
+  }
+
+  expect sounds().size == 6
+  for i, sound in sounds() {
+    expect (sound.due - sounds()[0].due).is_near(0.6 * F64(i), 1e-6)
+  }
+
+  expect (tab.address(), tab.stored(:local, "tune"), tab.stored(:local, "tunes")) == before
+
+  // The steps are still the touch, and before that the link.
+  for (button, slabs) in [("Redo", 7), ("Undo", 8), ("Undo", 14)] {
+    tab.click(button)
+    expect slab_count(tab) == slabs
+  }
 }
 
-test "the choices follow an Undo that's made while they're open" {
-  tab = open_tab("/#dusk-120-0-0-0-0-0-0-0-0")
-  expect tab.is_disabled("Save music")
-  tab.click("Camel 1, rear slab 1")
-  tab.type("Tempo", "160")
+test "the tune is saved as it was when chosen, though it's cleared while it's being made" {
+  tab = open_tab("/")
+  choose(tab, "the piece as MIDI")
+  tab.click("Clear")
+  expect tab.is_visible("Making the piece as MIDI…") and tab.is_enabled("Cancel")
+  tab.hide()
+  wait(100ms)
+  expect tab.downloads().map(it => it.name) == ["salt-piece-31-dusk-100-9-104-10-88-a-504-1-44.mid"]
+  expect read_song(tab.downloads()[0].body).notes.size == 182
+  tab.show()
+  expect tab.is_disabled("Save music") and not tab.is_visible("Cancel")
+}
+
+test "one is made at a time, Cancel downloads nothing, and the next save works" {
+  tab = open_tab("/")
+  choose(tab, "the ghost as WAV")
   tab.click("Save music")
-  wait(100ms)
-  expect tab.texts(css(".length")) == ["1 min 2 s", "3 s", "6 s"]
-  tab.press("ctrl+z")
-  wait(100ms)
-  expect tab.texts(css(".length")) == ["1 min 20 s", "4 s", "8 s"]
-  tab.press("ctrl+z")
-  expect tab.is_disabled("Save music") and tab.count(css(".choices button:enabled")) == 0
+  expect tab.count(css(".choices button:disabled")) == 6
+  expect tab.is_visible("One at a time: the ghost as WAV is being made.")
+  for key in ["escape", "tab"] { tab.press(key) }
+  expect tab.is_focused("Cancel")
+  tab.press("enter")
+  expect not tab.is_visible("Making the ghost as WAV…")
+  wait(5s)
+  expect tab.downloads().is_empty() and tab.count(css(".toast")) == 0
+  expect read_song(save_midi(tab, "tune")).notes.size == 14
 }

@@ -40,6 +40,9 @@ section p { margin: 0; font-size: 0.97rem; line-height: 1.35 }
   header { display: contents }
   h1 { flex: auto; order: -2; padding-top: 0.25rem }
   .folio, .deck, article { order: 1 }
+
+  /* Or the browser would hold these still, and move the controls, as a line comes and goes between. */
+  .folio, .deck { overflow-anchor: none }
   .folio { margin-block: 1rem 0.5rem }
   .deck { max-width: none }
 }
