@@ -7,7 +7,7 @@ import ./air { Sound }
 import ./midi
 import ./mixer { Mixer }
 import ./score { Part, score_of }
-import ./speaker { Tape }
+import ./speaker { Speaker, Tape }
 import ./tune { Tune }
 import ./wav
 import ./waybill
@@ -24,6 +24,11 @@ pub live making: Text? = if save.running { @latest } else { none }
 
 pub action save(part: Part, format: Format, tune: Tune) {
   skip if running
+
+  // Saving can't make or stop a sound, keep or lose a tune, or change the address.
+  claim never uses Speaker
+  claim never uses Storage
+  claim never uses Nav
 
   @latest = describe(part, format)
   file = await make(part, format, tune) else return toasts.show(
