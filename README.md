@@ -7,11 +7,11 @@ A newspaper picture of a salt caravan that is also a step sequencer. Eight camel
 - **Let the caravan arrive.** On each pass one more camel is unloaded and walks away, and the ink leaves the page. The slabs are left humming your tune, two octaves down and at half its tempo.
 - **Call the caravan back** whenever you like.
 
-There are also three scales, a tempo, random loads, Undo and Redo, and a link to share. The keys are listed at the foot of the page.
+There are also three scales, a tempo, random loads, Undo and Redo, a link to share, and music to save. The keys are listed at the foot of the page.
 
     stet run --watch    # serves it at http://127.0.0.1:8080
     stet test           # needs Node 22.15 or later, and Chromium
-    stet test --scripts # also listens to the built page
+    stet test --scripts # also listens to the built page, and to what it saves
     stet prove
     stet release        # writes the site to site/dist
 
@@ -33,6 +33,8 @@ In MIDI a beat is a quarter note, every note is on its slab's beat, and the slow
 
 What's saved is the tune as it was loaded when you chose, whatever the page was doing, and whatever you change meanwhile. Saving isn't a change, makes no sound, and goes on in a hidden tab. One is made at a time, and a line under the controls says which, and offers Cancel. After Cancel, or if the browser can't make it, nothing is downloaded. With no slabs, Save music is disabled.
 
+The work is done by workers, whose script is fetched when Save music is first opened. If it can't be, as on a page that has since gone offline, the lengths are left out, and a save says that it couldn't be made.
+
 ## The rules that it keeps
 
 | Rule | Proved | Only tested |
@@ -45,14 +47,16 @@ What's saved is the tune as it was loaded when you chose, whatever the page was 
 | You can always call it back as you loaded it. | Arriving, calling back and the passing of time never change the tune, and each of those four edits changes only its own part of it. From anywhere, a camel that's called back is in its place and posture in less than a pass, even while the light is paused. Going or coming, it never jumps along the road, nor do its slabs jump up or down. | That the buttons do this, and that a change during the arrival is kept and can be undone. |
 | A tune that you made is lost only if you change that very tune, undo your making of it, or remove it. | No change, Undo or Redo takes any tune off the shelf of kept tunes but the one on show. New load and Clear take that off just if it's a random load from this visit that hasn't been edited. Undo takes it off only if it's marked as newly made. Taking a tune off the shelf leaves every other, and so does putting one back. | That Undo and Redo return to the right tune, with the right mark. That the page tells the rules what was pressed, saves the shelf, and offers what's on it. That a tune that's only listened to isn't kept. Two tabs that save within a few milliseconds can still lose one of the saves. |
 | A newly copied link opens exactly its tune, and never another if it's cut short. | No shorter beginning of any tune's link reads as a tune. The whole link reads just as that tune's saved text does. | That the saved text reads back as the same tune, that older links open, and that the page gives the warning. |
+| Saved music has the page's notes, and they depend only on the tune. | The list of notes that a file is made from has every slab once in each pass, on its own beat and in the tune's scale, and nothing else. In the tune, and the piece's first two passes, each rings as loaded. In the ghost, each hums two octaves lower. The list is made from the tune alone, and a loop's is eight beats long. | That the arrival's pitches and voices, and all times in seconds, are those that the page plays. Writing that list as MIDI or WAV, and so the notes' lengths, the loudness, the loop's seam and that nothing clips. That the page hands over the tune as it was when you chose. |
+| Saving changes nothing that you hear, or that you've loaded or kept. | The compiler checks that making a file never uses the speaker, the browser's storage or the address. | That the beat stays even, that the light, the arrival, Undo and Redo are left alone, and that nothing is downloaded after Cancel or a failure. |
 
-**Where the proofs stop.** They cover the rules' files, the links in waybill.stet, and `strike` and `check_audio` in session.stet. They don't cover the rest of that file, which decides when to call the rules, nor any view, nor speaker.stet. A link starts a new caravan, so it does move the light and the camels, and end an arrival. New load, Clear, Undo or Redo during a call back can move slabs that are still off their camel. Nothing is proved about panics: an index or a sum that the compiler can't show to be safe is checked at run time.
+**Where the proofs stop.** They cover the rules' files, the links in waybill.stet, and `strike` and `check_audio` in session.stet. They don't cover the rest of that file, which decides when to call the rules, nor any view, nor speaker.stet, nor the making of a file from its notes. A link starts a new caravan, so it does move the light and the camels, and end an arrival. New load, Clear, Undo or Redo during a call back can move slabs that are still off their camel. Nothing is proved about panics: an index or a sum that the compiler can't show to be safe is checked at run time.
 
 The compiler checks that only `strike` can play a sound or start a glow, that only `check_audio` can silence the speaker, that only `keep` can save a tune, and that only speaker.stet can use the browser's audio.
 
 The keyboard and the phone's layout are only tested. session.tests compares links, saving, Remove, Undo and Redo with a plain model, on random steps.
 
-test/listen.mjs records the built page through Chromium's Web Audio, and measures its pitch, timing, panning, echo, damping and loudness. It supplies the clock and the frames itself, and only pretends to take a phone call, so it doesn't try a real device. Nobody has yet judged the sound by ear.
+test/listen.mjs records the built page through Chromium's Web Audio, and measures its pitch, timing, panning, echo, damping and loudness. It supplies the clock and the frames itself, and only pretends to take a phone call, so it doesn't try a real device. test/save.mjs measures the WAV files that the page saves, and compares two loops with such a recording. test/meanwhile.mjs times the longest piece, and tries Cancel, Clear and browsers that fail. Nobody has yet judged the sound by ear, or opened a saved file in a music program.
 
 ## What the brief left open
 
@@ -76,15 +80,17 @@ test/listen.mjs records the built page through Chromium's Web Audio, and measure
 
 ## The code
 
-It's all in site/src, apart from the listening script in test.
+It's all in site/src, apart from the listening scripts in test.
 
 | For | Files |
 |-|-|
-| The rules | caravan (start here), air, motion, layout, tune, scale, shelf, visit |
-| Other plain functions | anatomy, timbre, timing, waybill, loads, caption, cursor |
-| State and the browser | session, speaker, keeping |
-| Views | app, photograph, landscape, camels, salt, handles, overview, controls, others, story, keys |
+| The rules | caravan (start here), air, motion, layout, tune, scale, shelf, visit, score |
+| Other plain functions | anatomy, timbre, timing, waybill, loads, caption, cursor, midi, wav, mixer, fourier |
+| State and the browser | session, speaker, keeping, saving |
+| Views | app, photograph, landscape, camels, salt, handles, overview, controls, choices, others, story, keys |
 
 The picture is SVG in plain grays, which photograph.css prints as halftone dots.
 
-The page uses Stet's look, icons, toasts, shortcuts and undo. It leaves out extra/zoomable, whose double click and arrow keys would fight with the pegs', and tooltips, since every visible button has its name on it.
+A WAV is panned and given its echo by mixer.stet, in a worker, since building the browser's own echo could make a beat late. It then goes through the same limiter as the page's sound. So a change to the speaker's mix has to be made in mixer.stet too, and test/save.mjs compares the two.
+
+The page uses Stet's look, icons, toasts, shortcuts, undo and the menus' popover. It leaves out extra/zoomable, whose double click and arrow keys would fight with the pegs', and tooltips, since every visible button has its name on it. Cancel isn't in a toast, which could be dismissed, or cover the settings.
