@@ -55,9 +55,12 @@ fn expect_choices_in_reach(tab: BrowserTab, width: Int, height: Int) {
       for button in ["Save music", "Save the {part} as {format}"] { tab.tap(button) }
       expect tab.is_visible("Making the {part} as {format}…")
       expect_on_screen(tab, ".progress > *", width, height)
-      tab.tap("Cancel")
+      if format == "WAV" { tab.tap("Cancel") } else { wait(100ms) }
+      expect not tab.is_visible("Cancel")
     }
   }
+
+  expect tab.downloads().map(it => it.name.ends_with(".mid")) == [true, true, true]
 
   expect not tab.overflows_horizontally(css("html"))
 }
