@@ -40,7 +40,7 @@ test("the page plays on evenly through a save, and sounds as it would have witho
 
   const plain = await record(chromium, waybill, 5, perform, false)
   const saving = await record(chromium, waybill, 5, perform, true)
-  assert.equal((await chromium.takeDownload()).name, `salt-piece-24-${waybill}.wav`)
+  assert.deepEqual(saving.files.map(it => it.name), [`salt-piece-24-${waybill}.wav`])
   assert.equal(strikeTimes(saving.both).length, 8)
   assertBetween(0, highest(saving.both.map((it, i) => it - plain.both[i])), 1e-5, "The difference")
 })

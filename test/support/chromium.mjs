@@ -72,7 +72,8 @@ export async function startChromium(folder) {
 
   return {
     // Opens `address` in a new tab, with `script` run first, and gives the value of `expression`.
-    async evaluate(address, script, expression) {
+    // The tab stays open until `finish` is done with that value.
+    async evaluate(address, script, expression, finish = value => value) {
       const { targetId } = await send("Target.createTarget", { url: "about:blank" })
       const { sessionId } = await send("Target.attachToTarget", { targetId, flatten: true })
       const inTab = (method, params) => send(method, params, sessionId)
@@ -84,9 +85,12 @@ export async function startChromium(folder) {
         awaitPromise: true,
         returnByValue: true,
       })
-      await send("Target.closeTarget", { targetId })
-      if (reply.exceptionDetails) throw new Error(reply.exceptionDetails.exception.description)
-      return reply.result.value
+      try {
+        if (reply.exceptionDetails) throw new Error(reply.exceptionDetails.exception.description)
+        return await finish(reply.result.value)
+      } finally {
+        await send("Target.closeTarget", { targetId })
+      }
     },
 
     // Waits for the next file that the browser saves, and gives its name and its bytes.

@@ -26,18 +26,13 @@ const desk = {
     await desk.click(`Save ${what}`)
   },
 
+  ready: () => desk.until(() => desk.button("Play")),
   readProgress: () => document.querySelector(".progress").textContent,
   finish: () => desk.until(() => desk.readProgress() === ""),
 
   async save(what) {
     await desk.choose(what)
     await desk.finish()
-  },
-
-  async watch(perform, given) {
-    await desk.until(() => desk.button("Play"))
-    const noted = await perform(given)
-    return { noted, count: desk.downloads }
   },
 }
 

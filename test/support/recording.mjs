@@ -1,7 +1,7 @@
 // Records the page, and measures what it played. Times are in seconds from when its audio started.
 import assert from "node:assert/strict"
 import { readFile } from "node:fs/promises"
-import { desk } from "./saved.mjs"
+import { run } from "./saved.mjs"
 
 const rate = 22050
 const studio = await readFile(new URL("studio.js", import.meta.url), "utf8")
@@ -9,11 +9,11 @@ const studio = await readFile(new URL("studio.js", import.meta.url), "utf8")
 // `perform` is sent to the tab as text, so it can only use `person` in studio.js, `desk` in desk.js,
 // and `given`. The measures below only suit a tape at the usual rate.
 export async function record(chromium, waybill, seconds, perform, given, tapeRate = rate) {
-  const script = `${desk}\n${studio}\nopenStudio(${tapeRate}, ${seconds})`
+  const script = `${studio}\nopenStudio(${tapeRate}, ${seconds})`
   const call = `record(${perform}, ${JSON.stringify(given)})`
-  const { channels, noted } = await chromium.evaluate(`/#${waybill}`, script, call)
+  const { noted: { channels, noted }, files } = await run(chromium, `/#${waybill}`, script, call)
   const [left, right] = channels.map(text => Float32Array.from(text.split(",")))
-  return { left, right, both: left.map((sample, i) => sample + right[i]), noted }
+  return { left, right, both: left.map((sample, i) => sample + right[i]), noted, files }
 }
 
 export function assertBetween(low, value, high, what) {

@@ -3,16 +3,24 @@ import assert from "node:assert/strict"
 import { readFile } from "node:fs/promises"
 
 export const wavRate = 44100
-export const desk = await readFile(new URL("desk.js", import.meta.url), "utf8")
+const desk = await readFile(new URL("desk.js", import.meta.url), "utf8")
 
-// `perform` is sent to the tab as text, so it can only use `desk` in desk.js, and `given`. This gives
-// what it returned, and the files that the browser saved.
-export async function visit(chromium, address, perform, given) {
-  const call = `desk.watch(${perform}, ${JSON.stringify(given)})`
-  const { noted, count } = await chromium.evaluate(address, desk, call)
-  const files = []
-  while (files.length < count) files.push(await chromium.takeDownload())
-  return { noted, files }
+// Runs `script` before the page, and then `call`. Gives its value, and the files that were saved.
+export function run(chromium, address, script, call) {
+  const counted = `${call}.then(noted => ({ noted, count: desk.downloads }))`
+
+  // Closing the tab would lose a download that has only just been asked for.
+  return chromium.evaluate(address, `${desk}\n${script}`, counted, async ({ noted, count }) => {
+    const files = []
+    while (files.length < count) files.push(await chromium.takeDownload())
+    return { noted, files }
+  })
+}
+
+// `perform` is sent to the tab as text, so it can only use `desk` in desk.js, and `given`.
+export function visit(chromium, address, perform, given) {
+  const call = `desk.ready().then(() => (${perform})(${JSON.stringify(given)}))`
+  return run(chromium, address, "", call)
 }
 
 export async function saveWav(chromium, waybill, part) {
