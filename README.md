@@ -7,7 +7,7 @@ A newspaper picture of a salt caravan that is also a step sequencer. Eight camel
 - **Let the caravan arrive.** On each pass one more camel is unloaded and walks away, and the ink leaves the page. The slabs are left humming your tune, two octaves down and at half its tempo.
 - **Call the caravan back** whenever you like.
 
-There are also three scales, a tempo, random loads, Undo and Redo, a link to share, and music to save. The keys are listed at the foot of the page.
+There are also three scales, twelve keys, a tempo, random loads, Undo and Redo, a link to share, and music to save. The keyboard's shortcuts are listed at the foot of the page.
 
     stet run --watch    # serves it at http://127.0.0.1:8080
     stet test           # needs Node 22.15 or later, and Chromium
@@ -16,6 +16,16 @@ There are also three scales, a tempo, random loads, Undo and Redo, a link to sha
     stet release        # writes the site to site/dist
 
 It's written in Stet, whose pages are experimental. This one has only been tried in Chromium.
+
+## Choosing the key
+
+**Key**, beside Scale, offers A, B♭, B, C, C♯, D, E♭, E, F, F♯, G and A♭. The opening tune is in D. The others move every note by semitones, from five down for A to six up for A♭: rings, hums, the knock of a slab being hung, and saved music. No slab moves in the picture.
+
+It can be changed at any time, and applies from the next note struck. It doesn't start, stop or move the light or the arrival.
+
+The key is part of the tune. It's kept, each change is one step of Undo, and New load and Clear leave it as it is. Among your other tunes, one that isn't in D names its key, as in "14 slabs in E♭ Dusk at 100".
+
+A link has the key after the scale, as one of `a bb b c cs eb e f fs g ab`, as in `#34-dusk-eb-100-9-104-10-88-a-504-1-44`. D is left out, so every link and kept tune from before there were keys opens in D, and sounds as it did. Any other word there, even `d`, gets the warning.
 
 ## Saving music
 
@@ -61,7 +71,7 @@ test/listen.mjs records the built page through Chromium's Web Audio, and measure
 ## What the brief left open
 
 - The light waits for a first touch, since a browser would keep it silent until then. It also waits while the tab is hidden. A note that has begun still rings out.
-- Notes of two scales can clash, so the first note of a new scale damps whatever is still sounding, echo and all. Staying in tune comes first: a new echo has to be built, so one beat may then be about 50 ms late.
+- Notes of two scales, or of two keys, can clash, so the first note of a new scale or key damps whatever is still sounding, echo and all. Staying in tune comes first: a new echo has to be built, so one beat may then be about 50 ms late.
 - If the browser suspends the sound, as for a phone call, the page pauses, and Play asks for the sound back. The notes that were sounding end, with their echo and their glow, though an ordinary Pause lets them ring out. If the sound hasn't come in two seconds, the page says so, and the light goes on without striking anything.
 - A browser with no sound shows no glows.
 - On a slow machine the sound falls about one frame behind the light, to keep its beats even. Below four frames a second, the tune itself slows down.
