@@ -40,7 +40,8 @@ fn still_waiting(caravan: Caravan) -> Text {
 }
 
 pub fn title_of(tune: Tune) -> Text {
-  "{tune.slabs.size.with_noun("slab", "slabs")} in {tune.scale.label} at {tune.tempo}"
+  key = if tune.key == :d { "" } else { "{tune.key.label} " }
+  "{tune.slabs.size.with_noun("slab", "slabs")} in {key}{tune.scale.label} at {tune.tempo}"
 }
 
 // A loop is only seconds long, so its tenths matter.

@@ -294,3 +294,12 @@ test "a copied link gives the warning wherever it's cut, and opens whole, as the
     expect slab_count(tab) == 8
   }
 }
+
+test "New load and Clear keep a tune's key, and the tune that they leave names it" {
+  tab = open_tab("/#34-dusk-eb-100-9-104-10-88-a-504-1-44")
+  for button in ["Camel 1, rear slab 2", each("New load", "Clear")] { tab.click(button) }
+  expect (tab.stored(:local, "tune") else "").starts_with("dusk-eb-100-")
+  expect tab.texts(css(".others a")) == ["15 slabs in E♭ Dusk at 100"]
+  tab.click("Remove 15 slabs in E♭ Dusk at 100")
+  expect tab.has_text(css(".toast"), "Removed 15 slabs in E♭ Dusk at 100.")
+}

@@ -24,7 +24,7 @@ pub fn opening_tune() -> Tune {
   tune
 }
 
-pub fn emptied(tune: Tune) -> Tune { Tune { scale: tune.scale, tempo: tune.tempo } }
+pub fn emptied(tune: Tune) -> Tune { Tune { scale: tune.scale, key: tune.key, tempo: tune.tempo } }
 
 // A phrase that wanders over four camels, and is then repeated with one or two of them kneeling.
 pub fn random_tune(before: Tune, seed: u64) -> Tune {

@@ -1,4 +1,4 @@
-// The scales. They were chosen for this page, and stand for no tradition.
+// The scales and the keys. The scales were chosen for this page, and stand for no tradition.
 
 pub const rungs_per_octave = 5
 
@@ -13,6 +13,22 @@ pub table Scale | label: Str {
   dusk          | "Dusk"
   noon          | "Noon"
   haze          | "Haze"
+}
+
+// A key moves every note by `shift` semitones from where it is in D.
+pub table Key | label: Str | shift: Int {
+  a | "A" | -5
+  bb | "B♭" | -4
+  b | "B" | -3
+  c | "C" | -2
+  cs | "C♯" | -1
+  d | "D" | 0
+  eb | "E♭" | 1
+  e | "E" | 2
+  f | "F" | 3
+  fs | "F♯" | 4
+  g | "G" | 5
+  ab | "A♭" | 6
 }
 
 table semitones_in_octave(scale: Scale, degree: Int) -> Int {

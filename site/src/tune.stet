@@ -1,5 +1,5 @@
 // A tune is the caravan as someone loaded it. It says nothing of where the camels are now.
-import ./scale { Scale }
+import ./scale { Key, Scale }
 
 pub const camel_count = 8
 pub const peg_count = 5
@@ -26,6 +26,7 @@ pub data Tune {
   slabs: Set<Slab> = Set(),
   kneeling: Set<Camel> = Set(),
   scale: Scale = :dusk,
+  key: Key = :d,
   tempo: Tempo = 100,
 }
 

@@ -1,6 +1,7 @@
 // A waybill is a tune written as a short text, for a link or for the browser to keep. It has the
 // scale, the tempo and then a hex number for each camel, as in "dusk-100-9-104-10-88-a-504-1-44".
-import ./scale { Scale }
+// Any key but D comes after the scale, as in "dusk-eb-100-9-104-10-88-a-504-1-44".
+import ./scale { Key, Scale }
 import ./tune { Camel, Side, Slab, Tempo, Tune, camel_count, peg_count }
 
 // A camel's number has a bit for each of its pegs, and then one for kneeling.
@@ -9,7 +10,8 @@ const kneeling_bit = 1 << (2 * peg_count)
 fn slab_bit(slab: Slab) -> Int { 1 << (Int(slab.side) * peg_count + slab.peg) }
 
 pub fn write(tune: Tune) -> Text {
-  var text = "{tune.scale.name}-{tune.tempo}"
+  key = if tune.key == :d { "" } else { "-{tune.key.name}" }
+  var text = "{tune.scale.name}{key}-{tune.tempo}"
   for camel in 0..camel_count {
     var bits = if tune.kneeling.has(camel) { kneeling_bit } else { 0 }
     for slab in tune.slabs {
@@ -23,10 +25,12 @@ pub fn write(tune: Tune) -> Text {
 }
 
 pub fn parse(text: Str) -> Tune? {
-  parts = text.split('-').list()
+  var parts = text.split('-').list()
+  key: Key = if parts.size == 3 + camel_count { try parse_key(parts.remove(1)) } else { :d }
   if parts.size != 2 + camel_count { return none }
   var tune = Tune {
     scale: try Scale.from_name(parts[0]),
+    key,
     tempo: try Tempo.of(try parts[1].to_int()),
   }
 
@@ -37,6 +41,11 @@ pub fn parse(text: Str) -> Tune? {
   }
 
   tune
+}
+
+// D is only ever written by leaving it out.
+fn parse_key(word: Str) -> Key? {
+  if word == "d" { none } else { Key.from_name(word) }
 }
 
 fn load_camel(edit tune: Tune, camel: Camel, bits: Int) {
