@@ -1,7 +1,7 @@
 // What's sounding now. Notes outlast the step that struck them, so this is where they meet.
 import ./caravan { Note, Voice }
 import ./layout { picture_width, slab_x }
-import ./scale { Scale }
+import ./scale { Key, Scale, frequency_of }
 import ./timbre
 import ./tune { Slab }
 
@@ -22,7 +22,7 @@ pub data Sound {
 pub fn sound_of(note: Note, due: F64) -> Sound {
   Sound {
     voice: note.voice,
-    frequency: note.scale.frequency(note.rung),
+    frequency: frequency_of(note.pitch()),
     pan: F64(slab_x(note.slab)) / F64(picture_width) - 0.5,
     due,
     damps_others: false,
@@ -31,28 +31,27 @@ pub fn sound_of(note: Note, due: F64) -> Sound {
 
 pub type Air {
   pub readonly sounding: Map<Slab, Sounding> = Map(),
-  scale: Scale? = none,
+  tuning: (Scale, Key)? = none,
   // This has every note since the last damping, however old, so it covers their echoes too.
   undamped: ProofOnly<List<Note>>,
 }
-  claim every note in @undamped { @scale == note.scale }
+  claim every note in @undamped { @tuning == (note.scale, note.key) }
   // No two notes that could be heard together are a semitone or a tritone apart, in any octave.
   claim every one in @undamped {
     every other in @undamped {
-      (one.scale.semitones(one.rung) - other.scale.semitones(other.rung)).floor_mod(12) is not (1
-        | 6 | 11)
+      (one.pitch() - other.pitch()).floor_mod(12) is not (1 | 6 | 11)
     }
   }
-  claim every method except [strike] { @undamped == old @undamped and @scale == old @scale }
+  claim every method except [strike] { @undamped == old @undamped and @tuning == old @tuning }
 
 pub fn Air.new() -> Air { Air { undamped: proof_only([]) } }
 
-// Makes the note's slab glow, and returns its sound. Notes of two scales may clash, so the first
-// note of a new scale damps those of the old one.
+// Makes the note's slab glow, and returns its sound. Notes of two scales or two keys may clash, so
+// the first note of a new one damps those of the old.
 pub fn Air.strike(edit self, note: Note, due: F64) -> Sound {
-  claim identical(result.frequency, note.scale.frequency(note.rung))
+  claim identical(result.frequency, frequency_of(note.pitch()))
   claim result.voice == note.voice and identical(result.due, due)
-  claim result.damps_others == (old @scale is some(before) and before != note.scale)
+  claim result.damps_others == (old @tuning is some(before) and before != (note.scale, note.key))
   claim @undamped == if result.damps_others { [note] } else { old @undamped + [note] }
 
   // Another slab stops glowing if it's damped, and only then.
@@ -62,9 +61,10 @@ pub fn Air.strike(edit self, note: Note, due: F64) -> Sound {
       or @sounding.has(slab) == ((old @sounding).has(slab) and not result.damps_others)
   }
 
-  damps_others = (@scale else note.scale) != note.scale
+  tuning = (note.scale, note.key)
+  damps_others = (@tuning else tuning) != tuning
   if damps_others { self = Air() }
-  @scale = note.scale
+  @tuning = tuning
   @undamped = proof_only(@undamped + [note])
   @sounding[note.slab] = Sounding { voice: note.voice, age: 0.0 }
   Sound { ..sound_of(note, due), damps_others }

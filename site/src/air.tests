@@ -25,14 +25,15 @@ test "a ghost's hums in Dusk are damped as its first in Noon begins" {
   expect note_names(undamped_sounds()) == "E3 E3" and tab.count(css(".glow")) == 2
 }
 
-test "a change of scale by a link or by Undo damps the old notes too" {
+test "a change of scale or key by a link or by Undo damps the old notes too" {
+  (tuning, notes) = each(("noon", "E5 E5"), ("dusk-eb", "F#5 F#5"))
   tab = open_tab("/#dusk-100-{camels}")
   tab.click("Camel 8, kneel")
   wait(500ms)
   expect note_names(undamped_sounds()) == "F5 F5"
-  tab.visit("/#noon-100-{camels}")
+  tab.visit("/#{tuning}-100-{camels}")
   wait(500ms)
-  expect note_names(undamped_sounds()) == "E5 E5"
+  expect note_names(undamped_sounds()) == notes
   tab.click("Undo")
   wait(300ms)
   expect note_names(undamped_sounds()) == "F5" and tab.count(css(".glow")) == 1

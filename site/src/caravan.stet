@@ -2,12 +2,15 @@
 // made from that, so they have nothing to disagree about.
 import ./layout { left_margin, nearest_rung, pass_width, rung_y, slab_x, standing_rung }
 import ./motion { Motion, at_home, gone, unloading_time }
-import ./scale { Rung, Scale }
+import ./scale { Key, Rung, Scale }
 import ./tune { Camel, Slab, Tempo, Tune, camel_count }
 
 // A slab rings while it hangs, and hums once it lies on the sand.
 pub type Voice = ring | hum
-pub data Note { slab: Slab, scale: Scale, rung: Rung, voice: Voice }
+pub data Note { slab: Slab, scale: Scale, key: Key, rung: Rung, voice: Voice }
+
+// This is a MIDI number.
+pub fn Note.pitch(self) -> Int { @scale.pitch(@key, @rung) }
 
 // By this time, every camel has been sent on its way.
 const arrival_length = pass_width * (camel_count - 1)
@@ -57,12 +60,12 @@ pub fn Caravan.slab_y(self, slab: Slab) -> Int {
 }
 
 pub fn Caravan.note(self, slab: Slab) -> Note {
-  claim result.slab == slab and result.scale == @tune.scale
+  claim result.slab == slab and result.scale == @tune.scale and result.key == @tune.key
   claim 2 * (rung_y(result.rung) - @slab_y(slab)).abs() <= layout.rung_height
 
   is_on_sand = @motions[slab.camel].percent_set_down(slab) == 100
   voice: Voice = if is_on_sand { :hum } else { :ring }
-  Note { slab, scale: @tune.scale, rung: nearest_rung(@slab_y(slab)), voice }
+  Note { slab, scale: @tune.scale, key: @tune.key, rung: nearest_rung(@slab_y(slab)), voice }
 }
 
 pub fn Caravan.is_arriving(self) -> Bool { @arrival is not none }

@@ -57,7 +57,7 @@ fn note_events(score: Score, track: Track) -> List<Event> {
   for i, strike in strikes {
     again = strikes[i + 1..].first_where(it => it.note.rung == strike.note.rung)
     end = min(strike.step + track.beats * beat_width, again?.step else score.steps())
-    pitch = u8(strike.note.scale.pitch(strike.note.rung))
+    pitch = u8(strike.note.pitch())
     events.push(Event { tick: strike.step, bytes: [note_on | channel, pitch, track.velocity] })
     events.push(Event { tick: end, bytes: [note_off | channel, pitch, 0] })
   }

@@ -21,6 +21,27 @@ test "a hum lasts four beats, unless its loop ends" {
   expect song.tempos == [(0, 1_000_000)]
 }
 
+test "the lowest note there is rings 59 and hums 35, and the highest 90 and 66" {
+  (waybill, ring, hum) =
+    each(("noon-a-120-0-0-0-0-0-0-0-401", 59, 35), ("dusk-ab-120-10-0-0-0-0-0-0-0", 90, 66))
+  expect song_of(:tune, waybill).notes.map(it => (it.track, it.pitch)) == [("Rings", ring)]
+  expect song_of(:ghost, waybill).notes.map(it => (it.track, it.pitch)) == [("Hums", hum)]
+}
+
+test "the fullest piece has 1,040 notes in the lowest key and the highest" {
+  expect song_of(:piece, "haze-{each("a", "ab")}-160{"-3ff".repeat(8)}").notes.size == 1040
+}
+
+test "a file in another key is the one in D, with every note moved by as much" (
+  tune: Tune,
+  part: Part,
+) {
+  set_time_limit(120s)
+  var moved = read_song(write(score_of(part, Tune { ..tune, key: :d })))
+  for edit note in moved.notes { note.pitch += tune.key.shift }
+  expect read_song(write(score_of(part, tune))) == moved
+}
+
 test "a file has its score's notes on their beats, in time, and as long as they should be" (
   tune: Tune,
   part: Part,
@@ -40,7 +61,7 @@ fn expect_to_read_back(part: Part, tune: Tune) {
   score = score_of(part, tune)
   song = read_song(write(score))
   expect song.ticks_a_beat == 192
-  struck = score.strikes.map(it => (it.step, it.note.scale.pitch(it.note.rung), Int(it.note.voice)))
+  struck = score.strikes.map(it => (it.step, it.note.pitch(), Int(it.note.voice)))
   expect song.notes.map(it => (it.start, it.pitch, it.channel)) == struck.sorted()
 
   for note in song.notes {

@@ -34,6 +34,15 @@ test "saving before the first touch leaves the page silent and still, and keeps 
   expect tab.stored(:local, "tune") is none and tab.stored(:local, "tunes") is none
 }
 
+test "a piece in G is named for its key, and has D's notes five semitones up" {
+  tab = open_tab("/#26-dusk-g-120-1-0-0-0-0-0-0-0")
+  song = read_song(save_midi(tab, "piece"))
+  expect tab.downloads()[0].name == "salt-piece-26-dusk-g-120-1-0-0-0-0-0-0-0.mid"
+  expect song.notes.map(it => (it.channel, it.pitch))
+    == List.filled(10, (0, 79)) + List.filled(3, (1, 55))
+  expect song.seconds_at(song.notes[12].start).is_near(72.475, 0.001)
+}
+
 test "each loop is saved under its own name, even in a browser with no sound"
     with Speaker = FakeSpeaker { can_sound: false } {
   tab = open_tab("/#noon-120-0-0-0-0-0-0-0-600")

@@ -5,7 +5,7 @@ pub const rungs_per_octave = 5
 // The picture is an unseen ladder with one note of the scale on each rung. Rung 0 is the lowest.
 pub type Rung = Int where 0 <= it <= 19
 
-// This is a D, in hertz and as a MIDI number.
+// This is rung 0 in D, in hertz and as a MIDI number.
 const lowest_frequency = 73.416
 const lowest_pitch = 38
 
@@ -17,18 +17,18 @@ pub table Scale | label: Str {
 
 // A key moves every note by `shift` semitones from where it is in D.
 pub table Key | label: Str | shift: Int {
-  a | "A" | -5
-  bb | "B♭" | -4
-  b | "B" | -3
-  c | "C" | -2
-  cs | "C♯" | -1
-  d | "D" | 0
-  eb | "E♭" | 1
-  e | "E" | 2
-  f | "F" | 3
-  fs | "F♯" | 4
-  g | "G" | 5
-  ab | "A♭" | 6
+  a           | "A"        | -5
+  bb          | "B♭"       | -4
+  b           | "B"        | -3
+  c           | "C"        | -2
+  cs          | "C♯"       | -1
+  d           | "D"        | 0
+  eb          | "E♭"       | 1
+  e           | "E"        | 2
+  f           | "F"        | 3
+  fs          | "F♯"       | 4
+  g           | "G"        | 5
+  ab          | "A♭"       | 6
 }
 
 table semitones_in_octave(scale: Scale, degree: Int) -> Int {
@@ -47,11 +47,13 @@ pub fn Scale.semitones(self, rung: Rung) -> Int {
   12 * (rung / rungs_per_octave) + semitones_in_octave(self, rung % rungs_per_octave)
 }
 
-pub fn Scale.frequency(self, rung: Rung) -> F64 {
-  lowest_frequency * (F64(@semitones(rung)) / 12.0).exp2()
+pub fn Scale.pitch(self, key: Key, rung: Rung) -> Int {
+  lowest_pitch + key.shift + @semitones(rung)
 }
 
-pub fn Scale.pitch(self, rung: Rung) -> Int { lowest_pitch + @semitones(rung) }
+pub fn frequency_of(pitch: Int) -> F64 {
+  lowest_frequency * (F64(pitch - lowest_pitch) / 12.0).exp2()
+}
 
 pub proof fn higher_rungs_sound_higher(scale: Scale, low: Rung, high: Rung) {
   claim if low < high { scale.semitones(low) < scale.semitones(high) }

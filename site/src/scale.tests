@@ -11,16 +11,28 @@ test "each scale has its own five notes" {
 }
 
 test "every scale is tuned to concert A" (scale: Scale) {
-  expect scale.frequency(13).is_near(440.0, 0.01)
-  expect scale.frequency(3).is_near(110.0, 0.01)
+  expect frequency_of(scale.pitch(:d, 13)).is_near(440.0, 0.01)
+  expect frequency_of(scale.pitch(:d, 3)).is_near(110.0, 0.01)
 }
 
-test "every note is in equal temperament" (scale: Scale, rung: Rung) {
-  from_concert_a = F64(scale.semitones(rung) - 31)
-  expect (12.0 * (scale.frequency(rung) / 440.0).log2()).is_near(from_concert_a, 0.001)
+test "every note is in equal temperament" (scale: Scale, key: Key, rung: Rung) {
+  from_concert_a = F64(scale.semitones(rung) + key.shift - 31)
+  expect (12.0 * (frequency_of(scale.pitch(key, rung)) / 440.0).log2()).is_near(
+    from_concert_a,
+    0.001,
+  )
 }
 
-test "a note's MIDI number is that of its frequency" (scale: Scale, rung: Rung) {
-  number = 69.0 + 12.0 * (scale.frequency(rung) / 440.0).log2()
-  expect number.is_near(F64(scale.pitch(rung)), 0.001)
+test "a note's MIDI number is that of its frequency" (scale: Scale, key: Key, rung: Rung) {
+  number = 69.0 + 12.0 * (frequency_of(scale.pitch(key, rung)) / 440.0).log2()
+  expect number.is_near(F64(scale.pitch(key, rung)), 0.001)
+}
+
+test "the keys go up by semitones, from five below D to six above" (scale: Scale) {
+  expect Key.all.map(key => scale.pitch(key, 15)) == List.filled_by(12, i => 69 + i)
+}
+
+test "a note in D has just the frequency that it had before there were keys" {
+  (scale, rung) = (each(Scale.dusk, Scale.noon, Scale.haze), each(0..20))
+  expect frequency_of(scale.pitch(:d, rung)) == 73.416 * (F64(scale.semitones(rung)) / 12.0).exp2()
 }

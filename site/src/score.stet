@@ -43,6 +43,7 @@ spec fn is_struck(strikes: [Strike], slab: Slab, step: Int) -> Bool {
 spec fn Strike.is_from(self, tune: Tune) -> Bool {
   tune.slabs.has(@note.slab)
     and @note.scale == tune.scale
+    and @note.key == tune.key
     and @step % pass_width == beat_of(@note.slab)
 }
 

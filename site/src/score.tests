@@ -4,7 +4,7 @@ import ./loads
 
 fn expect_strike(score: Score, index: Int, voice: Voice, pitch: Int, seconds: F64) {
   Strike { step, note } = score.strikes[index]
-  expect note.voice == voice and note.scale.pitch(note.rung) == pitch
+  expect note.voice == voice and note.pitch() == pitch
   expect score.times[step].is_near(seconds, 0.001)
 }
 

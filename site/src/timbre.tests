@@ -1,4 +1,4 @@
-import ./scale { Scale }
+import ./scale { Scale, frequency_of }
 
 const test_rate = 8000.0
 
@@ -17,7 +17,7 @@ fn strength(samples: [F32], frequency: F64) -> F64 {
 fn peak(samples: [F32]) -> F64 { samples.map(it => F64(it).abs()).max() else 0.0 }
 
 test "a note sounds at its own pitch, and not a quarter tone to either side" {
-  frequency = Scale.dusk.frequency(each(1, 9, 19))
+  frequency = frequency_of(Scale.dusk.pitch(:d, each(1, 9, 19)))
   samples = render(each(Voice.ring, Voice.hum), frequency, test_rate)
   for ratio in [0.97, 1.03] {
     expect strength(samples, frequency) > 4.0 * strength(samples, frequency * ratio)
