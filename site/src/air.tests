@@ -4,7 +4,7 @@ import ./speaker { Speaker }
 
 with test_tabs, Speaker = FakeSpeaker {}
 
-// Every note of this tune is an F in Dusk, and an E in Noon.
+// Every note of this tune is an F in Dusk, and an E in Noon or in C♯ Dusk.
 const camels = "42-42-42-42-42-42-42-42"
 
 // The sounds that the speaker has been given, and hasn't since been told to damp.
@@ -13,14 +13,15 @@ fn undamped_sounds() -> List<Sound> {
   heard[(heard.find_last_where(sound => sound.damps_others) else 0)..]
 }
 
-test "a ghost's hums in Dusk are damped as its first in Noon begins" {
+test "a ghost's hums are damped as its first in another scale or key begins" {
   set_time_limit(120s)
+  (setting, choice) = each(("Scale", "Noon"), ("Key", "C♯"))
   tab = open_tab("/#dusk-100-{camels}")
   tab.set_frame_rate(4)
   tab.click("Let the caravan arrive")
   wait(70s)
   expect note_names(undamped_sounds()).ends_with("F3 F3 F3 F3")
-  tab.type("Scale", "Noon")
+  tab.type(setting, choice)
   wait(1200ms)
   expect note_names(undamped_sounds()) == "E3 E3" and tab.count(css(".glow")) == 2
 }
@@ -39,12 +40,13 @@ test "a change of scale or key by a link or by Undo damps the old notes too" {
   expect note_names(undamped_sounds()) == "F5" and tab.count(css(".glow")) == 1
 }
 
-test "notes ring on through a change of scale until one of the new scale is struck" {
+test "notes ring on through a change of scale or key until one of the new is struck" {
+  (setting, choice) = each(("Scale", "Noon"), ("Key", "C♯"))
   tab = open_tab("/#dusk-100-{camels}")
   tab.click("Play")
   wait(500ms)
   tab.click("Pause")
-  tab.type("Scale", "Noon")
+  tab.type(setting, choice)
   wait(100ms)
   expect note_names(undamped_sounds()) == "F5 F5" and tab.count(css(".glow")) == 2
   tab.click("Camel 3, rear slab 3")

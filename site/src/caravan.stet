@@ -25,7 +25,7 @@ pub type Caravan {
   arrival: ArrivalTime? = none,
 }
   // Only a person's edits change the tune, so it's always there to come back to.
-  claim every method except [toggle_slab, toggle_kneeling, set_scale, set_tempo, reload] {
+  claim every method except [toggle_slab, toggle_kneeling, set_scale, set_key, set_tempo, reload] {
     identical(@tune, old @tune)
   }
   // Only time moves the light or a camel, so no touch makes either jump.
@@ -209,6 +209,12 @@ pub fn Caravan.set_scale(edit self, scale: Scale) {
   claim identical(@tune, Tune { ..old @tune, scale })
 
   @tune.scale = scale
+}
+
+pub fn Caravan.set_key(edit self, key: Key) {
+  claim identical(@tune, Tune { ..old @tune, key })
+
+  @tune.key = key
 }
 
 pub fn Caravan.set_tempo(edit self, tempo: Tempo) {

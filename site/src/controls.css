@@ -2,20 +2,34 @@
 button { border: 1px solid var(--ink); background: none; box-shadow: none; color: var(--ink); font-size: 1rem }
 button.primary { background: var(--ink); color: var(--paper) }
 .transport { display: flex; gap: 0.6rem }
-.play { width: 6.2rem }
-.arrive { width: 12rem }
+.play { width: 5.4rem; padding-inline: 0 }
+.arrive { width: 10.6rem; padding-inline: 0 }
 
 .caption { margin: 0.5rem 0 0; font-size: 1.05rem }
 .caption strong { font-size: 0.85em; font-weight: 700; letter-spacing: 0.06em; text-transform: uppercase }
 
 .settings, .edits, .sharing, label { display: flex; align-items: center }
-.settings { flex: auto; flex-wrap: wrap; justify-content: end; gap: 0.4rem 0.75rem }
+.settings { flex: auto; flex-wrap: wrap; justify-content: end; gap: 0.4rem 0.6rem }
 .settings:hover, .settings:has(:focus-visible) { opacity: 1 !important }
-.edits button, .sharing > :global(button) { padding-inline: 0.3rem; border-color: transparent }
+.edits button, .sharing > :global(button) { padding-inline: 0.25rem; border-color: transparent }
 .edits button:enabled, .sharing > :global(button:enabled) { text-decoration: underline 1px; text-underline-offset: 0.25em }
-label { gap: 0.5rem; font-size: 1rem; font-weight: 400 }
-select { width: 5.5rem; border-color: var(--ink); background-color: var(--paper); font-size: 1rem }
-input { width: 6rem; accent-color: var(--ink) }
+label { gap: 0.3rem; font-size: 1rem; font-weight: 400 }
+
+/* The look's own arrow needs more room than the row has. */
+select {
+  width: 4.25rem;
+  padding-inline: 0.4rem 1rem;
+  border-color: var(--ink);
+  background: var(--paper) no-repeat right 0.35rem center / 0.6rem 0.3rem;
+  background-image: conic-gradient(from -45deg at bottom, var(--ink) 90deg, transparent 0);
+  font-size: 1rem;
+}
+
+.key { width: 3.4rem }
+
+/* The slider gives up a little of its length, if that keeps the settings in one row. */
+label:has(input) { flex: auto; max-width: 11.25rem }
+input { flex: auto; width: 4.5rem; accent-color: var(--ink) }
 .tempo { width: 3ch; font-variant-numeric: tabular-nums }
 
 @media (hover: hover) {
@@ -31,9 +45,9 @@ input { width: 6rem; accent-color: var(--ink) }
 @media (width < 46rem) {
   .caption { min-height: 3lh; margin-top: 0.2rem; font-size: 0.95rem; line-height: 1.3 }
   .transport, .arrive, .edits { flex: auto }
-  .arrive { width: 11rem }
+  .settings { justify-content: start }
+  label:has(input) { max-width: none }
   .edits { flex-wrap: wrap; justify-content: space-between }
-  .edits button, .sharing > :global(button) { padding-inline: 0.25rem }
 }
 
 @media (width < 46rem), (height < 32rem) {

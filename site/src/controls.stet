@@ -4,7 +4,7 @@ import ./choices { Progress, SaveMusic }
 import ./keeping
 import ./loads
 import ./others { OtherTunes }
-import ./scale { Scale }
+import ./scale { Key, Scale }
 import ./session
 import ./tune { fastest_tempo, slowest_tempo }
 
@@ -56,6 +56,12 @@ view Settings() {
       "Scale"
       <select value={@loaded.scale} on.change={session.set_scale(value)}>
         for choice in Scale.all { <option value={choice.name}>{choice.label}</option> }
+      </select>
+    </label>
+    <label>
+      "Key"
+      <select class="key" value={@loaded.key} on.change={session.set_key(value)}>
+        for choice in Key.all { <option value={choice.name}>{choice.label}</option> }
       </select>
     </label>
     <label>

@@ -5,7 +5,7 @@ import ./air { Air }
 import ./caravan { Caravan, Note }
 import ./keeping
 import ./loads
-import ./scale { Scale }
+import ./scale { Key, Scale }
 import ./speaker { Speaker }
 import ./timing { longest_frame }
 import ./tune { Camel, Slab, Tempo, Tune }
@@ -141,6 +141,7 @@ pub fn toggle_kneeling(camel: Camel) {
 }
 
 pub fn set_scale(scale: Scale) { change(it => it.set_scale(scale)) }
+pub fn set_key(key: Key) { change(it => it.set_key(key)) }
 pub fn set_tempo(tempo: Tempo) { change(it => it.set_tempo(tempo), kind: :slide) }
 
 pub fn clear() {

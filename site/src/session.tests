@@ -6,7 +6,7 @@ import ./helpers { FakeSpeaker, slab_count }
 with test_tabs, Speaker = FakeSpeaker {}
 
 // A camel's number has a bit for each of its ten pegs, and then one for its head.
-data Load { scale: Text, tempo: Int, camels: [Int; 8] }
+data Load { scale: Text, key: Text = "D", tempo: Int, camels: [Int; 8] }
 type Button = Int where 0 <= it <= 10
 
 const opening = Load {
@@ -17,17 +17,21 @@ const opening = Load {
 
 const links = [
   Load { scale: "Haze", tempo: 80, camels: [0x401, 0, 0, 0, 0, 0, 0, 0x200] },
-  Load { scale: "Noon", tempo: 160, camels: [0; 8] },
+  Load { scale: "Noon", key: "F♯", tempo: 160, camels: [0; 8] },
 ]
 
+fn Load.key_word(self) -> Text { @key.lower_ascii().replace("♭", "b").replace("♯", "s") }
+
 fn Load.spelled(self) -> Text {
-  "{@scale.lower_ascii()}-{@tempo}-{@camels.map(bits => bits.hex(1)).join("-")}"
+  key = if @key == "D" { "" } else { "{@key_word()}-" }
+  "{@scale.lower_ascii()}-{key}{@tempo}-{@camels.map(bits => bits.hex(1)).join("-")}"
 }
 
 fn Load.slab_count(self) -> Int { @camels.sum(bits => Int((bits & 0x3ff).count_ones())) }
 
 fn Load.title(self) -> Text {
-  "{@slab_count().with_noun("slab", "slabs")} in {@scale} at {@tempo}"
+  tuning = if @key == "D" { @scale } else { "{@key} {@scale}" }
+  "{@slab_count().with_noun("slab", "slabs")} in {tuning} at {@tempo}"
 }
 
 fn label(camel: Int, button: Button) -> Text {
@@ -42,6 +46,7 @@ type LinkNumber = Int where 0 <= it < 2
 type Step =
   | touch(Follower, Button)
   | choose(Scale)
+  | choose_key(Key)
   | slide(Tempo)
   | new_load
   | clear
@@ -172,6 +177,7 @@ fn Model.follow(edit self, step: Step, latest: [Int; 8]) {
       @change(Load { ..@shown, camels })
     }
     :choose(scale) => @change(Load { ..@shown, scale: scale.label })
+    :choose_key(key) => @change(Load { ..@shown, key: key.label })
     :slide(tempo) => @change(Load { ..@shown, tempo }, is_slide: true)
     :new_load => @begin(Load { ..@shown, camels: latest }, is_random: true)
     :clear => @begin(Load { ..@shown, camels: [0; 8] }, is_random: false)
@@ -207,7 +213,8 @@ fn Model.follow(edit self, step: Step, latest: [Int; 8]) {
 fn latest_camels(tab: BrowserTab) -> [Int; 8] {
   var camels = [0; 8]
   latest = tab.stored(:local, "tune") else return camels
-  for camel, number in latest.split('-').list()[2..] {
+  parts = latest.split('-').list()
+  for camel, number in parts[parts.size - 8..] {
     camels[camel] = number.parse_digits(16) else panic("a camel is kept as a hex number")
   }
 
@@ -218,6 +225,7 @@ fn take_step(tab: BrowserTab, step: Step) {
   match step {
     :touch(camel, button) => tab.click(label(camel, button))
     :choose(scale) => tab.type("Scale", scale.label)
+    :choose_key(key) => tab.type("Key", key.label)
     :slide(tempo) => tab.type("Tempo", "{tempo}")
     :new_load => if tab.is_enabled("New load") { tab.click("New load") }
     :clear => if tab.is_enabled("Clear") { tab.click("Clear") }
@@ -253,6 +261,7 @@ fn expect_agreement(steps: [Step]) {
     expect tab.is_disabled("Undo") == (model.is_arriving or model.earlier.is_empty())
     expect tab.is_disabled("Redo") == (model.is_arriving or model.later.is_empty())
     expect tab.value("Scale") == model.shown.scale.lower_ascii()
+    expect tab.value("Key") == model.shown.key_word()
     expect tab.value("Tempo") == "{model.shown.tempo}"
     expect slab_count(tab) == model.shown.slab_count()
   }
@@ -264,7 +273,13 @@ fn expect_agreement(steps: [Step]) {
 test "the page agrees with a plain model of its tune" (steps: [Step; 8]) { expect_agreement(steps) }
 
 test "a change during the arrival doesn't end it, is kept, and can be undone after the call back" {
-  step = each(Step.touch(2, 6), Step.touch(2, 10), Step.choose(:noon), Step.slide(130))
+  step = each(
+    Step.touch(2, 6),
+    Step.touch(2, 10),
+    Step.choose(:noon),
+    Step.choose_key(:eb),
+    Step.slide(130),
+  )
   expect_agreement([:arrive_or_call_back, step, :arrive_or_call_back, :undo])
 }
 
@@ -275,6 +290,10 @@ test "copying a link doesn't end the arrival" {
 test "a slide of the tempo is a new change after an Undo, a link or a touch" {
   between = each(Step.undo, Step.open(0), Step.touch(0, 1))
   expect_agreement([:slide(110), between, :slide(120), :undo])
+}
+
+test "each change of key is a step of its own, even in a run of them" {
+  expect_agreement([:choose_key(:eb), :choose_key(:e), :choose_key(:d), :undo, :undo, :undo])
 }
 
 test "Undo goes back to your own tune, however many links you've listened to" {
@@ -302,6 +321,7 @@ test "Redo brings back any kind of step, one at a time, and a reload finds it" {
   step = each(
     Step.touch(0, 1),
     Step.choose(:noon),
+    Step.choose_key(:eb),
     Step.slide(130),
     Step.new_load,
     Step.clear,
