@@ -71,6 +71,22 @@ test "on a small phone, either way up, keys and a finger reach all six choices, 
   expect_choices_in_reach(open_phone(width, height), width, height)
 }
 
+// A scroll bar takes 15 px of the window, and a wider typeface can take as much again.
+test "in a narrow window, each part's name and length are on one line, clear of the buttons" {
+  tab = open_tab("/")
+  tab.resize(each(320, 305, 290), 640)
+  tab.click("Save music")
+  wait(300ms)
+  (names, lengths) =
+    (tab.bounding_boxes(css(".choices strong")), tab.bounding_boxes(css(".length")))
+  expect names.size == 3 and lengths.size == 3
+  for i, name in names { expect name.y.is_near(lengths[i].y, 5.0) }
+  for words in names + lengths {
+    expect words.height < 30.0
+    expect not tab.bounding_boxes(css(".choices button")).any(it => it.overlaps(words))
+  }
+}
+
 test "at Set down the button has faded, but its choices and Cancel haven't" {
   set_time_limit(180s)
   tab = open_phone(1280, 800, address: "/#dusk-160-1-0-0-0-0-0-0-0")
