@@ -82,12 +82,14 @@ test("a slab rings just above the sand, and then hums that same note", async () 
 })
 
 test("all eighty slabs at the fastest tempo are loud, but don't clip", async () => {
-  const { left, right } = await record(chromium, `dusk-160${"-3ff".repeat(8)}`, 7, async person => {
-    await person.click("Play")
-    await person.wait(6.5)
-  })
+  for (const tuning of ["dusk", "dusk-a", "dusk-ab"]) {
+    const { left, right } = await record(chromium, `${tuning}-160${"-3ff".repeat(8)}`, 7, async person => {
+      await person.click("Play")
+      await person.wait(6.5)
+    })
 
-  for (const ear of [left, right]) assertBetween(0.3, peak(ear, 0, 6.5), 0.99, "The peak")
+    for (const ear of [left, right]) assertBetween(0.3, peak(ear, 0, 6.5), 0.99, "The peak")
+  }
 })
 
 test("a hum in Dusk, echo and all, has stopped when one in Noon begins", async () => {
@@ -103,6 +105,39 @@ test("a hum in Dusk, echo and all, has stopped when one in Noon begins", async (
   assertPitch(both, "F3", 6.0, 6.45)
   assertPitch(both, "E3", 6.7, 8.3)
   assertBetween(0, strength(both, hertz("F3"), 6.7, 7.7), 3e-4, "What's left of F3")
+})
+
+test("so has a hum in D, when one in E♭ begins", async () => {
+  const { both } = await record(chromium, "dusk-160-0-0-0-0-0-0-42-42", 12, async person => {
+    await person.click("Let the caravan arrive")
+    await person.wait(6.4)
+    await person.chooseKey("eb")
+    await person.wait(2.5)
+  })
+
+  assertPitch(both, "F3", 6.0, 6.45)
+  assertPitch(both, "F#3", 6.7, 8.3)
+  assertBetween(0, strength(both, hertz("F3"), 6.7, 7.7), 3e-4, "What's left of F3")
+})
+
+test("with a new key for each beat, every note is in its key, and on its beat", async () => {
+  const keys = ["a", "bb", "b", "c", "cs", "d", "eb", "e", "f", "fs", "g", "ab"]
+  const perform = async (person, keys) => {
+    await person.click("Play")
+    for (const [beat, key] of keys.entries()) {
+      await person.chooseKey(key)
+      await person.waitUntil(() => person.readTape() > 0.6 * beat + 0.4)
+    }
+  }
+
+  const { both } = await record(chromium, `dusk-100${"-1".repeat(8)}`, 8, perform, keys)
+  const notes = ["A4", "A#4", "B4", "C5", "C#5", "D5", "D#5", "E5", "F5", "F#5", "G5", "G#5"]
+  const times = strikeTimes(both)
+  assert.equal(times.length, 12, `Slabs were struck at ${times}`)
+  times.forEach((time, i) => {
+    assertBetween(-0.002, time - times[0] - 0.6 * i, 0.002, `The lateness of note ${i + 1}`)
+    assertPitch(both, notes[i], time, time + 0.2)
+  })
 })
 
 test("damping takes a fiftieth of a second, and spares the notes that follow", async () => {

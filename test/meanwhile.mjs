@@ -20,6 +20,7 @@ test("the longest, fullest piece is ready in 30 s, and nothing reaches full scal
 
   const saved = [longest]
   for (const part of ["piece", "tune", "ghost"]) saved.push(await saveWav(chromium, `haze-160${fullLoad}`, part))
+  for (const key of ["a", "ab"]) saved.push(await saveWav(chromium, `haze-${key}-160${fullLoad}`, "piece"))
 
   // Below 0.9, the limiter has done it all, and no peak has had to be rounded off.
   for (const { left, right } of saved) {

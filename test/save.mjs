@@ -12,6 +12,10 @@ after(() => chromium.stop())
 const oneSlab = "dusk-120-1-0-0-0-0-0-0-0"
 const fullLoad = "-3ff".repeat(8)
 
+// When that one slab sounds in its piece.
+const rings = [0, 4, 8, 12.309, 17.119, 22.428, 28.238, 34.547, 41.356, 48.666]
+const hums = [56.475, 64.475, 72.475]
+
 test("a piece that's saved before the first touch has its notes, and wakes nothing", async () => {
   const { noted, files } = await visit(chromium, `/#${oneSlab}`, async () => {
     let wakings = 0
@@ -28,7 +32,6 @@ test("a piece that's saved before the first touch has its notes, and wakes nothi
   assert.deepEqual(noted.afterward, noted.before)
   assert.deepEqual(files.map(it => it.name), [`salt-piece-24-${oneSlab}.wav`])
   const { left, right, both } = readWav(files[0].bytes)
-  const rings = [0, 4, 8, 12.309, 17.119, 22.428, 28.238, 34.547, 41.356, 48.666]
   const times = strikeTimes(both)
   assert.equal(times.length, 10, `Slabs were struck at ${times}`)
   rings.forEach((due, i) => {
@@ -38,7 +41,7 @@ test("a piece that's saved before the first touch has its notes, and wakes nothi
     assertBetween(0.98, share, 1.02, `The loudness of ring ${i + 1}, beside the third,`)
   })
 
-  for (const due of [56.475, 64.475, 72.475]) {
+  for (const due of hums) {
     assertBetween(0, endOfSilence(both, due - 0.3) - due, 0.005, "The lateness of a hum")
     assertPitch(both, "D3", due, due + 0.8)
   }
@@ -46,6 +49,34 @@ test("a piece that's saved before the first touch has its notes, and wakes nothi
   assertBetween(1.5, highest(left) / highest(right), 3, "The lean to the left")
   assertBetween(80.474, left.length / wavRate, 80.476, "The length")
   for (const ear of [left, right]) assert.equal(highest(ear.subarray(-wavRate / 4)), 0)
+})
+
+test("a piece in G has ten rings and three hums, five semitones up, at the same times", async () => {
+  const { both } = await saveWav(chromium, "dusk-g-120-1-0-0-0-0-0-0-0", "piece")
+  const times = strikeTimes(both)
+  assert.equal(times.length, 10, `Slabs were struck at ${times}`)
+  rings.forEach((due, i) => {
+    assertBetween(-0.002, times[i] - due, 0.002, `The lateness of ring ${i + 1}`)
+    assertPitch(both, "G5", due, due + 0.2)
+  })
+
+  for (const due of hums) {
+    assertBetween(0, endOfSilence(both, due - 0.3) - due, 0.005, "The lateness of a hum")
+    assertPitch(both, "G3", due, due + 0.8)
+  }
+})
+
+test("the lowest note there is, and the highest, are saved at their pitches", async () => {
+  for (const [waybill, due, ring, hum] of [
+    ["noon-a-120-0-0-0-0-0-0-0-401", 3.5, "B3", "B1"],
+    ["dusk-ab-120-10-0-0-0-0-0-0-0", 0, "F#6", "F#4"],
+  ]) {
+    assertPitch((await saveWav(chromium, waybill, "tune")).both, ring, due, due + 0.45)
+
+    // A quarter tone from so low a hum takes longer to tell apart than its loop has left.
+    const { both } = await saveWav(chromium, waybill, "ghost")
+    assertPitch(Float32Array.from([...both, ...both]), hum, 2 * due, 2 * due + 1.4)
+  }
 })
 
 test("a loop is eight beats long, to the nearest sample", async () => {

@@ -65,8 +65,12 @@ function openStudio(rate, tapeSeconds) {
       await nextTask()
     },
 
-    async chooseScale(name) {
-      const select = document.querySelector("select")
+    chooseScale: name => person.choose("Scale", name),
+    chooseKey: name => person.choose("Key", name),
+
+    async choose(setting, name) {
+      const labels = [...document.querySelectorAll("label")]
+      const select = labels.find(it => it.textContent.startsWith(setting)).control
       select.value = name
       select.dispatchEvent(new Event("change", { bubbles: true }))
       await nextTask()
