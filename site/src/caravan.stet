@@ -2,15 +2,14 @@
 // made from that, so they have nothing to disagree about.
 import ./layout { left_margin, nearest_rung, pass_width, rung_y, slab_x, standing_rung }
 import ./motion { Motion, at_home, gone, unloading_time }
-import ./scale { Key, Rung, Scale }
+import ./scale { Key, Pitch, Rung, Scale }
 import ./tune { Camel, Slab, Tempo, Tune, camel_count }
 
 // A slab rings while it hangs, and hums once it lies on the sand.
 pub type Voice = ring | hum
 pub data Note { slab: Slab, scale: Scale, key: Key, rung: Rung, voice: Voice }
 
-// This is a MIDI number.
-pub fn Note.pitch(self) -> Int { @scale.pitch(@key, @rung) }
+pub fn Note.pitch(self) -> Pitch { @scale.pitch(@key, @rung) }
 
 // By this time, every camel has been sent on its way.
 const arrival_length = pass_width * (camel_count - 1)
@@ -250,6 +249,34 @@ pub proof fn the_ghost_is_the_melody(caravan: Caravan, slab: Slab) {
   claim if caravan.motions[slab.camel] is (:bare(_) | :walking(_, _)) {
     note.rung == as_loaded - 10 and note.voice == :hum
   }
+}
+
+// In another key, a slab is in the same place and has the same voice, and only its pitch moves.
+pub proof fn a_key_moves_every_note_alike(caravan: Caravan, key: Key, slab: Slab) {
+  spec moved = caravan.in_key(key)
+  spec semitones = Int(key) - Int(caravan.tune.key)
+  claim moved.note(slab).pitch() == caravan.note(slab).pitch() + semitones
+  claim moved.note(slab).voice == caravan.note(slab).voice
+  claim moved.slab_y(slab) == caravan.slab_y(slab)
+}
+
+// It makes no difference whether the key is changed before a step or after it. So, step by step,
+// the light and the camels go just as they would have in the first key.
+pub proof fn a_key_keeps_the_beat(caravan: Caravan, key: Key) {
+  claim caravan.in_key(key).advanced() == caravan.advanced().in_key(key)
+  claim identical(caravan.in_key(key).step_seconds(), caravan.step_seconds())
+}
+
+spec fn Caravan.in_key(self, key: Key) -> Caravan {
+  var moved = self
+  moved.set_key(key)
+  moved
+}
+
+spec fn Caravan.advanced(self) -> Caravan {
+  var later = self
+  _ = later.advance()
+  later
 }
 
 // A slab hums just when it's drawn in its place on the sand, and never while it's in the air.

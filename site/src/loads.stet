@@ -24,10 +24,16 @@ pub fn opening_tune() -> Tune {
   tune
 }
 
-pub fn emptied(tune: Tune) -> Tune { Tune { scale: tune.scale, key: tune.key, tempo: tune.tempo } }
+pub fn emptied(tune: Tune) -> Tune {
+  claim result.key == tune.key
+
+  Tune { scale: tune.scale, key: tune.key, tempo: tune.tempo }
+}
 
 // A phrase that wanders over four camels, and is then repeated with one or two of them kneeling.
 pub fn random_tune(before: Tune, seed: u64) -> Tune {
+  claim result.key == before.key
+
   phrase = camel_count / 2
   var rng = random.new(seed), tune = emptied(before)
   var peg = rng.below(peg_count)

@@ -61,7 +61,7 @@ fn expect_to_read_back(part: Part, tune: Tune) {
   score = score_of(part, tune)
   song = read_song(write(score))
   expect song.ticks_a_beat == 192
-  struck = score.strikes.map(it => (it.step, it.note.pitch(), Int(it.note.voice)))
+  struck = score.strikes.map(it => (it.step, Int(it.note.pitch()), Int(it.note.voice)))
   expect song.notes.map(it => (it.start, it.pitch, it.channel)) == struck.sorted()
 
   for note in song.notes {

@@ -5,6 +5,9 @@ pub const rungs_per_octave = 5
 // The picture is an unseen ladder with one note of the scale on each rung. Rung 0 is the lowest.
 pub type Rung = Int where 0 <= it <= 19
 
+// A pitch is a MIDI number, so it counts semitones.
+pub type Pitch = Int where 0 <= it <= 127
+
 // This is rung 0 in D, in hertz and as a MIDI number.
 const lowest_frequency = 73.416
 const lowest_pitch = 38
@@ -47,12 +50,18 @@ pub fn Scale.semitones(self, rung: Rung) -> Int {
   12 * (rung / rungs_per_octave) + semitones_in_octave(self, rung % rungs_per_octave)
 }
 
-pub fn Scale.pitch(self, key: Key, rung: Rung) -> Int {
+pub fn Scale.pitch(self, key: Key, rung: Rung) -> Pitch {
   lowest_pitch + key.shift + @semitones(rung)
 }
 
-pub fn frequency_of(pitch: Int) -> F64 {
+pub fn frequency_of(pitch: Pitch) -> F64 {
   lowest_frequency * (F64(pitch - lowest_pitch) / 12.0).exp2()
+}
+
+// The keys are a semitone apart, from five below D to six above, and D's rung 0 is still MIDI's 38.
+pub proof fn keys_go_up_by_semitones(scale: Scale, key: Key, rung: Rung) {
+  claim scale.pitch(:d, rung) == 38 + scale.semitones(rung)
+  claim scale.pitch(key, rung) == scale.pitch(:d, rung) + Int(key) - 5
 }
 
 pub proof fn higher_rungs_sound_higher(scale: Scale, low: Rung, high: Rung) {

@@ -25,6 +25,9 @@ pub fn write(tune: Tune) -> Text {
 }
 
 pub fn parse(text: Str) -> Tune? {
+  // Before there were keys, every waybill had ten parts. Those, and no others, are in D.
+  claim if result is some(tune) { (tune.key == :d) == (text.parts('-').size == 10) }
+
   var parts = text.split('-').list()
   key: Key = if parts.size == 3 + camel_count { try parse_key(parts.remove(1)) } else { :d }
   if parts.size != 2 + camel_count { return none }
