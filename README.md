@@ -51,16 +51,18 @@ The work is done by workers, whose script is fetched when Save music is first op
 |-|-|-|
 | What you see is what sounds. | At each step, every slab under the light gives one note, and no other slab does. That note is the nearest to the slab's height, even in mid-air, so a higher slab never gives a lower note. Striking a note marks its slab as glowing, and gives the speaker one sound, with that note's pitch and voice. If the speaker says that it isn't running, it does neither. The page silences the speaker only when it has just said that it isn't running, so Pause never does. | That the page strikes each of those notes, draws the slab, its glow and the light in those places, and fades the glow with the sound. That notes, echo and glow all end when the browser takes the sound away. |
 | Every slab keeps its beat. | A slab sounds at one place, within its own camel's beat, whatever that camel is doing. The beats are even, and a front slab is a third of a beat late. The light skips no place, and no edit of the tune moves it. | The timing in seconds, and the slowing to half the tempo. |
-| Any arrangement is in tune. | Every note, a hum too, is in the scale that's chosen. No two notes of a scale are a semitone or a tritone apart, in any octave. The speaker is told to damp the earlier notes just when one is in a different scale from the last, so no two undamped notes are that far apart either. | Turning a note into hertz, and into samples. That the speaker does damp them, which takes a fiftieth of a second, so two scales can overlap for that long. |
+| Any arrangement is in tune. | Every note, a hum too, is in the scale and the key that are chosen. No two notes of a scale are a semitone or a tritone apart, in any octave. The speaker is told to damp the earlier notes just when one is in a different scale or key from the last, so no two undamped notes are that far apart either. | Turning a note into hertz, and into samples. That the speaker does damp them, which takes a fiftieth of a second, so two scales or keys can overlap for that long. |
+| A tune in another key is the same tune. | Wherever a slab is, even in mid-air or on the sand, a new key moves its note by the semitones between the two keys, and leaves its place and its voice. The light and the camels take the same steps, of the same length, in any key. A random load and an emptied tune have the key of the tune that they're made from. | That Key, New load and Clear call those rules, and that a change of key is kept and is one step of Undo. That a saved file has the notes of the one in D, moved, and at the same times. |
+| Every link and kept tune from before there were keys opens in D, and sounds as it did. | Text in the older form, with its ten parts, never reads as a tune in any key but D. | That it still reads as the same tune, and that each note in D has just the frequency that it had. |
 | A camel kneels front first. | Its front slabs lead for the first half of the way. No slab rises as it goes down, and each ends four notes lower. | The drawing of its body and legs. |
-| The ghost is your melody. | The leader sets off at once, and one more camel on each pass. Each is unloaded in less than a pass, and its slabs only sink. A slab hums just when it lies on the sand, exactly two octaves below the note that it was loaded to play. Hanging a slab, kneeling a camel or setting the scale or the tempo never ends or hurries the arrival. | That the page empties. |
-| You can always call it back as you loaded it. | Arriving, calling back and the passing of time never change the tune, and each of those four edits changes only its own part of it. From anywhere, a camel that's called back is in its place and posture in less than a pass, even while the light is paused. Going or coming, it never jumps along the road, nor do its slabs jump up or down. | That the buttons do this, and that a change during the arrival is kept and can be undone. |
+| The ghost is your melody. | The leader sets off at once, and one more camel on each pass. Each is unloaded in less than a pass, and its slabs only sink. A slab hums just when it lies on the sand, exactly two octaves below the note that it was loaded to play. Hanging a slab, kneeling a camel or setting the scale, the key or the tempo never ends or hurries the arrival. | That the page empties. |
+| You can always call it back as you loaded it. | Arriving, calling back and the passing of time never change the tune, and each of those five edits changes only its own part of it. From anywhere, a camel that's called back is in its place and posture in less than a pass, even while the light is paused. Going or coming, it never jumps along the road, nor do its slabs jump up or down. | That the buttons do this, and that a change during the arrival is kept and can be undone. |
 | A tune that you made is lost only if you change that very tune, undo your making of it, or remove it. | No change, Undo or Redo takes any tune off the shelf of kept tunes but the one on show. New load and Clear take that off just if it's a random load from this visit that hasn't been edited. Undo takes it off only if it's marked as newly made. Taking a tune off the shelf leaves every other, and so does putting one back. | That Undo and Redo return to the right tune, with the right mark. That the page tells the rules what was pressed, saves the shelf, and offers what's on it. That a tune that's only listened to isn't kept. Two tabs that save within a few milliseconds can still lose one of the saves. |
 | A newly copied link opens exactly its tune, and never another if it's cut short. | No shorter beginning of any tune's link reads as a tune. The whole link reads just as that tune's saved text does. | That the saved text reads back as the same tune, that older links open, and that the page gives the warning. |
-| Saved music has the page's notes, and they depend only on the tune. | The list of notes that a file is made from has every slab once in each pass, on its own beat and in the tune's scale, and nothing else. In the tune, and the piece's first two passes, each rings as loaded. In the ghost, each hums two octaves lower. The list is made from the tune alone, and a loop's is eight beats long. | That the arrival's pitches and voices, and all times in seconds, are those that the page plays. Writing that list as MIDI or WAV, and so the notes' lengths, the loudness, the loop's seam and that nothing clips. That the page hands over the tune as it was when you chose. |
+| Saved music has the page's notes, and they depend only on the tune. | The list of notes that a file is made from has every slab once in each pass, on its own beat and in the tune's scale and key, and nothing else. In the tune, and the piece's first two passes, each rings as loaded. In the ghost, each hums two octaves lower. The list is made from the tune alone, and a loop's is eight beats long. | That the arrival's pitches and voices, and all times in seconds, are those that the page plays. Writing that list as MIDI or WAV, and so the notes' lengths, the loudness, the loop's seam and that nothing clips. That the page hands over the tune as it was when you chose. |
 | Saving changes nothing that you hear, or that you've loaded or kept. | The compiler checks that making a file never uses the speaker, the browser's storage or the address. | That the beat stays even, that the light, the arrival, Undo and Redo are left alone, and that nothing is downloaded after Cancel or a failure. |
 
-**Where the proofs stop.** They cover the rules' files, the links in waybill.stet, and `strike` and `check_audio` in session.stet. They don't cover the rest of that file, which decides when to call the rules, nor any view, nor speaker.stet, nor the making of a file from its notes. A link starts a new caravan, so it does move the light and the camels, and end an arrival. New load, Clear, Undo or Redo during a call back can move slabs that are still off their camel. Nothing is proved about panics: an index or a sum that the compiler can't show to be safe is checked at run time.
+**Where the proofs stop.** They cover the rules' files, the links in waybill.stet, the key in loads.stet, and `strike` and `check_audio` in session.stet. They don't cover the rest of that file, which decides when to call the rules, nor any view, nor speaker.stet, nor the making of a file from its notes. A link starts a new caravan, so it does move the light and the camels, and end an arrival. New load, Clear, Undo or Redo during a call back can move slabs that are still off their camel. Nothing is proved about panics: an index or a sum that the compiler can't show to be safe is checked at run time.
 
 The compiler checks that only `strike` can play a sound or start a glow, that only `check_audio` can silence the speaker, that only `keep` can save a tune, and that only speaker.stet can use the browser's audio.
 
@@ -71,7 +73,8 @@ test/listen.mjs records the built page through Chromium's Web Audio, and measure
 ## What the brief left open
 
 - The light waits for a first touch, since a browser would keep it silent until then. It also waits while the tab is hidden. A note that has begun still rings out.
-- Notes of two scales, or of two keys, can clash, so the first note of a new scale or key damps whatever is still sounding, echo and all. Staying in tune comes first: a new echo has to be built, so one beat may then be about 50 ms late.
+- Notes of two scales, or of two keys, can clash, so the first note of a new scale or key damps whatever is still sounding, echo and all. Staying in tune comes first: a new echo has to be built, so one beat may then be about 50 ms late. A new key's notes have to be made too, so hunting through the keys over a ghost of all eighty slabs can put a few beats out by up to a tenth of a second.
+- While Key or Scale has the focus, a letter picks one of its choices, so A there isn't the arrival's shortcut, nor P that of Play. Undo's keys still work.
 - If the browser suspends the sound, as for a phone call, the page pauses, and Play asks for the sound back. The notes that were sounding end, with their echo and their glow, though an ordinary Pause lets them ring out. If the sound hasn't come in two seconds, the page says so, and the light goes on without striking anything.
 - A browser with no sound shows no glows.
 - On a slow machine the sound falls about one frame behind the light, to keep its beats even. Below four frames a second, the tune itself slows down.
@@ -103,4 +106,4 @@ The picture is SVG in plain grays, which photograph.css prints as halftone dots.
 
 A WAV is panned and given its echo by mixer.stet, in a worker, since building the browser's own echo could make a beat late. It then goes through the same limiter as the page's sound. So a change to the speaker's mix has to be made in mixer.stet too, and test/save.mjs compares the two.
 
-The page uses Stet's look, icons, toasts, shortcuts, undo and the menus' popover. It leaves out extra/zoomable, whose double click and arrow keys would fight with the pegs', and tooltips, since every visible button has its name on it. Cancel isn't in a toast, which could be dismissed, or cover the settings.
+The page uses Stet's look, icons, toasts, shortcuts, undo and the menus' popover. It leaves out extra/zoomable, whose double click and arrow keys would fight with the pegs', and tooltips, since every visible button has its name on it. Key is a plain select like Scale, and not a combobox, since twelve short choices need no search, and a phone then shows its own picker. Cancel isn't in a toast, which could be dismissed, or cover the settings.
