@@ -47,24 +47,31 @@ The work is done by workers, whose script is fetched when Save music is first op
 
 ## The rules that it keeps
 
-| Rule | Proved | Only tested |
+Each rule is partly proved and partly tested. The proofs are about the page's logic, which counts time in small steps and names notes by their place in the scale. So for every rule, these are **only tested**:
+
+- That the page calls that logic as it should, when you press something and as time passes.
+- The drawing, and all times in seconds.
+- Turning a note into a pitch in hertz, and then into sound or a file.
+- Reading and writing the browser's storage.
+
+| Rule | Proved | Also only tested |
 |-|-|-|
-| What you see is what sounds. | At each step, every slab under the light gives one note, and no other slab does. That note is the nearest to the slab's height, even in mid-air, so a higher slab never gives a lower note. Striking a note marks its slab as glowing, and gives the speaker one sound, with that note's pitch and voice. If the speaker says that it isn't running, it does neither. The page silences the speaker only when it has just said that it isn't running, so Pause never does. | That the page strikes each of those notes, draws the slab, its glow and the light in those places, and fades the glow with the sound. That notes, echo and glow all end when the browser takes the sound away. |
-| Every slab keeps its beat. | A slab sounds at one place, within its own camel's beat, whatever that camel is doing. The beats are even, and a front slab is a third of a beat late. The light skips no place, and no edit of the tune moves it. | The timing in seconds, and the slowing to half the tempo. |
-| Any arrangement is in tune. | Every note, a hum too, is in the scale and the key that are chosen. No two notes of a scale are a semitone or a tritone apart, in any octave. The speaker is told to damp the earlier notes just when one is in a different scale or key from the last, so no two undamped notes are that far apart either. | Turning a note into hertz, and into samples. That the speaker does damp them, which takes a fiftieth of a second, so two scales or keys can overlap for that long. |
-| A tune in another key is the same tune. | Wherever a slab is, even in mid-air or on the sand, a new key moves its note by the semitones between the two keys, and leaves its place and its voice. The light and the camels take the same steps, of the same length, in any key. A random load and an emptied tune have the key of the tune that they're made from. | That Key, New load and Clear call those rules, and that a change of key is kept and is one step of Undo. That a saved file has the notes of the one in D, moved, and at the same times. |
-| Every link and kept tune from before there were keys opens in D, and sounds as it did. | Text in the older form, with its ten parts, never reads as a tune in any key but D. | That it still reads as the same tune, and that each note in D has just the frequency that it had. |
-| A camel kneels front first. | Its front slabs lead for the first half of the way. No slab rises as it goes down, and each ends four notes lower. | The drawing of its body and legs. |
-| The ghost is your melody. | The leader sets off at once, and one more camel on each pass. Each is unloaded in less than a pass, and its slabs only sink. A slab hums just when it lies on the sand, exactly two octaves below the note that it was loaded to play. Hanging a slab, kneeling a camel or setting the scale, the key or the tempo never ends or hurries the arrival. | That the page empties. |
-| You can always call it back as you loaded it. | Arriving, calling back and the passing of time never change the tune, and each of those five edits changes only its own part of it. From anywhere, a camel that's called back is in its place and posture in less than a pass, even while the light is paused. Going or coming, it never jumps along the road, nor do its slabs jump up or down. | That the buttons do this, and that a change during the arrival is kept and can be undone. |
-| A tune that you made is lost only if you change that very tune, undo your making of it, or remove it. | No change, Undo or Redo takes any tune off the shelf of kept tunes but the one on show. New load and Clear take that off just if it's a random load from this visit that hasn't been edited. Undo takes it off only if it's marked as newly made. Taking a tune off the shelf leaves every other, and so does putting one back. | That Undo and Redo return to the right tune, with the right mark. That the page tells the rules what was pressed, saves the shelf, and offers what's on it. That a tune that's only listened to isn't kept. Two tabs that save within a few milliseconds can still lose one of the saves. |
-| A newly copied link opens exactly its tune, and never another if it's cut short. | No shorter beginning of any tune's link reads as a tune. The whole link reads just as that tune's saved text does. | That the saved text reads back as the same tune, that older links open, and that the page gives the warning. |
-| Saved music has the page's notes, and they depend only on the tune. | The list of notes that a file is made from has every slab once in each pass, on its own beat and in the tune's scale and key, and nothing else. In the tune, and the piece's first two passes, each rings as loaded. In the ghost, each hums two octaves lower. The list is made from the tune alone, and a loop's is eight beats long. | That the arrival's pitches and voices, and all times in seconds, are those that the page plays. Writing that list as MIDI or WAV, and so the notes' lengths, the loudness, the loop's seam and that nothing clips. That the page hands over the tune as it was when you chose. |
-| Saving changes nothing that you hear, or that you've loaded or kept. | The compiler checks that making a file never uses the speaker, the browser's storage or the address. | That the beat stays even, that the light, the arrival, Undo and Redo are left alone, and that nothing is downloaded after Cancel or a failure. |
+| What you see is what sounds. | Each slab that the light reaches gives one note, and no other slab does. It's the note nearest to the slab's height, even in mid-air, so a higher slab never gives a lower note. Striking a note starts one sound and its slab's glow, or neither if the browser's sound is off. The page silences its notes only when the browser has taken the sound away, so Pause lets them ring out. | That the glow fades with the sound. That notes, echo and glow all end when the browser takes the sound away. |
+| Every slab keeps its beat. | A slab sounds at one place in its own camel's beat, whatever that camel is doing. The beats are evenly spaced, and a front slab is a third of a beat late. The light skips no place, and no edit moves it. | The slowing to half the tempo. |
+| Any arrangement is in tune. | Every ring and hum is in the chosen scale and key. No two notes of a scale are a semitone or a tritone apart, in any octave. The first note of a new scale or key asks for the earlier notes to be damped, and no other note does. | The damping itself. It takes a fiftieth of a second, so two scales or keys can overlap for that long. |
+| A tune in another key is the same tune. | A new key moves every slab's note by the same number of semitones, even in mid-air or on the sand. It moves no slab, turns no ring into a hum or back, and leaves the pace of the light and the camels alone. New load and Clear keep the key. | That a change of key is kept, and is one step of Undo. That a saved file is the one in D, moved. |
+| Every link and kept tune from before there were keys opens in D, and sounds as it did. | It never opens in another key. | That it opens at all, as the same tune, and that each note has the frequency that it had. |
+| A camel kneels front first. | Its front slabs lead for the first half of the way. No slab rises as it goes down, and each ends four notes lower. | |
+| The ghost is your melody. | The leader sets off at once, and one more camel on each pass. Each is unloaded in less than a pass, and its slabs only sink. A slab hums just when it lies on the sand, exactly two octaves below the note that it was loaded to play. Changing a slab, a camel's kneeling, the scale, the key or the tempo never ends the arrival, or changes how many passes it takes. | That the page empties. |
+| You can always call it back as you loaded it. | Arriving, calling back and playing never change the tune. Changing a slab, a camel's kneeling or a setting changes nothing else in it. From anywhere, a camel that's called back is as you loaded it in less than a pass, even while the light is paused. Going or coming, neither it nor its slabs jump. | That a change during the arrival is kept, and can be undone. |
+| A tune that you made is lost only if you change that very tune, undo your making of it, or remove it. | A change, Undo or Redo can drop only the tune on show, and never one of your others. New load and Clear drop it only if it's a random load from this visit that you haven't edited. Removing a tune, or putting it back, leaves every other. | That Undo and Redo go to the right tune, and that a tune that's only listened to isn't kept. That Undo drops a tune only if the undone step made it: **this can fail** (bug 1 in REVIEWS.md). Once another tab has changed a tune, its earlier form isn't kept, even if it's still on show here (bug 3). Two tabs that save within a few milliseconds can also lose one of the saves. |
+| A newly copied link opens exactly its tune, and never another if it's cut short. | Cut anywhere, it opens no tune. Whole, it opens just what a kept copy of that tune would. | That either opens the tune that you had. That a cut link gets the warning, and that older links open. |
+| Saved music has the page's notes, and they depend only on the tune. | The notes that a file is made from depend on the tune alone. They have every slab once in each pass, on its own beat and in the tune's scale and key, and nothing else. In the tune, and the piece's first two passes, each rings as loaded. In the ghost, each hums two octaves lower. A loop is eight beats long. | That the piece has thirteen passes, and that its arrival has the page's pitches, rings and hums. The notes' lengths, the loudness, the loop's seam, and that nothing clips. That the tune is saved as it was when you chose. |
+| Saving changes nothing that you hear, or that you've loaded or kept. | Making a file never uses the page's speaker, the browser's storage or the address. | That the beat stays even, that the light, the arrival, Undo and Redo are left alone, and that nothing is downloaded after Cancel or a failure. |
 
-**Where the proofs stop.** They cover the rules' files, the links in waybill.stet, the key in loads.stet, and `strike` and `check_audio` in session.stet. They don't cover the rest of that file, which decides when to call the rules, nor any view, nor speaker.stet, nor the making of a file from its notes. A link starts a new caravan, so it does move the light and the camels, and end an arrival. New load, Clear, Undo or Redo during a call back can move slabs that are still off their camel. Nothing is proved about panics: an index or a sum that the compiler can't show to be safe is checked at run time.
+**What the proofs leave out.** Opening a link starts a new caravan, so it does move the light and the camels, and ends an arrival. New load, Clear, Undo or Redo during a call back can make slabs jump if they're still off their camel. It isn't proved that the page never stops on an internal error.
 
-The compiler checks that only `strike` can play a sound or start a glow, that only `check_audio` can silence the speaker, that only `keep` can save a tune, and that only speaker.stet can use the browser's audio.
+**Where they are.** The claims are in the rules' files (see "The code"), waybill.stet, loads.stet, saving.stet, and `strike` and `check_audio` in session.stet. The compiler also checks that only `strike` can play a sound or start a glow, that only `check_audio` can silence the speaker, that only `keep` can save a tune, and that only speaker.stet can use the browser's audio.
 
 The keyboard and the phone's layout are only tested. session.tests compares links, saving, Remove, Undo and Redo with a plain model, on random steps.
 
