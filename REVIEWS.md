@@ -41,3 +41,45 @@ Each starts with nothing kept.
 - **Remove's offers pile up over the page,** since each stays until it's dismissed. Eight cover most of a screen of 390 by 700 px. From the ninth there, or the sixth at 844 by 390, the oldest is off the screen, and can't be scrolled to.
 - **A link with no length, cut in its last number, opens another tune without warning.** `#dusk-100-9-104-10-88-a-504-1-4` opens 13 slabs. README.md gives this limit.
 - **Two tabs that save in the same millisecond lose one of the saves,** in eight tries of eight. At 200 ms apart, none was lost. README.md gives this limit too, and a person is unlikely to meet it.
+
+## 2027-01-08, a second review, of 9a1a8da
+
+The code is as it was, so bugs 1 to 3 are still open, and the numbers here go on from them. I looked mostly at other devices and settings, with the built page in headless Chromium 156. Those were all imitated: nothing was tried on a real phone, sound card or Windows theme, or judged by ear.
+
+These went as they should:
+- 2,162 random steps in one tab, with links, Back, Forward, reloads, Remove, Undo and Redo. No change dropped any tune but the one on show, and the address or storage always had that one for a reload.
+- Leaving for another site and coming Back, a frozen tab, a script that came 4 s late, and Remove seen from a second tab.
+- All six files of ten random tunes. MIDI and WAV agree in length, the loops' MIDI notes are as worked out from the link, and no seam clicks.
+- Calling back twice over, while paused, from seven points of the arrival.
+- Eighty slabs at 160, played in all twelve keys, peak at 0.79.
+- 160 changes of key, 1.5 s apart, and twelve long saves in a row. Memory levelled off, no sound was lost, and the twelve files were the same.
+
+### Bugs, worst first
+
+Each starts with nothing kept.
+
+**4. The camels and the light vanish when the browser imposes its own colors.**
+- Input: open the page with a dark high-contrast theme. In DevTools, under Rendering, that's `forced-colors: active` with `prefers-color-scheme: dark`. Or turn on "automatic dark mode" there, which is Chrome's dark theme for sites.
+- Right: camels to load, heads to touch, and a band of light, as SPEC.md describes. style.css means the page to be on newsprint "whatever the device's theme is".
+- Seen: in dark high contrast, the picture is black but for the slabs and ropes. There's no camel, town or light. In automatic dark mode it's nearly black, with a faint rim around each head, and the phone's strip has dark slabs on a dark ground.
+- In light high contrast the camels show, but the light doesn't. In both contrasts, Scale reads "D..". An ordinary dark theme is fine.
+
+**5. The beat limps on a device with a large sound buffer.**
+- Input: before the page's script runs, wrap `AudioContext` so that it's made with `{latencyHint: 0.1}`, which gives it a buffer of 0.1 s. Play the opening tune for 48 s, and note the times that are given to `AudioBufferSourceNode.start`.
+- Right: even beats, however late they all are. "Every slab keeps its beat", and README.md allows late beats only at a new scale or key, or below four frames a second.
+- Seen: 15 and 13 of the 120 gaps between notes were 41 to 96 ms too long or too short, in two runs. With 0.17 s it was 38 and 54 gaps, by up to 145 ms, where a third of a beat is 200 ms. The audio never ran dry.
+- With 0.08 s, two gaps were out. With 0.06 s or less, none was. I don't know how many real devices have such a buffer.
+
+**6. On a device that plays at 48,000 Hz, a WAV's notes don't have the page's loudness or panning.**
+- Input: wrap `AudioContext` as above, with `{sampleRate: 48000}`, which is a usual rate. Open `#25-dusk-a-60-1-0-0-0-0-0-0-0`, record its one ring for 6 s, and save the tune as WAV. Do the same in C♯ and in F, and compare the energy in each ear.
+- Right: they match. README.md says that a WAV has "the page's timbres, panning, echo and loudness". At 44,100 Hz they do, to 0.1 dB.
+- Seen: in A, the WAV is 5.2 dB louder than the page, and in C♯ it's 4.3 dB softer. In F, the page's left ear is 9.8 dB louder than its right, but the WAV's is only 0.3 dB louder, so camel 1 is heard in the middle.
+- It goes by pitch, so a melody's accents differ from the ones that you heard. As a whole, the opening tune at 160 is only 1.5 dB softer at 48,000 Hz than at 44,100.
+
+### For the owner to decide
+
+- **A key changes a slab's loudness and place too,** at either rate. In the WAV, camel 1's lowest slab is 5.8 dB softer in G than in A, and its lean to the left goes from 10.7 dB in D to 0.3 dB in F.
+- **Two separate drags of Tempo are one step of Undo.** Drag from 100 to 133, play for a while, drag to 75, and Undo: it's 100, and neither Undo nor Redo has 133.
+- **A double click on the first of your other tunes ends on the tune that you had,** since that one takes its place in the list.
+- **P and A do nothing on a Russian keyboard,** though Undo's keys work.
+- **With the browser's text at 24 px,** the arrival's button runs off a screen that's 390 px wide.
