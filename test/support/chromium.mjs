@@ -72,7 +72,8 @@ export async function startChromium(folder) {
 
   return {
     // Opens `address` in a new tab, with `script` run first, and gives the value of `expression`.
-    // The tab stays open until `finish` is done with that value.
+    // The tab stays open until `finish` is done with that value. It's also given a function that
+    // sends the tab a DevTools command.
     async evaluate(address, script, expression, finish = value => value) {
       const { targetId } = await send("Target.createTarget", { url: "about:blank" })
       const { sessionId } = await send("Target.attachToTarget", { targetId, flatten: true })
@@ -87,7 +88,7 @@ export async function startChromium(folder) {
       })
       try {
         if (reply.exceptionDetails) throw new Error(reply.exceptionDetails.exception.description)
-        return await finish(reply.result.value)
+        return await finish(reply.result.value, inTab)
       } finally {
         await send("Target.closeTarget", { targetId })
       }
