@@ -10,6 +10,7 @@ after(() => chromium.stop())
 
 const studio = await readFile(new URL("support/studio.js", import.meta.url), "utf8")
 
+const ordinary = { forced: "none", scheme: "light" }
 const themes = {
   "dark high contrast": { forced: "active", scheme: "dark" },
   "light high contrast": { forced: "active", scheme: "light" },
@@ -19,7 +20,7 @@ const themes = {
 // The studio draws no more frames once `perform` is done, so `look` is given a page that's still.
 function lookAfter(perform, look) {
   const call = `record(${perform}).then(() => { document.body.style.display = "" })`
-  return chromium.evaluate("/", `${studio}\nopenStudio(8000, 70)`, call, (_, inTab) => look({
+  return chromium.evaluate("/", `${studio}\nopenStudio(8000, 120)`, call, (_, inTab) => look({
     resize: (width, height) =>
       inTab("Emulation.setDeviceMetricsOverride", { width, height, deviceScaleFactor: 1, mobile: false }),
 
@@ -70,3 +71,86 @@ for (const [name, theme] of Object.entries(themes)) {
     })
   })
 }
+
+async function arriveWithAnotherTune(person) {
+  for (const name of ["Camel 1, rear slab 2", "Clear", "Camel 3, front slab 4"]) await person.click(name)
+  await person.click("Let the caravan arrive")
+  person.setFrameGaps([0.25])
+  await person.waitUntil(() => person.readCaption().startsWith("Set down"))
+  await person.waitUntil(() => person.countGlows() > 0)
+}
+
+async function playWithAnotherTune(person) {
+  for (const name of ["Camel 1, rear slab 2", "New load"]) await person.click(name)
+  await person.wait(0.5)
+}
+
+// Every drawing but a button's icon, so one that's added later is looked at too. Each is taken
+// without its border and scroll bar, which are the theme's to color.
+function findPictures() {
+  const drawings = [...document.querySelectorAll("svg:not(button svg)")]
+  const shown = drawings.filter(it => it.checkVisibility({ visibilityProperty: true }))
+  const pictures = new Set(shown.map(it => it.closest(".frame") ?? it))
+  return [...pictures].map(picture => {
+    const { x, y } = picture.getBoundingClientRect()
+    const { clientWidth: width, clientHeight: height } = picture
+    const name = picture.closest("[class]").getAttribute("class")
+    return { name, inside: { x: x + 2, y: y + 2, width: width - 4, height: height - 4 } }
+  })
+}
+
+for (const [perform, onAPhone] of [[playWithAnotherTune, 3], [arriveWithAnotherTune, 2]]) {
+  test(`no theme changes any picture, on a laptop or a phone: ${perform.name}`, async () => {
+    await lookAfter(perform, async tab => {
+      const changed = []
+      for (const [width, count] of [[1280, onAPhone - 1], [390, onAPhone]]) {
+        await tab.resize(width, 1600)
+        const usual = []
+        for (const [themeName, theme] of Object.entries({ ordinary, ...themes })) {
+          await tab.setTheme(theme)
+          const pictures = await tab.ask(findPictures)
+          assert.equal(pictures.length, count)
+          for (const [i, { name, inside }] of pictures.entries()) {
+            const shot = await tab.shoot(inside)
+            if (shot !== (usual[i] ??= shot)) changed.push(`${name}, in ${themeName}, at ${width} px`)
+          }
+        }
+      }
+
+      assert.deepEqual(changed, [])
+    })
+  })
+}
+
+test("every scale and key can be read in full, in any theme, and at any width", async () => {
+  await lookAfter(playAWhile, async tab => {
+    const cut = new Set()
+    for (const [themeName, theme] of Object.entries({ ordinary, ...themes })) {
+      await tab.setTheme(theme)
+      for (const width of [1280, 800, 320]) {
+        await tab.resize(width, 900)
+        assert(await tab.ask(() => document.documentElement.scrollWidth <= innerWidth))
+        for (let place = 0; place < 12; place++) {
+          await tab.ask(place => {
+            for (const select of document.querySelectorAll("select")) select.selectedIndex = place % select.length
+          }, place)
+          for (const word of await tab.ask(findCutSettings)) cut.add(`${word}, in ${themeName}`)
+        }
+      }
+    }
+
+    assert.deepEqual([...cut], [])
+  })
+})
+
+test("in high contrast, the settings don't fade with the rest of the page", async () => {
+  await lookAfter(arriveWithAnotherTune, async tab => {
+    const opacities = []
+    for (const theme of [ordinary, themes["dark high contrast"], themes["light high contrast"]]) {
+      await tab.setTheme(theme)
+      opacities.push(await tab.ask(() => getComputedStyle(document.querySelector(".settings")).opacity))
+    }
+
+    assert.deepEqual(opacities, ["0.14", "1", "1"])
+  })
+})

@@ -55,6 +55,9 @@ export async function startChromium(folder) {
   const profile = await mkdtemp(join(tmpdir(), "salt-"))
   const flags = ["--headless", "--remote-debugging-pipe", "--disable-background-networking"]
 
+  // Repainting only part of a tile smooths its edges a little differently from one shot to the next.
+  flags.push("--disable-partial-raster")
+
   // Chromium has no sandbox for root. It only ever opens this project's own page.
   if (process.getuid?.() === 0) flags.push("--no-sandbox")
   const browser = spawn(program, [...flags, `--user-data-dir=${profile}`], {
