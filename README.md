@@ -95,6 +95,7 @@ test/listen.mjs records the built page through Chromium's Web Audio, and measure
 - A linked tune isn't kept until you change it, and then stays kept even if you undo the change. Back returns to your own, and so does one Undo, even after several links.
 - New load and Clear begin a new tune, and leave the one that they were pressed on among your others. They replace only a random load that was drawn since the page opened, and was never changed. Empty camels aren't listed.
 - Redo brings back what Undo took, until you make another change or open another tune. Neither outlasts a reload. Remove isn't one of their steps, but if either brings back a tune of yours that you've removed, it's kept again.
+- The photograph, the phone's strip and the small pictures of your other tunes are printed on newsprint in every theme. In high contrast, the words and controls take the theme's colors, and the settings don't fade during the arrival. A browser's automatic dark mode leaves the whole page alone.
 - On a phone, either way up, Play and the arrival button are above the picture, and the lines around the headline move down to the story.
 - On an upright phone the picture is large enough for each peg to be 24 px high. It slides sideways, and a strip under it shows every slab.
 

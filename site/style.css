@@ -12,8 +12,11 @@
   --radius: 0px;
   --font-sans: "Iowan Old Style", Georgia, "Liberation Serif", "Times New Roman", serif;
   --font-heading: var(--font-sans);
-  color-scheme: light;
 }
+
+/* Without "only", a browser's automatic dark mode would turn the inks around. The look sets a scheme
+   on main too. */
+:root, main { color-scheme: only light }
 
 html, body, main { background: var(--paper); color: var(--ink) }
 

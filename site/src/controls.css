@@ -27,6 +27,12 @@ select {
 
 .key { width: 3.4rem }
 
+/* In high contrast nothing that's read may fade, and the browser draws a wider arrow of its own. */
+@media (forced-colors: active) {
+  .settings { opacity: 1 !important }
+  select, .key { width: auto; padding-inline: 0.2rem 0 }
+}
+
 /* The slider gives up a little of its length, if that keeps the settings in one row. */
 label:has(input) { flex: auto; max-width: 11.25rem }
 input { flex: auto; width: 4.5rem; accent-color: var(--ink) }

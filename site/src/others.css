@@ -12,7 +12,8 @@ svg {
   width: 8.5rem;
   height: 3rem;
   border: 1px solid;
-  background: radial-gradient(rgb(33 28 23 / 0.2) 0.7px, var(--salt) 1.1px) 0 0 / 4px 4px;
+  background: radial-gradient(rgb(33 28 23 / 0.2) 0.7px, var(--salt) 1.1px) 0 0 / 4px 4px var(--paper);
+  forced-color-adjust: none;
 }
 
 @media (hover: hover) {

@@ -5,6 +5,9 @@
   background: var(--paper);
   isolation: isolate;
   user-select: none;
+
+  /* A high-contrast theme would take away the paper, the dots and the light. */
+  forced-color-adjust: none;
 }
 
 .plate, .plate::after, .amber-ink::after, svg {
