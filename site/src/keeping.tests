@@ -333,3 +333,41 @@ test "a link with a wrong word for its key is warned of, and leaves the tune on 
   expect tab.has_text(css(".toast"), "That link has no tune")
   expect tab.value("Key") == "eb" and slab_count(tab) == 14
 }
+
+const in_g = "14 slabs in G Dusk at 100"
+
+// The key on show after a reload, and the tunes that are listed then.
+fn after_reload(tab: BrowserTab) -> (Text, List<Text>) {
+  tab.reload()
+  (tab.value("Key"), tab.texts(css(".others a")))
+}
+
+test "Undo leaves a tune that another tab has kept meanwhile" {
+  (tab, other) = (open_tab("/"), open_tab("/"))
+  for key in ["G", "A♭"] { tab.type("Key", key) }
+  other.type("Key", "G")
+  other.close()
+  tab.click("Undo")
+  goes_on = each(false, true)
+  if goes_on { tab.type("Key", "A") } else { tab.click("Undo") }
+  expect after_reload(tab) == (if goes_on { "a" } else { "d" }, [in_g])
+}
+
+test "Undo leaves a tune that has been put back meanwhile" {
+  tab = open_tab("/")
+  tab.type("Key", "G")
+  tab.visit("/#31-dusk-100-9-104-10-88-a-504-1-44")
+  remove_entry(tab, 1)
+  for key in ["G", "A♭"] { tab.type("Key", key) }
+  for button in ["Put it back", "Undo", "Undo"] { tab.click(button) }
+  expect after_reload(tab) == ("d", [in_g])
+}
+
+test "Undo and Redo leave no tune that only their own steps made" {
+  tab = open_tab("/")
+  for key in ["G", "A♭"] { tab.type("Key", key) }
+  for _ in 0..2 { tab.click("Undo") }
+  redoes = each(0, 2)
+  for _ in 0..redoes { tab.click("Redo") }
+  expect after_reload(tab) == (if redoes == 0 { "d" } else { "ab" }, [])
+}
