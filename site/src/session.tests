@@ -1,7 +1,7 @@
 // Compares the page with a plain model of what README.md says about edits, Undo, Redo, links and
 // the kept tunes. The model shares no code with the page.
 import test_tabs { BrowserTab, css, open_tab }
-import ./helpers { FakeSpeaker, slab_count }
+import ./helpers { FakeSpeaker, other_tunes, slab_count }
 
 with test_tabs, Speaker = FakeSpeaker {}
 
@@ -59,6 +59,7 @@ type Step =
   | open(LinkNumber)
   | reload
   | slide_in_another_tab(Tempo)
+  | make_in_another_tab(Key)
 
 type Way = by_link | by_edit | by_beginning
 data Earlier { load: Load, was_only_heard: Bool, was_like_another: Bool, left: Way }
@@ -69,6 +70,7 @@ data Model {
   is_only_heard: Bool = true,
   is_like_another: Bool = false,
   kept: List<Load> = [],
+  kept_by_another_tab: List<Load> = [],
   unchanged_random: List<Load> = [],
   in_address: Load? = none,
   earlier: List<Earlier> = [],
@@ -83,11 +85,28 @@ fn Model.others(self) -> List<Load> {
   @kept.filter(load => load != @shown and load.camels != [0; 8])
 }
 
-fn Model.drop(edit self, load: Load) { @kept.retain(other => other != load) }
+fn Model.drop(edit self, load: Load) {
+  @kept.retain(other => other != load)
+  @kept_by_another_tab.retain(other => other != load)
+}
 
 fn Model.store(edit self, load: Load) {
-  @drop(load)
+  @kept.retain(other => other != load)
   @kept.insert(0, load)
+}
+
+fn Model.change_in_another_tab(edit self, opened: Load, made: Load) {
+  @drop(opened)
+  @store(made)
+  @kept_by_another_tab.push(made)
+}
+
+// What another tab has kept isn't this one's to drop, unless it's that very tune that was opened.
+fn Model.notice_other_tabs(edit self) {
+  if not @kept_by_another_tab.has(@shown) { return }
+  @unchanged_random.retain(other => other != @shown)
+  was_opened = (@earlier.last()?.left else :by_link) == :by_link
+  if @is_only_heard or not was_opened { @is_like_another = true }
 }
 
 fn Model.show_own(edit self, load: Load, is_like_another: Bool) {
@@ -124,6 +143,7 @@ fn Model.go(edit self, load: Load, way: Way) {
 
 fn Model.change(edit self, load: Load, is_slide: Bool = false) {
   if load == @shown { return }
+  @notice_other_tabs()
   if not (is_slide and @is_sliding) { @remember(:by_edit) }
   @go(load, :by_edit)
   @later.clear()
@@ -132,6 +152,7 @@ fn Model.change(edit self, load: Load, is_slide: Bool = false) {
 
 fn Model.begin(edit self, load: Load, is_random: Bool) {
   if @is_arriving or load == @shown { return }
+  @notice_other_tabs()
   @remember(:by_beginning)
   if is_random and not @kept.has(load) { @unchanged_random.push(load) }
   @go(load, :by_beginning)
@@ -150,20 +171,23 @@ fn Model.open(edit self, link: Load) {
 }
 
 fn Model.undo(edit self) {
-  if @is_arriving { return }
+  if @is_arriving or @earlier.is_empty() { return }
+  @notice_other_tabs()
   last = @earlier.pop() else return
   @later.push(Later { load: @shown, reached: last.left })
   if last.left != :by_link and not @is_like_another { @drop(copy @shown) }
   if last.was_only_heard {
     @show_link(last.load)
   } else {
-    @show_own(last.load, last.was_like_another)
+    is_listed_again = last.left == :by_edit and @kept.has(last.load)
+    @show_own(last.load, last.was_like_another or is_listed_again)
   }
 }
 
 fn Model.redo(edit self) {
   if @is_arriving { return }
   next = @later.pop() else return
+  @notice_other_tabs()
   @remember(next.reached)
   @go(next.load, next.reached)
 }
@@ -204,8 +228,11 @@ fn Model.follow(edit self, step: Step, latest: [Int; 8]) {
     :slide_in_another_tab(tempo) => {
       opened = copy (@kept.first() else opening)
       if tempo == opened.tempo { return }
-      @drop(opened)
-      @store(Load { ..opened, tempo })
+      @change_in_another_tab(opened, Load { ..opened, tempo })
+    }
+    :make_in_another_tab(key) => {
+      made = Load { ..opening, key: key.label }
+      @change_in_another_tab(Load { ..made, tempo: 61 }, made)
     }
   }
 }
@@ -243,6 +270,11 @@ fn take_step(tab: BrowserTab, step: Step) {
     :slide_in_another_tab(tempo) => {
       other = open_tab("/")
       other.type("Tempo", "{tempo}")
+      other.close()
+    }
+    :make_in_another_tab(key) => {
+      other = open_tab("/#{Load { ..opening, key: key.label, tempo: 61 }.spelled()}")
+      other.type("Tempo", "100")
       other.close()
     }
   }
@@ -344,4 +376,62 @@ test "Redo ends at a change or another tune, and at nothing else" {
 
 test "redoing a slide that ended where it began leaves no stray copy" {
   expect_agreement([:slide(110), :slide(100), :undo, :redo, :touch(0, 1)])
+}
+
+// Each of these makes the tune in G, leaves it in some way, and then takes it off the shelf.
+const ways_through_g: List<List<Step>> = [
+  [:choose_key(:g), :undo],
+  [:choose_key(:g), :choose_key(:ab), :undo, :undo],
+  [:choose_key(:g), :choose_key(:ab), :undo, :redo],
+  [:choose_key(:g), :undo, :redo, :touch(0, 1)],
+  [:choose_key(:g), :slide(110), :slide(120), :undo, :choose(:noon)],
+  [:choose_key(:g), :clear, :undo, :undo],
+  [:choose_key(:g), :open(0), :remove_first_other, :undo, :undo],
+]
+
+fn is_kept(tab: BrowserTab, load: Load) -> Bool {
+  (tab.stored(:local, "tunes") else "").words().list().has(load.spelled())
+}
+
+test "a tune that this tab passes through stays just if another tab made it, at whatever moment" {
+  set_time_limit(120s)
+  steps = ways_through_g[each(0..ways_through_g.size)]
+  moment = each(0..=steps.size)
+  tab = open_tab("/")
+  tab.set_frame_rate(1)
+  for i, step in steps {
+    if i == moment { take_step(tab, :make_in_another_tab(:g)) }
+    take_step(tab, step)
+  }
+
+  was_removed_since = steps[moment..].has(:remove_first_other)
+  expect was_removed_since or is_kept(tab, Load { ..opening, key: "G" }) == (moment < steps.size)
+}
+
+test "a tune that this tab opened stays too, if another tab kept it while this one was away" {
+  ways: List<(List<Step>, List<Step>)> = [
+    ([:choose_key(:g)], [:undo, :redo]),
+    ([:slide(110), :slide(120)], [:undo, :touch(0, 1)]),
+    ([:clear], [:undo, :choose_key(:g)]),
+    ([:open(0)], [:undo, :choose_key(:g)]),
+  ]
+
+  (away, back) = ways[each(0..ways.size)]
+  tab = open_tab("/")
+  tab.set_frame_rate(1)
+  for step in away + [Step.make_in_another_tab(:d)] + back { take_step(tab, step) }
+  expect is_kept(tab, opening)
+}
+
+test "a random load that another tab has made its own outlasts the next" {
+  tab = open_tab("/")
+  tab.click("New load")
+  load = tab.stored(:local, "tune") else ""
+  other = open_tab("/")
+  comes_back = each(false, true)
+  if comes_back { tab.click("New load") }
+  for button in ["Camel 1, kneel", "Undo"] { other.click(button) }
+  if comes_back { tab.click("Undo") }
+  tab.click("New load")
+  expect other_tunes(tab) == [load]
 }

@@ -65,6 +65,9 @@ pub fn Visit.change(edit self, shelf: [Text], tune: Text, change: Change) -> Lis
     result.has(kept) or (kept == before and (is_edit or (old @browsed).has(kept)))
   }
 
+  // Nor is one that something else has kept too.
+  claim if old @shown.is_lookalike() and shelf.has(before) { result.has(before) }
+
   // An edit leaves no earlier version behind, unless that was a kept tune in its own right.
   claim if before != tune { @shown.is_lookalike() == shelf.has(tune) }
   claim if is_edit and before != tune and shelf.has(before) {
@@ -114,6 +117,11 @@ pub fn Visit.undo(edit self, shelf: [Text]) -> List<Text> {
     result.has(kept) or (kept == old @tune() and old @shown.is_newly_made())
   }
 
+  // An edit took its earlier tune off the shelf, so if that's there now, something else kept it.
+  claim if old @shown.step is :changed(:touch | :slide) and @tune() != old @tune() {
+    if shelf.has(@tune()) { @shown.is_lookalike() }
+  }
+
   undone = copy @shown
   if not @history.undo(edit @shown) { return shelf }
 
@@ -135,6 +143,7 @@ pub fn Visit.redo(edit self, shelf: [Text]) -> List<Text> {
         and (@shown.step is :changed(:touch | :slide) or (old @browsed).has(kept)))
   }
 
+  claim if old @shown.is_lookalike() { every kept in shelf { result.has(kept) } }
   claim if @shown.step is :opened { result == shelf }
 
   var next = copy @shown
