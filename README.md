@@ -64,7 +64,7 @@ Each rule is partly proved and partly tested. The proofs are about the page's lo
 | A camel kneels front first. | Its front slabs lead for the first half of the way. No slab rises as it goes down, and each ends four notes lower. | |
 | The ghost is your melody. | The leader sets off at once, and one more camel on each pass. Each is unloaded in less than a pass, and its slabs only sink. A slab hums just when it lies on the sand, exactly two octaves below the note that it was loaded to play. Changing a slab, a camel's kneeling, the scale, the key or the tempo never ends the arrival, or changes how many passes it takes. | That the page empties. |
 | You can always call it back as you loaded it. | Arriving, calling back and playing never change the tune. Changing a slab, a camel's kneeling or a setting changes nothing else in it. From anywhere, a camel that's called back is as you loaded it in less than a pass, even while the light is paused. Going or coming, neither it nor its slabs jump. | That a change during the arrival is kept, and can be undone. |
-| A tune that you made is lost only if you change that very tune, undo your making of it, or remove it. | A change, Undo or Redo can drop only the tune on show, and never one of your others. New load and Clear drop it only if it's a random load from this visit that you haven't edited. Removing a tune, or putting it back, leaves every other. | That Undo and Redo go to the right tune, and that a tune that's only listened to isn't kept. That Undo drops a tune only if the undone step made it: **this can fail** (bug 1 in REVIEWS.md). Once another tab has changed a tune, its earlier form isn't kept, even if it's still on show here (bug 3). Two tabs that save within a few milliseconds can also lose one of the saves. |
+| A tune that you made is lost only if you change that very tune, undo your making of it, or remove it. | A change, Undo or Redo can drop only the tune on show, and never one of your others. New load and Clear drop it only if it's a random load from this visit that you haven't edited. No step drops a tune once the page has noted that something else kept it too. Undo notes that whenever it takes back an edit, and finds the earlier tune already kept. Removing a tune, or putting it back, leaves every other. | That Undo and Redo go to the right tune, and that a tune that's only listened to isn't kept. That the page notes every other way in which a tune is kept twice, and that Undo drops one that only the undone step made. Once another tab has changed a tune, its earlier form isn't kept, even if it's still on show here. Two tabs that save within a few milliseconds can also lose one of the saves. |
 | A newly copied link opens exactly its tune, and never another if it's cut short. | Cut anywhere, it opens no tune. Whole, it opens just what a kept copy of that tune would. | That either opens the tune that you had. That a cut link gets the warning, and that older links open. |
 | Saved music has the page's notes, and they depend only on the tune. | The notes that a file is made from depend on the tune alone. They have every slab once in each pass, on its own beat and in the tune's scale and key, and nothing else. In the tune, and the piece's first two passes, each rings as loaded. In the ghost, each hums two octaves lower. A loop is eight beats long. | That the piece has thirteen passes, and that its arrival has the page's pitches, rings and hums. The notes' lengths, the loudness, the loop's seam, and that nothing clips. That the tune is saved as it was when you chose. |
 | Saving changes nothing that you hear, or that you've loaded or kept. | Making a file never uses the page's speaker, the browser's storage or the address. | That the beat stays even, that the light, the arrival, Undo and Redo are left alone, and that nothing is downloaded after Cancel or a failure. |
@@ -89,11 +89,11 @@ test/listen.mjs records the built page through Chromium's Web Audio, and measure
 - The leader, on the right, leaves first, so the first beat is the last to sink. Pause holds the arrival too.
 - During the arrival you can still load the camels that are waiting, and that counts as how you loaded them. Slabs on the sand can't be touched, and New load, Clear, Undo and Redo wait for the call back, and then work at once.
 - The slabs of a camel that you left kneeling lie lower on the sand, so the ghost keeps the melody's shape.
-- The page opens on the tune that was last changed, in any tab. A change replaces only the tune that it was made to. So if you change a friend's tune, or work in two tabs, the rest are listed under the controls as your other tunes. If a change happens to make the same notes as one of those, that one stays when you go on, or undo it.
+- The page opens on the tune that was last changed, in any tab. A change replaces only the tune that it was made to. So if you change a friend's tune, or work in two tabs, the rest are listed under the controls as your other tunes. If a change makes the same notes as a tune that's kept some other way, by another tab or by "Put it back", that tune stays when you go on, undo or redo, whichever came first. To go, it has to be removed, or opened and changed.
 - Each tune in that list has a small picture of its slabs. Remove takes that one tune off. Its offer to put the tune back lasts until you dismiss it, or close or reload the page.
 - A copied link begins with the length of the rest, as in `#31-dusk-100-9-104-10-88-a-504-1-44`, so it gets a warning wherever it's cut after the `#`. With nothing left after the `#`, it's just the page's address. Older links, which begin with the scale, still open. Their limit is that one cut within its last number opens a slightly different tune, with no warning.
 - A linked tune isn't kept until you change it, and then stays kept even if you undo the change. Back returns to your own, and so does one Undo, even after several links.
-- New load and Clear begin a new tune, and leave the one that they were pressed on among your others. They replace only a random load that was drawn since the page opened, and was never changed. Empty camels aren't listed.
+- New load and Clear begin a new tune, and leave the one that they were pressed on among your others. They replace only a random load that was drawn since the page opened, and was never changed. Their limit is that once you've changed a tune in another tab, its earlier form isn't kept, even if it's still on show here when you press one. Empty camels aren't listed.
 - Redo brings back what Undo took, until you make another change or open another tune. Neither outlasts a reload. Remove isn't one of their steps, but if either brings back a tune of yours that you've removed, it's kept again.
 - The photograph, the phone's strip and the small pictures of your other tunes are printed on newsprint in every theme. In high contrast, the words and controls take the theme's colors, and the settings don't fade during the arrival. A browser's automatic dark mode leaves the whole page alone.
 - On a phone, either way up, Play and the arrival button are above the picture, and the lines around the headline move down to the story.
@@ -111,6 +111,8 @@ It's all in site/src, apart from the listening scripts in test.
 | Views | app, photograph, landscape, camels, salt, handles, overview, controls, choices, others, story, keys |
 
 The picture is SVG in plain grays, which photograph.css prints as halftone dots.
+
+The browser's storage has the kept tunes under `tunes`, and the latest under `tune`. `makers` says which tab alone made a tune, and `tabs` counts out their numbers. A tune that has no maker there is only dropped if it's opened and changed, or removed.
 
 A WAV is panned and given its echo by mixer.stet, in a worker, since building the browser's own echo could make a beat late. It then goes through the same limiter as the page's sound. So a change to the speaker's mix has to be made in mixer.stet too, and test/save.mjs compares the two.
 

@@ -19,6 +19,7 @@ claim never uses Speaker.silence except [session.check_audio]
 
 // Nothing is saved except by way of the shelf.
 claim never uses Storage.set except [keeping.keep]
+claim never uses keeping.keep except [session.keep_step, keeping.remove]
 
 view Page() {
   <main class="light" on.keydown={keys.press(event)}>

@@ -5,7 +5,7 @@ import storage
 import widgets/toasts
 import ./caption { title_of }
 import ./loads
-import ./shelf { reshelve, shelve, unshelve }
+import ./shelf { credit, reshelve, shelve, unshelve }
 import ./tune { Tune }
 import ./waybill
 
@@ -13,6 +13,9 @@ pub var shelved = read_shelf()
 live _other_tabs = storage.watch("tune", on.outside_change: @shelved = read_shelf())
 
 var has_warned = false
+
+// A tab takes the next number when it first keeps a tune.
+var this_tab: Int? = none
 
 pub fn kept_tune() -> Tune {
   waybill.parse(Storage.get(:local, "tune") else "") else loads.opening_tune()
@@ -25,8 +28,39 @@ pub fn read_shelf() -> List<Text> {
   shelve(all, Storage.get(:local, "tune") else return all, none)
 }
 
-pub fn keep(all: [Text]) {
-  is_kept = Storage.set(:local, "tunes", all.join(" ")) and Storage.set(:local, "tune", all.first())
+// Each word is a tune, "=" and a tab's number.
+fn read_makers() -> Map<Text, Int> {
+  var makers = Map<Text, Int>()
+  for word in (Storage.get(:local, "makers") else "").words() {
+    (tune, tab) = word.cut('=')
+    if tab?.to_int() is some(number) { makers[tune] = number }
+  }
+
+  makers
+}
+
+// Whether another tab, an earlier visit or "Put it back" has kept this tune.
+pub fn is_kept_by_another(tune: Text) -> Bool {
+  read_shelf().has(tune) and (@this_tab is none or read_makers().get(tune) != @this_tab)
+}
+
+fn tab_number() -> Int {
+  if @this_tab is some(number) { return number }
+  next = (Storage.get(:local, "tabs")?.to_int() else 0) + 1
+  if Storage.set(:local, "tabs", "{next}") { @this_tab = next }
+  next
+}
+
+// `made` is the tune that a step in this tab is keeping, if there is one.
+pub fn keep(all: [Text], made: Text? = none) {
+  var makers = read_makers()
+  if made is some(tune) { credit(edit makers, read_shelf(), tune, tab_number()) }
+  kept = Set.of(all)
+  makers.retain((tune, _) => kept.has(tune))
+
+  is_kept = Storage.set(:local, "tunes", all.join(" "))
+    and Storage.set(:local, "tune", all.first())
+    and Storage.set(:local, "makers", makers.map((tune, tab) => "{tune}={tab}").join(" "))
   @shelved = read_shelf()
   if is_kept or @has_warned { return }
   @has_warned = true

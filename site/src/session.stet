@@ -158,20 +158,28 @@ fn change(make_change: pure fn(edit Caravan), kind: Change = :touch) {
   before = copy @caravan.tune
   make_change(edit @caravan)
   if @caravan.tune == before { return }
-  keeping.keep(@visit.change(keeping.read_shelf(), waybill.write(@caravan.tune), kind))
+  changed = waybill.write(@caravan.tune)
+  keep_step((it, shelf) => it.change(shelf, changed, kind))
   update_address()
 }
 
+// Every change, Undo and Redo comes through here, so none can drop what something else has kept.
+fn keep_step(step: pure fn(edit Visit, [Text]) -> List<Text>) {
+  if keeping.is_kept_by_another(@visit.tune()) { @visit.share() }
+  shelf = step(edit @visit, keeping.read_shelf())
+  keeping.keep(shelf, made: if @visit.is_listening() { none } else { @visit.tune() })
+}
+
 pub fn undo_change() {
-  if @can_undo { restore(@visit.undo(keeping.read_shelf())) }
+  if @can_undo { restore((it, shelf) => it.undo(shelf)) }
 }
 
 pub fn redo_change() {
-  if @can_redo { restore(@visit.redo(keeping.read_shelf())) }
+  if @can_redo { restore((it, shelf) => it.redo(shelf)) }
 }
 
-fn restore(shelf: [Text]) {
-  keeping.keep(shelf)
+fn restore(step: pure fn(edit Visit, [Text]) -> List<Text>) {
+  keep_step(step)
   @caravan.reload(waybill.parse(@visit.tune()) else panic("the page wrote this waybill"))
   update_address()
 }

@@ -63,7 +63,7 @@ type Step =
 
 type Way = by_link | by_edit | by_beginning
 data Earlier { load: Load, was_only_heard: Bool, was_like_another: Bool, left: Way }
-data Later { load: Load, reached: Way }
+data Later { load: Load, was_only_heard: Bool, was_like_another: Bool, reached: Way }
 
 data Model {
   shown: Load = opening,
@@ -174,10 +174,12 @@ fn Model.undo(edit self) {
   if @is_arriving or @earlier.is_empty() { return }
   @notice_other_tabs()
   last = @earlier.pop() else return
-  @later.push(Later { load: @shown, reached: last.left })
+  (was_only_heard, was_like_another) = (@is_only_heard, @is_like_another)
+  @later.push(Later { load: @shown, was_only_heard, was_like_another, reached: last.left })
   if last.left != :by_link and not @is_like_another { @drop(copy @shown) }
   if last.was_only_heard {
     @show_link(last.load)
+    (@is_only_heard, @is_like_another) = (true, last.was_like_another)
   } else {
     is_listed_again = last.left == :by_edit and @kept.has(last.load)
     @show_own(last.load, last.was_like_another or is_listed_again)
@@ -190,6 +192,10 @@ fn Model.redo(edit self) {
   @notice_other_tabs()
   @remember(next.reached)
   @go(next.load, next.reached)
+  if next.reached == :by_link {
+    @is_only_heard = @is_only_heard or next.was_only_heard
+    @is_like_another = next.was_like_another
+  }
 }
 
 // The model can't know what New load will draw, so it's told the `latest` tune's camels.

@@ -25,3 +25,19 @@ pub fn reshelve(shelf: [Text], tune: Text, place: Size) -> List<Text> {
   if not all.has(tune) { all.insert(min(place, all.size), tune) }
   all
 }
+
+// The shelf has each tune once, however often it was made. So `makers` names the tab that put a
+// tune there, for as long as nothing else has kept it too. This notes that `tab` has kept `tune`.
+pub fn credit(edit makers: Map<Text, Int>, shelf: [Text], tune: Text, tab: Int) {
+  spec is_alone = not shelf.has(tune) or (old makers).get(tune) == tab
+  claim if is_alone { makers.get(tune) == tab } else { not makers.has(tune) }
+  claim every other: Text {
+    other == tune or makers.get(other) == (old makers).get(other)
+  }
+
+  if not shelf.has(tune) {
+    makers[tune] = tab
+  } else if makers.get(tune) != tab {
+    makers.swap_remove(tune)
+  }
+}

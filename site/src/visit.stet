@@ -13,15 +13,17 @@ pub table Change | begins_a_tune: Bool {
 // How a tune came to show. The first one of a visit counts as opened, like a link.
 type Step = opened | changed(Change)
 
-// `was_kept` is whether the tune was on the shelf even without this step.
-data Version { tune: Text, step: Step, was_kept: Bool }
+data Version {
+  tune: Text,
+  step: Step,
+  // It was opened while it wasn't kept, and hasn't been changed.
+  is_only_heard: Bool = false,
+  // Something else has kept the same tune, before this step or since. That one isn't the tune being
+  // worked on, so it stays when the work goes on, or is undone.
+  is_lookalike: Bool = false,
+}
 
-fn Version.is_only_heard(self) -> Bool { @step is :opened and not @was_kept }
-fn Version.is_newly_made(self) -> Bool { @step is :changed(_) and not @was_kept }
-
-// A change can happen to arrive at a tune that's already kept. That one isn't the tune being worked
-// on, so it stays when the work goes on.
-fn Version.is_lookalike(self) -> Bool { @step is :changed(_) and @was_kept }
+fn Version.is_newly_made(self) -> Bool { @step is :changed(_) and not @is_lookalike }
 
 pub type Visit {
   shown: Version,
@@ -38,7 +40,7 @@ pub type Visit {
 pub fn Visit.new(shelf: [Text], tune: Text) -> Visit {
   claim result.tune() == tune and result.browsed.is_empty()
 
-  shown = Version { tune, step: :opened, was_kept: shelf.has(tune) }
+  shown = Version { tune, step: :opened, is_only_heard: not shelf.has(tune) }
   Visit { shown, history: undo.History<Version>.new() }
 }
 
@@ -50,7 +52,17 @@ pub fn Visit.can_redo(self) -> Bool { @history.can_redo() }
 // A linked tune isn't kept until it's changed.
 pub fn Visit.open(edit self, shelf: [Text], tune: Text) {
   @record(:opened)
-  @shown = Version { tune, step: :opened, was_kept: shelf.has(tune) }
+  @shown = Version { tune, step: :opened, is_only_heard: not shelf.has(tune) }
+}
+
+// Notes that the tune on show is on the shelf by some doing other than this visit's. If it was
+// opened from there, it's still that very tune.
+pub fn Visit.share(edit self) {
+  claim @tune() == old @tune() and not @browsed.has(@tune())
+  claim if @shown.step is :changed(_) { @shown.is_lookalike }
+
+  @browsed.swap_remove(@shown.tune)
+  if @shown.step is :changed(_) or @shown.is_only_heard { @shown.is_lookalike = true }
 }
 
 // This returns the new shelf, as `undo` and `redo` do.
@@ -66,12 +78,12 @@ pub fn Visit.change(edit self, shelf: [Text], tune: Text, change: Change) -> Lis
   }
 
   // Nor is one that something else has kept too.
-  claim if old @shown.is_lookalike() and shelf.has(before) { result.has(before) }
+  claim if old @shown.is_lookalike and shelf.has(before) { result.has(before) }
 
   // An edit leaves no earlier version behind, unless that was a kept tune in its own right.
-  claim if before != tune { @shown.is_lookalike() == shelf.has(tune) }
+  claim if before != tune { @shown.is_lookalike == shelf.has(tune) }
   claim if is_edit and before != tune and shelf.has(before) {
-    result.has(before) == old @shown.is_lookalike()
+    result.has(before) == old @shown.is_lookalike
   }
 
   // Only a new random load counts as browsed, and only until it's changed.
@@ -82,7 +94,9 @@ pub fn Visit.change(edit self, shelf: [Text], tune: Text, change: Change) -> Lis
   claim if is_edit { not @browsed.has(before) and not @browsed.has(tune) }
 
   // Browsing doesn't fill the shelf.
-  claim if not is_edit and (old @browsed).has(before) and before != tune { not result.has(before) }
+  claim if not is_edit and (old @browsed).has(before) and before != tune {
+    not result.has(before) or old @shown.is_lookalike
+  }
 
   @record(:changed(change))
   if change == :new_load and not shelf.has(tune) { @browsed.add(tune) }
@@ -91,14 +105,15 @@ pub fn Visit.change(edit self, shelf: [Text], tune: Text, change: Change) -> Lis
 
 fn Visit.apply(edit self, shelf: [Text], tune: Text, change: Change) -> List<Text> {
   before = @tune()
-  is_replaced = if change.begins_a_tune { @browsed.has(before) } else { not @shown.is_lookalike() }
+  is_replaced = not @shown.is_lookalike and (not change.begins_a_tune or @browsed.has(before))
   if not change.begins_a_tune {
     @browsed.swap_remove(before)
     @browsed.swap_remove(tune)
   }
 
   replaced: Text? = if is_replaced { before } else { none }
-  @shown = Version { tune, step: :changed(change), was_kept: shelf.has(tune) and tune != replaced }
+  is_lookalike = shelf.has(tune) and tune != replaced
+  @shown = Version { tune, step: :changed(change), is_lookalike }
   shelve(shelf, tune, replaced)
 }
 
@@ -119,20 +134,20 @@ pub fn Visit.undo(edit self, shelf: [Text]) -> List<Text> {
 
   // An edit took its earlier tune off the shelf, so if that's there now, something else kept it.
   claim if old @shown.step is :changed(:touch | :slide) and @tune() != old @tune() {
-    if shelf.has(@tune()) { @shown.is_lookalike() }
+    if shelf.has(@tune()) { @shown.is_lookalike }
   }
 
   undone = copy @shown
   if not @history.undo(edit @shown) { return shelf }
-
-  // Taking back an edit is a change too, so a tune that was opened is now the person's own.
-  if undone.step is :changed(change) and not change.begins_a_tune and @shown.step is :opened {
-    @shown.was_kept = true
+  made: Text? = if undone.is_newly_made() { undone.tune } else { none }
+  if undone.step is :changed(change) and not change.begins_a_tune {
+    // Taking back an edit is a change too, so a tune that was opened is now the person's own.
+    @shown.is_only_heard = false
+    if shelf.has(@shown.tune) and @shown.tune != made { @shown.is_lookalike = true }
   }
 
-  made: Text? = if undone.is_newly_made() { undone.tune } else { none }
-  @run = if @shown.is_only_heard() { :opened } else { none }
-  if @shown.is_only_heard() { unshelve(shelf, made) } else { shelve(shelf, @shown.tune, made) }
+  @run = if @shown.is_only_heard { :opened } else { none }
+  if @shown.is_only_heard { unshelve(shelf, made) } else { shelve(shelf, @shown.tune, made) }
 }
 
 // The step is taken afresh, since the shelf may have changed since it was undone.
@@ -143,13 +158,16 @@ pub fn Visit.redo(edit self, shelf: [Text]) -> List<Text> {
         and (@shown.step is :changed(:touch | :slide) or (old @browsed).has(kept)))
   }
 
-  claim if old @shown.is_lookalike() { every kept in shelf { result.has(kept) } }
+  claim if old @shown.is_lookalike {
+    every kept in shelf { result.has(kept) }
+  }
+
   claim if @shown.step is :opened { result == shelf }
 
   var next = copy @shown
   if not @history.redo(edit next) { return shelf }
   @run = if next.step is :opened { :opened } else { none }
   if next.step is :changed(change) { return @apply(shelf, next.tune, change) }
-  @shown = Version { ..next, was_kept: shelf.has(next.tune) }
+  @shown = Version { ..next, is_only_heard: next.is_only_heard or not shelf.has(next.tune) }
   shelf
 }
