@@ -25,7 +25,7 @@ function openStudio(rate, tapeSeconds) {
   // These are uneven, so that a note which starts when its frame comes is out of time.
   let frameGaps = [0.011, 0.034, 0.017, 0.029, 0.008, 0.037, 0.023]
   const wantingFrames = new Map()
-  let requests = 0, frames = 0, pageTime = 0, tapeTime = 0
+  let requests = 0, frames = 0, pageTime = 0, playedTime = 0, tapeTime = 0
   window.requestAnimationFrame = callback => (wantingFrames.set(++requests, callback), requests)
   window.cancelAnimationFrame = request => wantingFrames.delete(request)
 
@@ -39,7 +39,10 @@ function openStudio(rate, tapeSeconds) {
   }
 
   async function recordFor(seconds) {
-    const reached = tape.suspend(tapeTime += seconds)
+    playedTime += seconds
+    if (playedTime <= tapeTime) return
+    tapeTime = tape.baseLatency ? Math.ceil(playedTime / tape.baseLatency) * tape.baseLatency : playedTime
+    const reached = tape.suspend(tapeTime)
     if (rendering) rollTape()
     else rendering = tape.startRendering()
     await reached
@@ -77,6 +80,9 @@ function openStudio(rate, tapeSeconds) {
     },
 
     setFrameGaps(gaps) { frameGaps = gaps },
+
+    // A device takes its sound a buffer at a time, so the audio's clock moves in steps of that size.
+    setBuffer(seconds) { tape.baseLatency = seconds },
 
     takePhoneCall() {
       phoneCall = Promise.withResolvers()
