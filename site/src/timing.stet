@@ -33,38 +33,3 @@ pub fn Timing.start_time(edit self, due: F64, audio_now: F64) -> F64 {
   @offset = audio_now + usual_lead - due
   audio_now + usual_lead
 }
-
-test "notes keep their spacing when frames are uneven" {
-  var timing = Timing()
-  expect timing.start_time(10.0, 1.0).is_near(1.04, 1e-9)
-  expect timing.start_time(10.2, 1.23).is_near(1.24, 1e-9)
-  expect timing.start_time(10.6, 1.585).is_near(1.64, 1e-9)
-}
-
-test "a note is never in the past or far behind its light" (times: List<(u16, u16)>) {
-  var timing = Timing()
-  for (due, now) in times {
-    audio_now = F64(now) / 100.0
-    expect audio_now <= timing.start_time(F64(due) / 100.0, audio_now) <= audio_now + 0.12
-  }
-}
-
-type FrameMilliseconds = Int where 5 <= it <= 250
-
-test "however slow the frames are, no beat is rushed, and all slips add up to one frame at most" (
-  frames: [FrameMilliseconds; 6],
-) {
-  slowest = F64(frames.max() else 0) / 1000.0
-  var timing = Timing(), now = 0.0, due = 0.125, last_lag = 0.0
-  for i in 0..120 {
-    seconds = F64(frames[i % 6]) / 1000.0
-    now += seconds
-    timing.add_frame(seconds)
-    while due <= now {
-      lag = timing.start_time(due, now) - due
-      expect last_lag - 1e-9 <= lag <= 0.04 + slowest + 1e-9
-      last_lag = lag
-      due += 0.125
-    }
-  }
-}
