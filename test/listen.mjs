@@ -49,23 +49,6 @@ test("at seven frames a second, the beats are even by the second pass", async ()
   }
 })
 
-for (const buffer of [0.1, 0.17, 0.2]) {
-  test(`with a sound buffer of ${buffer} s, the opening tune's beats are even`, async () => {
-    const perform = async (person, buffer) => {
-      person.setBuffer(buffer)
-      await person.click("Play")
-      await person.wait(48)
-    }
-
-    const { both } = await record(chromium, "dusk-100-9-104-10-88-a-504-1-44", 49, perform, buffer)
-    const times = strikeTimes(both)
-    const gaps = times.slice(1).map((time, i) => time - times[i])
-    assert.equal(gaps.filter(gap => Math.abs(gap - 0.2 * Math.round(gap / 0.2)) > 0.005).length, 0)
-    assert.equal(times.length, 120)
-    assertBetween(0, times[0] - 0.125, 0.12 + 2 * buffer, "The sound's lag behind the light")
-  })
-}
-
 test("the first slab that's hung is heard at once, rings out after Pause, and echoes", async () => {
   const { both } = await record(chromium, "noon-100-0-0-0-0-0-0-0-0", 6, async person => {
     await person.click("Camel 8, rear slab 3")

@@ -29,6 +29,12 @@ function openStudio(rate, tapeSeconds) {
   window.requestAnimationFrame = callback => (wantingFrames.set(++requests, callback), requests)
   window.cancelAnimationFrame = request => wantingFrames.delete(request)
 
+  const startTimes = [], start = AudioBufferSourceNode.prototype.start
+  AudioBufferSourceNode.prototype.start = function (time) {
+    if (this.context === tape) startTimes.push(time)
+    start.call(this, time)
+  }
+
   const nextTask = () => scheduler.postTask(() => {})
 
   async function drawFrame() {
@@ -101,6 +107,7 @@ function openStudio(rate, tapeSeconds) {
       await nextTask()
     },
 
+    readStartTimes: () => startTimes,
     readTape: () => tape.currentTime,
     readCaption: () => document.querySelector(".caption").textContent,
     countGlows: () => document.querySelectorAll(".glow").length,
