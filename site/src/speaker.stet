@@ -127,7 +127,8 @@ fn start(sound: Sound) {
   source.connect(panner)
   panner.connect(mix.input)
 
-  time = @clocks.start_time(sound.due, context.current_time)
+  buffer = if context.supports("baseLatency") { context.base_latency } else { 0.0 }
+  time = @clocks.start_time(sound.due, context.current_time, buffer: buffer)
   source.start(time)
   if sound.damps_others {
     fade_out(earlier, max(time - damping_seconds, context.current_time))

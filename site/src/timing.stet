@@ -5,6 +5,9 @@
 const usual_lead = 0.04
 const longest_lead = 0.12
 
+// The usual lead has room for a buffer of this size, and a frame.
+const ordinary_buffer = usual_lead - 1.0 / 60.0
+
 // A hidden tab gets no frames, so a longer gap than this holds the light.
 pub const longest_frame = 0.25
 
@@ -23,13 +26,19 @@ pub fn Timing.add_frame(edit self, seconds: F64) {
 
 // When to start a note that was due at `due` on the page's clock. If the two clocks have drifted
 // apart, as they do after a stall, this lines them up afresh.
-pub fn Timing.start_time(edit self, due: F64, audio_now: F64) -> F64 {
+pub fn Timing.start_time(edit self, due: F64, audio_now: F64, buffer: F64 = 0.0) -> F64 {
+  // The audio's clock moves a whole buffer at a time. It may be about to jump as the two are lined
+  // up, so a large buffer is added to the lead. Or it may just have jumped, and then later notes
+  // have up to another buffer's lead.
+  jump = if buffer > ordinary_buffer { buffer } else { 0.0 }
+
   // A note is found up to a frame after it's due, so that much difference in its lead isn't drift.
-  allowed_lead = max(longest_lead, (@recent_frames.max() else 0.0) + 2.0 * usual_lead)
+  allowed_lead = max(longest_lead, (@recent_frames.max() else 0.0) + 2.0 * usual_lead) + 2.0 * jump
   if @offset is some(offset) and audio_now <= due + offset <= audio_now + allowed_lead {
     return due + offset
   }
 
-  @offset = audio_now + usual_lead - due
-  audio_now + usual_lead
+  start = audio_now + usual_lead + jump
+  @offset = start - due
+  start
 }

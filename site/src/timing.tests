@@ -44,7 +44,7 @@ fn lags(frames: [F64], buffer: F64, head_start: F64) -> List<F64> {
     timing.add_frame(frames[i % frames.size])
     audio_now = ((head_start + now) / buffer).ceil() * buffer
     while due <= now {
-      found.push(timing.start_time(due, audio_now) - due - head_start)
+      found.push(timing.start_time(due, audio_now, buffer: buffer) - due - head_start)
       due += 0.125
     }
   }
