@@ -1,5 +1,6 @@
 #!/usr/bin/env node
-// Listens to the built page on devices that differ in how they play sound.
+// Listens to the built page on devices that differ in how they play sound, and checks how much work
+// it gives them.
 import assert from "node:assert/strict"
 import { after, test } from "node:test"
 import { startChromium } from "./support/chromium.mjs"
@@ -28,3 +29,21 @@ for (const buffer of [0.102, 0.171, 0.199]) {
     assertBetween(0, times[0] - 0.125, 0.12 + 2 * buffer, "The sound's lag behind the light")
   })
 }
+
+test("hunting through the keys over eighty slabs keeps two echoes at work, at most", async () => {
+  const perform = async person => {
+    const keys = ["a", "bb", "b", "c", "cs", "d", "eb", "e", "f", "fs", "g", "ab"]
+    await person.click("Play")
+    let most = 0
+    for (let press = 1; press <= 66; press++) {
+      await person.chooseKey(keys[11 - Math.abs(11 - (press % 22))])
+      await person.wait(0.12)
+      most = Math.max(most, person.countWired(ConvolverNode))
+    }
+
+    return most
+  }
+
+  const { noted } = await record(chromium, `haze-a-160${"-3ff".repeat(8)}`, 11, perform, undefined, 8000)
+  assertBetween(1, noted, 2, "The number of echoes")
+})

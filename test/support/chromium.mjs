@@ -58,6 +58,9 @@ export async function startChromium(folder) {
   // Repainting only part of a tile smooths its edges a little differently from one shot to the next.
   flags.push("--disable-partial-raster")
 
+  // This lets a page see how long its audio has run dry.
+  flags.push("--enable-blink-features=AudioContextPlayoutStats,AudioContextPlaybackStats")
+
   // Chromium has no sandbox for root. It only ever opens this project's own page.
   if (process.getuid?.() === 0) flags.push("--no-sandbox")
   const browser = spawn(program, [...flags, `--user-data-dir=${profile}`], {
@@ -66,7 +69,9 @@ export async function startChromium(folder) {
   })
   const exited = once(browser, "exit")
   const begun = [], finished = new Set()
+  let latestAudio
   const send = connect(browser, ({ method, params }) => {
+    if (method === "WebAudio.contextCreated") latestAudio = params.context.contextId
     if (method === "Browser.downloadWillBegin") begun.push(params)
     if (method === "Browser.downloadProgress" && params.state !== "inProgress") finished.add(params.guid)
   })
@@ -95,6 +100,12 @@ export async function startChromium(folder) {
       } finally {
         await send("Target.closeTarget", { targetId })
       }
+    },
+
+    // The share of its time that the latest AudioContext needs. The tab has to have WebAudio enabled.
+    async readAudioLoad(inTab) {
+      const { realtimeData } = await inTab("WebAudio.getRealtimeData", { contextId: latestAudio })
+      return realtimeData.renderCapacity
     },
 
     // Waits for the next file that the browser saves, and gives its name and its bytes.

@@ -35,6 +35,18 @@ function openStudio(rate, tapeSeconds) {
     start.call(this, time)
   }
 
+  // The browser works on every node that leads to the speaker, whether or not it can be heard.
+  const wires = new Map(), { connect, disconnect } = AudioNode.prototype
+  AudioNode.prototype.connect = function (to) {
+    wires.set(this, [...wires.get(this) ?? [], to])
+    return connect.call(this, to)
+  }
+  AudioNode.prototype.disconnect = function (...only) {
+    wires.set(this, (wires.get(this) ?? []).filter(to => only.length > 0 && to !== only[0]))
+    disconnect.apply(this, only)
+  }
+  const isWired = node => node === tape.destination || (wires.get(node) ?? []).some(isWired)
+
   const nextTask = () => scheduler.postTask(() => {})
 
   async function drawFrame() {
@@ -108,6 +120,7 @@ function openStudio(rate, tapeSeconds) {
     },
 
     readStartTimes: () => startTimes,
+    countWired: kind => [...wires.keys()].filter(node => node instanceof kind && isWired(node)).length,
     readTape: () => tape.currentTime,
     readCaption: () => document.querySelector(".caption").textContent,
     countGlows: () => document.querySelectorAll(".glow").length,

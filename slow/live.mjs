@@ -1,0 +1,68 @@
+#!/usr/bin/env node
+// Plays the built page in real time, through a real AudioContext. It needs a machine that's idle.
+import assert from "node:assert/strict"
+import { readFile } from "node:fs/promises"
+import { after, test } from "node:test"
+import { setTimeout as sleep } from "node:timers/promises"
+import { startChromium } from "../test/support/chromium.mjs"
+import { assertBetween } from "../test/support/recording.mjs"
+
+const chromium = await startChromium(process.env.SITE)
+after(() => chromium.stop())
+
+const desk = await readFile(new URL("../test/support/desk.js", import.meta.url), "utf8")
+
+// This runs in the tab before the page does.
+function listenIn(options) {
+  const Context = AudioContext, start = AudioBufferSourceNode.prototype.start
+  window.startTimes = []
+  window.AudioContext = function () { return window.audio = new Context(options) }
+  AudioBufferSourceNode.prototype.start = function (time) {
+    startTimes.push(time)
+    start.call(this, time)
+  }
+}
+
+// Presses Play, and gives `listen` a way to evaluate an expression in the tab, and to command it.
+function play(address, options, listen) {
+  const script = `${desk};\n(${listenIn})(${JSON.stringify(options)})`
+  return chromium.evaluate(address, script, "desk.ready()", async (_, inTab) => {
+    const ask = async expression => {
+      const how = { expression, awaitPromise: true, returnByValue: true, userGesture: true }
+      return (await inTab("Runtime.evaluate", how)).result.value
+    }
+
+    await inTab("WebAudio.enable")
+    await ask(`desk.click("Play")`)
+    return listen(ask, inTab)
+  })
+}
+
+for (const buffer of [0.1, 0.17]) {
+  test(`with a buffer of ${buffer} s, the beats are even after the first second`, async () => {
+    const all = await play("/", { latencyHint: buffer }, ask => ask("desk.sleep(48000).then(() => startTimes)"))
+    const times = all.filter(time => time > all[0] + 1)
+    const gaps = times.slice(1).map((time, i) => time - times[i])
+    assertBetween(130, gaps.length, 140, "The number of gaps")
+    assert.deepEqual(gaps.filter(gap => Math.abs(gap - 0.2 * Math.round(gap / 0.2)) > 0.005), [])
+  })
+}
+
+test("hunting through the keys never runs the audio dry, and its load doesn't climb", async () => {
+  await play(`/#42-haze-a-160${"-3ff".repeat(8)}`, {}, async (ask, inTab) => {
+    await ask(`desk.sleep(2000).then(() => document.querySelector("select.key").focus())`)
+    const loads = []
+    for (let press = 0; press < 66; press++) {
+      const [key, windowsVirtualKeyCode] = press % 22 < 11 ? ["ArrowDown", 40] : ["ArrowUp", 38]
+      inTab("Input.dispatchKeyEvent", { type: "rawKeyDown", key, windowsVirtualKeyCode })
+      loads.push(chromium.readAudioLoad(inTab))
+      await sleep(120)
+      if (press === 54) assert.equal(await ask(`document.querySelector("select.key").value`), "ab")
+    }
+
+    const mean = async some => (await Promise.all(some)).reduce((sum, it) => sum + it) / some.length
+    const [first, last] = [await mean(loads.slice(0, 4)), await mean(loads.slice(44))]
+    assert.equal(await ask("desk.sleep(1500).then(() => audio.playbackStats.underrunDuration)"), 0)
+    assertBetween(0, last, first + 0.1, "The load in the last round")
+  })
+})
