@@ -47,3 +47,49 @@ test("hunting through the keys over eighty slabs keeps two echoes at work, at mo
   const { noted } = await record(chromium, `haze-a-160${"-3ff".repeat(8)}`, 11, perform, undefined, 8000)
   assertBetween(1, noted, 2, "The number of echoes")
 })
+
+for (const [seed, buffer] of [[1, 0], [2, 0.171], [3, 0.04]]) {
+  test(`no steps, however fast, leave the device with more work than it began with: seed ${seed}`, async () => {
+    const perform = async (person, { seed, buffer }) => {
+      const pick = all => all[(seed = (seed * 48271) % 2147483647) % all.length]
+      const steps = [
+        () => person.chooseKey(pick(["a", "c", "d", "eb", "fs", "ab"])),
+        () => person.chooseScale(pick(["dusk", "noon", "haze"])),
+        () => person.click(pick(["Undo", "Redo", "New load", "Camel 1, rear slab 2"])),
+        () => document.querySelector(".play").click(),
+        () => { location.hash = `${pick(["noon-b", "haze-g"])}-160${"-21".repeat(8)}` },
+        () => person.lookAway(0.3),
+        async () => {
+          person.takePhoneCall()
+          await person.wait(0.05)
+          person.hangUp()
+          await person.click("Play")
+        },
+      ]
+
+      // Each note has a source and a panner, which the browser lets go when the note ends.
+      const countWork = () =>
+        person.countWired(AudioNode) - person.countWired(AudioBufferSourceNode) - person.countWired(StereoPannerNode)
+      person.setBuffer(buffer)
+      await person.click("Play")
+      await person.wait(0.5)
+      const counts = [countWork()]
+      for (let round = 0; round < 4; round++) {
+        for (let i = 0; i < 20; i++) {
+          await pick([...steps, steps[0], steps[1]])()
+          await person.wait(pick([0.01, 0.05, 0.2]))
+        }
+
+        if (document.querySelector(".play").textContent === "Pause") await person.click("Pause")
+        await person.wait(0.2 + 2 * buffer)
+        counts.push(countWork())
+        await person.click("Play")
+      }
+
+      return counts
+    }
+
+    const { noted } = await record(chromium, `dusk-160${"-21".repeat(8)}`, 20, perform, { seed, buffer }, 8000)
+    assert.deepEqual(noted, noted.map(() => noted[0]))
+  })
+}
