@@ -80,7 +80,7 @@ test/listen.mjs records the built page through Chromium's Web Audio, and measure
 ## What the brief left open
 
 - The light waits for a first touch, since a browser would keep it silent until then. It also waits while the tab is hidden. A note that has begun still rings out.
-- Notes of two scales, or of two keys, can clash, so the first note of a new scale or key damps whatever is still sounding, echo and all. Staying in tune comes first: a new echo has to be built, so one beat may then be about 50 ms late. A new key's notes have to be made too, so hunting through the keys over a ghost of all eighty slabs can put a few beats out by up to a tenth of a second.
+- Notes of two scales, or of two keys, can clash, so the first note of a new scale or key damps whatever is still sounding, echo and all. The browser then stops working on it, so the sound stays unbroken however fast or long you change them. Staying in tune comes first: a new echo has to be built, so one beat may then be about 50 ms late. A new key's notes have to be made too, so hunting through the keys over a ghost of all eighty slabs can put a few beats out by up to a tenth of a second.
 - While Key or Scale has the focus, a letter picks one of its choices, so A there isn't the arrival's shortcut, nor P that of Play. Undo's keys still work.
 - If the browser suspends the sound, as for a phone call, the page pauses, and Play asks for the sound back. The notes that were sounding end, with their echo and their glow, though an ordinary Pause lets them ring out. If the sound hasn't come in two seconds, the page says so, and the light goes on without striking anything.
 - A browser with no sound shows no glows.

@@ -42,6 +42,11 @@ data Mix { input: AudioNode, fader: GainNode }
 data Output { context: AudioContext, limiter: AudioNode, mix: Mix }
 
 var output: Output? = none
+
+// A damped mix is silent from `end`, by the audio's clock.
+data Fading { fader: GainNode, end: F64 }
+var fading = List<Fading>()
+
 var clocks = Timing()
 var recordings = Map<(Voice, u64), AudioBuffer>()
 
@@ -54,12 +59,13 @@ task count_state_changes {
   (@output else return).context.on_statechange(_ => @state_changes += 1)
 }
 
-task time_frames {
+task follow_frames {
   var last_frame = await Window.next_frame()
   loop {
     now = await Window.next_frame()
     @clocks.add_frame((now - last_frame) / 1000.0)
     last_frame = now
+    close_faded()
   }
 }
 
@@ -139,6 +145,16 @@ fn start(sound: Sound) {
 fn fade_out(mix: Mix, from: F64) {
   mix.fader.gain.set_value_at_time(1, from)
   mix.fader.gain.linear_ramp_to_value_at_time(0, from + damping_seconds)
+  @fading.push(Fading { fader: mix.fader, end: from + damping_seconds })
+}
+
+// The browser would go on working out a damped mix's notes and echo for seconds, unheard, and a few
+// changes of key would leave it no time for the rest.
+fn close_faded() {
+  if @fading.is_empty() { return }
+  now = (@output else return).context.current_time
+  for faded in @fading.filter(it => it.end <= now) { faded.fader.disconnect() }
+  @fading.retain(it => it.end > now)
 }
 
 // Each note is synthesized the first time that it's needed, and then kept.
