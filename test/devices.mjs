@@ -5,6 +5,7 @@ import assert from "node:assert/strict"
 import { after, test } from "node:test"
 import { startChromium } from "./support/chromium.mjs"
 import { assertBetween, record } from "./support/recording.mjs"
+import { saveWav, wavRate } from "./support/saved.mjs"
 
 const chromium = await startChromium(process.env.SITE)
 after(() => chromium.stop())
@@ -93,3 +94,25 @@ for (const [seed, buffer] of [[1, 0], [2, 0.171], [3, 0.04]]) {
     assert.deepEqual(noted, noted.map(() => noted[0]))
   })
 }
+
+const decibels = (samples, rate) => 10 * Math.log10(samples.reduce((sum, it) => sum + it * it, 0) / rate)
+const oneSlabIn = key => `dusk-${key === "d" ? "" : `${key}-`}60-1-0-0-0-0-0-0-0`
+
+test("one ring has its WAV's energy in each ear, at 48,000 Hz as at 44,100", async () => {
+  const perform = async person => {
+    await person.click("Play")
+    person.setFrameGaps([0.1])
+    await person.wait(6)
+  }
+
+  for (const key of ["a", "cs", "d", "f"]) {
+    const saved = await saveWav(chromium, oneSlabIn(key), "tune")
+    for (const rate of [48000, 44100]) {
+      const page = await record(chromium, oneSlabIn(key), 7, perform, undefined, rate)
+      for (const ear of ["left", "right"]) {
+        const louder = decibels(saved[ear], wavRate) - decibels(page[ear], rate)
+        assertBetween(-0.3, louder, 0.3, `In ${key} at ${rate} Hz, the WAV's gain in the ${ear} ear`)
+      }
+    }
+  }
+})

@@ -135,3 +135,15 @@ test("each moment of a loop is as loud in each ear as the page is, on its third 
     }
   }
 })
+
+test("one ring has the loudness and the lean in each key that saved files have always had", async () => {
+  const energy = samples => samples.reduce((sum, it) => sum + it * it, 0)
+  let inA
+  for (const [key, softer, lean] of [["a-", 0, 8.6], ["cs-", 4.9, 2.3], ["", 0.4, 10.7], ["f-", 5.2, 0.3]]) {
+    const saved = await saveWav(chromium, `dusk-${key}60-1-0-0-0-0-0-0-0`, "tune")
+    const [left, right] = [energy(saved.left), energy(saved.right)]
+    inA ??= left + right
+    assertBetween(-0.3, 10 * Math.log10(inA / (left + right)) - softer, 0.3, "The change in its loudness")
+    assertBetween(-0.3, 10 * Math.log10(left / right) - lean, 0.3, "The change in its lean")
+  }
+})
