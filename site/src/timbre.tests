@@ -1,4 +1,5 @@
-import ./scale { Scale, frequency_of }
+import ./scale { Key, Rung, Scale, frequency_of }
+import ./wav
 
 const test_rate = 8000.0
 
@@ -45,4 +46,38 @@ test "the echo dies away" {
 test "a whole hum has less than a third of a ring's energy" {
   (ring, hum) = (render(:ring, 587.0, test_rate), render(:hum, 147.0, test_rate))
   expect math.dot(hum, hum) < math.dot(ring, ring) / 3.0
+}
+
+// What one ear's echo does to a steady tone, as the parts that are in step with it and a quarter
+// turn behind. Web Audio scales an echo by the root mean square of both ears, and by the rate.
+fn echo_of_tone(frequency: F64, rate: F64, ear: Int) -> (F64, F64) {
+  ears = echoes(rate)
+  power = ears.sum(all => all.sum(it => F64(it) * F64(it))) / F64(2 * ears[0].size)
+  scale = echo_level * 0.00125 / power.sqrt() * 44_100.0 / rate
+  var x = 0.0, y = 0.0
+  for i, sample in ears[ear] {
+    angle = tau * frequency * F64(i) / rate
+    x += F64(sample) * angle.cos()
+    y += F64(sample) * angle.sin()
+  }
+
+  (scale * x, scale * y)
+}
+
+// A headset may play at 16,000 Hz, and a studio's sound card at 192,000.
+type DeviceRate = Int where 16_000 <= it <= 192_000
+
+test "at any rate, the echo does to each note just what it does in a saved file" (
+  rate: DeviceRate,
+  scale: Scale,
+  key: Key,
+  rung: Rung,
+  is_right: Bool,
+) {
+  (frequency, ear) = (frequency_of(scale.pitch(key, rung)), if is_right { 1 } else { 0 })
+  (x, y) = echo_of_tone(frequency, F64(rate), ear)
+  (saved_x, saved_y) = echo_of_tone(frequency, F64(wav.rate), ear)
+
+  // This is a share of the note's own amplitude.
+  expect (x - saved_x).hypot(y - saved_y) < 0.02
 }
