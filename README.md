@@ -37,7 +37,7 @@ A link has the key after the scale, as one of `a bb b c cs eb e f fs g ab`, as i
 
 Each begins on camel 1's beat, and is named for its link, as in `salt-piece-24-dusk-120-1-0-0-0-0-0-0-0.wav`.
 
-A WAV is 16-bit stereo at 44,100 Hz, with the page's timbres, panning, echo and loudness, and never clips. A loop is eight beats long to the nearest sample, and whatever rings past its end is heard at its start.
+A WAV is 16-bit stereo at 44,100 Hz, with the page's timbres, panning, echo and loudness, whatever rate the device plays at, and never clips. A loop is eight beats long to the nearest sample, and whatever rings past its end is heard at its start.
 
 In MIDI a beat is a quarter note, every note is on its slab's beat, and the slowing is written as changes of tempo. The tracks "Rings" and "Hums" are on channels 1 and 2, and name no instrument. A ring lasts one beat and a hum four, unless its track strikes that pitch again first, or its loop ends. MIDI needs no sound from the browser.
 
@@ -115,6 +115,6 @@ The picture is SVG in plain grays, which photograph.css prints as halftone dots.
 
 The browser's storage has the kept tunes under `tunes`, and the latest under `tune`. `makers` says which tab alone made a tune, and `tabs` counts out their numbers. A tune that has no maker there is only dropped if it's opened and changed, or removed.
 
-A WAV is panned and given its echo by mixer.stet, in a worker, since building the browser's own echo could make a beat late. It then goes through the same limiter as the page's sound. So a change to the speaker's mix has to be made in mixer.stet too, and test/save.mjs compares the two.
+A WAV is panned and given its echo by mixer.stet, in a worker, since building the browser's own echo could make a beat late. It then goes through the same limiter as the page's sound. So a change to the speaker's mix has to be made in mixer.stet too, and test/save.mjs compares the two. Both use one echo, which timbre.stet draws at 44,100 Hz and resamples for the device.
 
 The page uses Stet's look, icons, toasts, shortcuts, undo and the menus' popover. It leaves out extra/zoomable, whose double click and arrow keys would fight with the pegs', and tooltips, since every visible button has its name on it. Key is a plain select like Scale, and not a combobox, since twelve short choices need no search, and a phone then shows its own picker. Cancel isn't in a toast, which could be dismissed, or cover the settings.

@@ -15,11 +15,11 @@ pub fn Mixer.new(take sounds: List<Sound>) -> Mixer { Mixer { sounds, response: 
 
 // What the ears hear of one click, which is the click itself and then its echo.
 fn room_response() -> Stereo {
-  [left, right] = timbre.echoes(F64(rate))
+  echo = timbre.echo_at(F64(rate))
+  [left, right] = echo.ears
 
   // Web Audio scales every echo to this root mean square, at this rate.
-  power = (left + right).sum(it => F64(it) * F64(it)) / F64(left.size + right.size)
-  scale = F32(timbre.echo_level * 0.00125 / power.sqrt())
+  scale = F32(echo.level * 0.00125 / timbre.root_mean_square(echo.ears))
   var response = Stereo { left: left.map(it => it * scale), right: right.map(it => it * scale) }
   response.left[0] += 1.0
   response.right[0] += 1.0

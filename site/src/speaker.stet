@@ -49,6 +49,7 @@ var fading = List<Fading>()
 
 var clocks = Timing()
 var recordings = Map<(Voice, u64), AudioBuffer>()
+var echo_recording: (AudioBuffer, F64)? = none
 
 // This counts the times that the browser has started or suspended the audio.
 pub var state_changes = 0
@@ -116,8 +117,9 @@ fn open_mix(context: AudioContext, limiter: AudioNode) -> Mix {
   input.connect(fader)
   fader.connect(limiter)
 
-  echo = ConvolverNode(context, buffer: record_echo(context))
-  echo_level = GainNode(context, gain: timbre.echo_level)
+  (buffer, level) = recorded_echo(context)
+  echo = ConvolverNode(context, buffer: buffer)
+  echo_level = GainNode(context, gain: level)
   input.connect(echo)
   echo.connect(echo_level)
   echo_level.connect(fader)
@@ -166,8 +168,13 @@ fn recording(context: AudioContext, sound: Sound) -> AudioBuffer {
   buffer
 }
 
-fn record_echo(context: AudioContext) -> AudioBuffer {
-  buffer_of(context, timbre.echoes(context.sample_rate))
+// So is the echo, which every new scale or key needs again. It comes with its level.
+fn recorded_echo(context: AudioContext) -> (AudioBuffer, F64) {
+  if @echo_recording is some(kept) { return kept }
+  echo = timbre.echo_at(context.sample_rate)
+  recorded = (buffer_of(context, echo.ears), echo.level)
+  @echo_recording = recorded
+  recorded
 }
 
 fn buffer_of(context: AudioContext, channels: [List<F32>]) -> AudioBuffer {

@@ -65,17 +65,65 @@ fn add_partial(edit wave: [F64], partial: Partial, frequency: F64, rate: F64) {
   }
 }
 
-pub const echo_level = 0.4
+// Each ear has its own echo. Web Audio scales the two by their root mean square, and `level` is the
+// gain to give them after that.
+pub data Echo { ears: [List<F32>; 2], level: F64 }
 
-// Each ear has its own echo.
-pub fn echoes(rate: F64) -> [List<F32>; 2] { [echo(1, rate), echo(2, rate)] }
+const echo_level = 0.4
+const echo_seconds = 2.6
+
+// The echo makes some pitches louder and others softer, by the luck of its noise. So it's always
+// drawn at this rate, and then fitted to the device's.
+const echo_rate = 44_100.0
+
+pub fn echo_at(rate: F64) -> Echo {
+  drawn = [noise(1), noise(2)]
+  ears = [resample(drawn[0], rate), resample(drawn[1], rate)]
+
+  // Resampling takes off some hiss, and Web Audio would turn the rest up to make up for that.
+  Echo { ears, level: echo_level * (root_mean_square(ears) / root_mean_square(drawn)) }
+}
+
+pub fn root_mean_square(ears: [List<F32>; 2]) -> F64 {
+  var sum = 0.0
+  for ear in ears {
+    for sample in ear { sum += F64(sample) * F64(sample) }
+  }
+
+  (sum / F64(ears[0].size + ears[1].size)).sqrt()
+}
 
 // The echo of a wide, open place, which is dull noise that fades.
-pub fn echo(seed: u64, rate: F64) -> List<F32> {
-  var rng = random.new(seed), samples = List<F32>(), noise = 0.0
-  for i in 0..sample_count(2.6, rate) {
-    noise += 0.25 * (rng.float() - 0.5 - noise)
-    samples.push(F32(noise * (-2.6 * F64(i) / rate).exp()))
+fn noise(seed: u64) -> List<F32> {
+  var rng = random.new(seed), samples = List<F32>(), level = 0.0
+  for i in 0..sample_count(echo_seconds, echo_rate) {
+    level += 0.25 * (rng.float() - 0.5 - level)
+    samples.push(F32(level * (-2.6 * F64(i) / echo_rate).exp()))
+  }
+
+  samples
+}
+
+// Each new sample is the mean of the old ones over the time that it stands for, which is centered
+// on its own moment. Picking or interpolating would fold the hiss down onto the notes at a low
+// rate.
+fn resample(drawn: [F32], rate: F64) -> List<F32> {
+  step = echo_rate / rate
+  var samples = List.filled(sample_count(echo_seconds, rate), F32(0.0))
+
+  // Times are counted in old samples, and the one at `i` lasts from `i` to `i + 1`.
+  var i = 0, from = max(0.5 - 0.5 * step, 0.0)
+  for place, edit sample in samples {
+    var sum = 0.0
+    end = (F64(place) + 0.5) * step + 0.5
+    while from < end and i < drawn.size {
+      to = min(end, F64(i + 1))
+      sum += F64(drawn[i]) * (to - from)
+      from = to
+      if to == F64(i + 1) { i += 1 }
+    }
+
+    sample = F32(sum / step)
   }
 
   samples

@@ -38,7 +38,7 @@ test "a ring is struck, and a hum swells softly and lingers" {
 }
 
 test "the echo dies away" {
-  samples = echo(1, test_rate)
+  samples = echo_at(test_rate).ears[0]
   expect peak(samples[20_000..]) < peak(samples) / 100.0
 }
 
@@ -51,9 +51,9 @@ test "a whole hum has less than a third of a ring's energy" {
 // What one ear's echo does to a steady tone, as the parts that are in step with it and a quarter
 // turn behind. Web Audio scales an echo by the root mean square of both ears, and by the rate.
 fn echo_of_tone(frequency: F64, rate: F64, ear: Int) -> (F64, F64) {
-  ears = echoes(rate)
+  Echo { ears, level } = echo_at(rate)
   power = ears.sum(all => all.sum(it => F64(it) * F64(it))) / F64(2 * ears[0].size)
-  scale = echo_level * 0.00125 / power.sqrt() * 44_100.0 / rate
+  scale = level * 0.00125 / power.sqrt() * 44_100.0 / rate
   var x = 0.0, y = 0.0
   for i, sample in ears[ear] {
     angle = tau * frequency * F64(i) / rate
