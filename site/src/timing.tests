@@ -75,3 +75,15 @@ test "with any buffer and any frames, no beat is rushed, and the sound stays nea
     expect all[i - 1] - 1e-9 <= all[i] <= 0.04 + (seconds.max() else 0.0) + 2.0 * buffer + 1e-9
   }
 }
+
+// The first Play holds up the page while the audio is made, so the first note is found late.
+test "with a large buffer, a slow frame at the start leaves the beat even afterward" (
+  slow: FrameMilliseconds,
+  milliseconds: BufferMilliseconds,
+  head_start: u8,
+) {
+  if milliseconds <= 23 { return }
+  frames = [0.124, F64(slow) / 1000.0] + List.filled(600, 1.0 / 60.0)
+  all = lags(frames, F64(milliseconds) / 1000.0, F64(head_start) / 1000.0)
+  for lag in all { expect lag.is_near(all[0], 1e-9) }
+}
