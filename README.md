@@ -85,7 +85,7 @@ test/listen.mjs records the built page through Chromium's Web Audio, and measure
 - If the browser suspends the sound, as for a phone call, the page pauses, and Play asks for the sound back. The notes that were sounding end, with their echo and their glow, though an ordinary Pause lets them ring out. If the sound hasn't come in two seconds, the page says so, and the light goes on without striking anything.
 - A browser with no sound shows no glows.
 - On a slow machine the sound falls about one frame behind the light, to keep its beats even. Below four frames a second, the tune itself slows down.
-- The beat is even with a sound buffer of up to 0.2 s, if the browser reports its size, as Chromium does. With one of more than 23 ms, the sound comes one buffer later than it otherwise would, by a steady amount.
+- The beat is even with a sound buffer of up to 0.2 s, if the browser reports its size, as Chromium does. With one of more than 23 ms, the sound comes later, by a steady amount: one buffer, and up to a quarter of a second more if the page has stalled, as it may at the first Play.
 - A slab that's hung while the light is still is knocked once, and glows, so that you can hear it.
 - The leader, on the right, leaves first, so the first beat is the last to sink. Pause holds the arrival too.
 - During the arrival you can still load the camels that are waiting, and that counts as how you loaded them. Slabs on the sand can't be touched, and New load, Clear, Undo and Redo wait for the call back, and then work at once.

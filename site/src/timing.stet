@@ -28,12 +28,14 @@ pub fn Timing.add_frame(edit self, seconds: F64) {
 // apart, as they do after a stall, this lines them up afresh.
 pub fn Timing.start_time(edit self, due: F64, audio_now: F64, buffer: F64 = 0.0) -> F64 {
   // The audio's clock moves a whole buffer at a time. It may be about to jump as the two are lined
-  // up, so a large buffer is added to the lead. Or it may just have jumped, and then later notes
-  // have up to another buffer's lead.
+  // up, so a large buffer is added to the lead.
   jump = if buffer > ordinary_buffer { buffer } else { 0.0 }
 
   // A note is found up to a frame after it's due, so that much difference in its lead isn't drift.
-  allowed_lead = max(longest_lead, (@recent_frames.max() else 0.0) + 2.0 * usual_lead) + 2.0 * jump
+  // With a large buffer, no slow frame is made up for, since any later note might be the one to be
+  // rushed. And if the clock had just jumped, later notes have up to another buffer's lead.
+  slowest_frame = if jump > 0.0 { longest_frame } else { @recent_frames.max() else 0.0 }
+  allowed_lead = max(longest_lead, slowest_frame + 2.0 * usual_lead) + 2.0 * jump
   if @offset is some(offset) and audio_now <= due + offset <= audio_now + allowed_lead {
     return due + offset
   }
