@@ -116,3 +116,21 @@ test("one ring has its WAV's energy in each ear, at 48,000 Hz as at 44,100", asy
     }
   }
 })
+
+test("after a stall, no note starts before an earlier one, whose key might still be sounding", async () => {
+  const perform = async person => {
+    await person.click("Play")
+    for (let stall = 0; stall < 8; stall++) {
+      person.setFrameGaps([0.25])
+      await person.wait(0.2)
+      person.setFrameGaps([0.01 + 0.001 * stall])
+      await person.wait(0.9)
+    }
+
+    return person.readStartTimes()
+  }
+
+  const { noted } = await record(chromium, `dusk-160${"-21".repeat(8)}`, 11, perform, undefined, 8000)
+  assertBetween(45, noted.length, 55, "The number of notes")
+  assert.deepEqual(noted.filter((time, i) => time < noted[i - 1]), [])
+})
