@@ -48,6 +48,7 @@ data Fading { fader: GainNode, end: F64 }
 var fading = List<Fading>()
 
 var clocks = Timing()
+var latest_start = 0.0
 var recordings = Map<(Voice, u64), AudioBuffer>()
 var echo_recording: (AudioBuffer, F64)? = none
 
@@ -98,6 +99,7 @@ fn replace_output() {
 
   // The audio's clock stands still while it's suspended, so the two have to be lined up afresh.
   @clocks = Timing()
+  @latest_start = 0.0
 }
 
 fn open_output(context: AudioContext) -> Output {
@@ -136,7 +138,11 @@ fn start(sound: Sound) {
   panner.connect(mix.input)
 
   buffer = if context.supports("baseLatency") { context.base_latency } else { 0.0 }
-  time = @clocks.start_time(sound.due, context.current_time, buffer: buffer)
+
+  // Catching up after a stall mustn't put a note ahead of an earlier one, which may be what damps
+  // an old key.
+  time = max(@clocks.start_time(sound.due, context.current_time, buffer: buffer), @latest_start)
+  @latest_start = time
   source.start(time)
   if sound.damps_others {
     fade_out(earlier, max(time - damping_seconds, context.current_time))

@@ -27,7 +27,8 @@ test "the piece is played once, and ends eight seconds after its last note begin
 }
 
 test "any note and its echo have died by then" {
-  samples = timbre.render(each(:ring, :hum), 440.0, 8000.0).size + timbre.echo_at(8000.0).ears[0].size
+  samples =
+    timbre.render(each(:ring, :hum), 440.0, 8000.0).size + timbre.echo_at(8000.0).ears[0].size
   expect F64(samples) / 8000.0 < dying_seconds
 }
 
