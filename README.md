@@ -11,7 +11,8 @@ There are also three scales, twelve keys, a tempo, random loads, Undo and Redo, 
 
     stet run --watch    # serves it at http://127.0.0.1:8080
     stet test           # needs Node 22.15 or later, and Chromium
-    stet test --scripts # also listens to the built page, and to what it saves
+    stet test --scripts # also looks at the built page, and listens to it and to what it saves
+    stet build && SITE=site/tmp/site slow/live.mjs   # plays it for two minutes
     stet prove
     stet release        # writes the site to site/dist
 
@@ -56,9 +57,9 @@ Each rule is partly proved and partly tested. The proofs are about the page's lo
 
 | Rule | Proved | Also only tested |
 |-|-|-|
-| What you see is what sounds. | Each slab that the light reaches gives one note, and no other slab does. It's the note nearest to the slab's height, even in mid-air, so a higher slab never gives a lower note. Striking a note starts one sound and its slab's glow, or neither if the browser's sound is off. The page silences its notes only when the browser has taken the sound away, so Pause lets them ring out. | That the glow fades with the sound. That notes, echo and glow all end when the browser takes the sound away. |
-| Every slab keeps its beat. | A slab sounds at one place in its own camel's beat, whatever that camel is doing. The beats are evenly spaced, and a front slab is a third of a beat late. The light skips no place, and no edit moves it. | The slowing to half the tempo. |
-| Any arrangement is in tune. | Every ring and hum is in the chosen scale and key. No two notes of a scale are a semitone or a tritone apart, in any octave. The first note of a new scale or key asks for the earlier notes to be damped, and no other note does. | The damping itself. It takes a fiftieth of a second, so two scales or keys can overlap for that long. |
+| What you see is what sounds. | Each slab that the light reaches gives one note, and no other slab does. It's the note nearest to the slab's height, even in mid-air, so a higher slab never gives a lower note. Striking a note starts one sound and its slab's glow, or neither if the browser's sound is off. The page silences its notes only when the browser has taken the sound away, so Pause lets them ring out. | That the glow fades with the sound. That notes, echo and glow all end when the browser takes the sound away. That the pictures are the same in every theme. |
+| Every slab keeps its beat. | A slab sounds at one place in its own camel's beat, whatever that camel is doing. The beats are evenly spaced, and a front slab is a third of a beat late. The light skips no place, and no edit moves it. | The slowing to half the tempo. That the beat is even with a sound buffer of up to 0.2 s. |
+| Any arrangement is in tune. | Every ring and hum is in the chosen scale and key. No two notes of a scale are a semitone or a tritone apart, in any octave. The first note of a new scale or key asks for the earlier notes to be damped, and no other note does. | The damping itself. It takes a fiftieth of a second, so two scales or keys can overlap for that long. That damped notes leave the browser no work. |
 | A tune in another key is the same tune. | A new key moves every slab's note by the same number of semitones, even in mid-air or on the sand. It moves no slab, turns no ring into a hum or back, and leaves the pace of the light and the camels alone. New load and Clear keep the key. | That a change of key is kept, and is one step of Undo. That a saved file is the one in D, moved. |
 | Every link and kept tune from before there were keys opens in D, and sounds as it did. | It never opens in another key. | That it opens at all, as the same tune, and that each note has the frequency that it had. |
 | A camel kneels front first. | Its front slabs lead for the first half of the way. No slab rises as it goes down, and each ends four notes lower. | |
@@ -66,16 +67,16 @@ Each rule is partly proved and partly tested. The proofs are about the page's lo
 | You can always call it back as you loaded it. | Arriving, calling back and playing never change the tune. Changing a slab, a camel's kneeling or a setting changes nothing else in it. From anywhere, a camel that's called back is as you loaded it in less than a pass, even while the light is paused. Going or coming, neither it nor its slabs jump. | That a change during the arrival is kept, and can be undone. |
 | A tune that you made is lost only if you change that very tune, undo your making of it, or remove it. | A change, Undo or Redo can drop only the tune on show, and never one of your others. New load and Clear drop it only if it's a random load from this visit that you haven't edited. No step drops a tune once the page has noted that something else kept it too. Undo notes that whenever it takes back an edit, and finds the earlier tune already kept. Removing a tune, or putting it back, leaves every other. | That Undo and Redo go to the right tune, and that a tune that's only listened to isn't kept. That the page notes every other way in which a tune is kept twice, and that Undo drops one that only the undone step made. Once another tab has changed a tune, its earlier form isn't kept, even if it's still on show here. Two tabs that save within a few milliseconds can also lose one of the saves. |
 | A newly copied link opens exactly its tune, and never another if it's cut short. | Cut anywhere, it opens no tune. Whole, it opens just what a kept copy of that tune would. | That either opens the tune that you had. That a cut link gets the warning, and that older links open. |
-| Saved music has the page's notes, and they depend only on the tune. | The notes that a file is made from depend on the tune alone. They have every slab once in each pass, on its own beat and in the tune's scale and key, and nothing else. In the tune, and the piece's first two passes, each rings as loaded. In the ghost, each hums two octaves lower. A loop is eight beats long. | That the piece has thirteen passes, and that its arrival has the page's pitches, rings and hums. The notes' lengths, the loudness, the loop's seam, and that nothing clips. That the tune is saved as it was when you chose. |
+| Saved music has the page's notes, and they depend only on the tune. | The notes that a file is made from depend on the tune alone. They have every slab once in each pass, on its own beat and in the tune's scale and key, and nothing else. In the tune, and the piece's first two passes, each rings as loaded. In the ghost, each hums two octaves lower. A loop is eight beats long. | That the piece has thirteen passes, and that its arrival has the page's pitches, rings and hums. The notes' lengths, the loudness and panning at any rate of the device's, the loop's seam, and that nothing clips. That the tune is saved as it was when you chose. |
 | Saving changes nothing that you hear, or that you've loaded or kept. | Making a file never uses the page's speaker, the browser's storage or the address. | That the beat stays even, that the light, the arrival, Undo and Redo are left alone, and that nothing is downloaded after Cancel or a failure. |
 
 **What the proofs leave out.** Opening a link starts a new caravan, so it does move the light and the camels, and ends an arrival. New load, Clear, Undo or Redo during a call back can make slabs jump if they're still off their camel. It isn't proved that the page never stops on an internal error.
 
-**Where they are.** The claims are in the rules' files (see "The code"), waybill.stet, loads.stet, saving.stet, and `strike` and `check_audio` in session.stet. The compiler also checks that only `strike` can play a sound or start a glow, that only `check_audio` can silence the speaker, that only `keep` can save a tune, and that only speaker.stet can use the browser's audio.
+**Where they are.** The claims are in the rules' files (see "The code"), waybill.stet, loads.stet, saving.stet, and `strike` and `check_audio` in session.stet. The compiler also checks that only `strike` can play a sound or start a glow, that only `check_audio` can silence the speaker, that only `keep` can save a tune, that only a step or Remove calls it, and that only speaker.stet can use the browser's audio.
 
 The keyboard and the phone's layout are only tested. session.tests compares links, saving, Remove, Undo and Redo with a plain model, on random steps.
 
-test/listen.mjs records the built page through Chromium's Web Audio, and measures its pitch, timing, panning, echo, damping and loudness. It supplies the clock and the frames itself, and only pretends to take a phone call, so it doesn't try a real device. test/save.mjs measures the WAV files that the page saves, and compares two loops with such a recording. test/meanwhile.mjs times the longest piece, and tries Cancel, Clear and browsers that fail. Nobody has yet judged the sound by ear, or opened a saved file in a music program.
+test/listen.mjs records the built page through Chromium's Web Audio, and measures its pitch, timing, panning, echo, damping and loudness. It supplies the clock and the frames itself, and only pretends to take a phone call, so it doesn't try a real device. test/save.mjs measures the WAV files that the page saves, and compares two loops with such a recording. test/meanwhile.mjs times the longest piece, and tries Cancel, Clear and browsers that fail. test/devices.mjs imitates large buffers and a rate of 48,000 Hz, and counts the work that hunting through the keys leaves. test/themes.mjs compares screenshots in imitated themes. slow/live.mjs tries the buffers and the hunting in real time, so it needs an idle machine. Nobody has yet tried a real high-contrast theme, judged the sound by ear, or opened a saved file in a music program.
 
 ## What the brief left open
 
@@ -102,7 +103,7 @@ test/listen.mjs records the built page through Chromium's Web Audio, and measure
 
 ## The code
 
-It's all in site/src, apart from the listening scripts in test.
+It's all in site/src, apart from the scripts in test and slow.
 
 | For | Files |
 |-|-|

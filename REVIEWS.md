@@ -1,5 +1,7 @@
 # Reviews
 
+Bugs 1, 2, 4, 5 and 6 have since been fixed. The owner has accepted bug 3, and README.md gives it as a limit.
+
 ## 2027-01-08, of 6691759
 
 I drove the built page in headless Chromium 156, on four cores, with a real AudioContext. Nothing was judged by ear, or tried on a real phone.
