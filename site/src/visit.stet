@@ -132,6 +132,10 @@ pub fn Visit.undo(edit self, shelf: [Text]) -> List<Text> {
     result.has(kept) or (kept == old @tune() and old @shown.is_newly_made())
   }
 
+  claim if old @shown.is_lookalike {
+    every kept in shelf { result.has(kept) }
+  }
+
   // An edit took its earlier tune off the shelf, so if that's there now, something else kept it.
   claim if old @shown.step is :changed(:touch | :slide) and @tune() != old @tune() {
     if shelf.has(@tune()) { @shown.is_lookalike }
