@@ -82,16 +82,17 @@ test/listen.mjs records the built page through Chromium's Web Audio, and measure
 
 - The light waits for a first touch, since a browser would keep it silent until then. It also waits while the tab is hidden. A note that has begun still rings out.
 - Notes of two scales, or of two keys, can clash, so the first note of a new scale or key damps whatever is still sounding, echo and all. The browser then stops working on it, so the sound stays unbroken however fast or long you change them. Staying in tune comes first: a new echo has to be built, so one beat may then be about 50 ms late. A new key's notes have to be made too, so hunting through the keys over a ghost of all eighty slabs can put a few beats out by up to a tenth of a second.
+- Hunting fast through the keys can take about a gigabyte of memory for a while.
 - While Key or Scale has the focus, a letter picks one of its choices, so A there isn't the arrival's shortcut, nor P that of Play. Undo's keys still work.
 - If the browser suspends the sound, as for a phone call, the page pauses, and Play asks for the sound back. The notes that were sounding end, with their echo and their glow, though an ordinary Pause lets them ring out. If the sound hasn't come in two seconds, the page says so, and the light goes on without striking anything.
 - A browser with no sound shows no glows.
 - On a slow machine the sound falls about one frame behind the light, to keep its beats even. Below four frames a second, the tune itself slows down.
-- The beat is even with a sound buffer of up to 0.2 s, if the browser reports its size, as Chromium does. With one of more than 23 ms, the sound comes later, by a steady amount: one buffer, and up to a quarter of a second more if the page has stalled, as it may at the first Play.
+- The beat is even with a sound buffer of up to 0.2 s, if the browser reports its size, as Chromium does. With one of more than 23 ms, the sound comes later, by a steady amount: one buffer, and up to a quarter of a second more if the page has stalled, as it may at the first Play. That lag may stay.
 - A slab that's hung while the light is still is knocked once, and glows, so that you can hear it.
 - The leader, on the right, leaves first, so the first beat is the last to sink. Pause holds the arrival too.
 - During the arrival you can still load the camels that are waiting, and that counts as how you loaded them. Slabs on the sand can't be touched, and New load, Clear, Undo and Redo wait for the call back, and then work at once.
 - The slabs of a camel that you left kneeling lie lower on the sand, so the ghost keeps the melody's shape.
-- The page opens on the tune that was last changed, in any tab. A change replaces only the tune that it was made to. So if you change a friend's tune, or work in two tabs, the rest are listed under the controls as your other tunes. If a change makes the same notes as a tune that's kept some other way, by another tab or by "Put it back", that tune stays when you go on, undo or redo, whichever came first. To go, it has to be removed, or opened and changed.
+- The page opens on the tune that was last changed, in any tab. A change replaces only the tune that it was made to. So if you change a friend's tune, or work in two tabs, the rest are listed under the controls as your other tunes. If a change makes the same notes as a tune that's kept some other way, by another tab or by "Put it back", that tune stays when you go on, undo or redo, whichever came first. To go, it has to be removed, or opened and changed. So a tune that two tabs both made may stay listed, though both undo it.
 - Each tune in that list has a small picture of its slabs. Remove takes that one tune off. Its offer to put the tune back lasts until you dismiss it, or close or reload the page.
 - A copied link begins with the length of the rest, as in `#31-dusk-100-9-104-10-88-a-504-1-44`, so it gets a warning wherever it's cut after the `#`. With nothing left after the `#`, it's just the page's address. Older links, which begin with the scale, still open. Their limit is that one cut within its last number opens a slightly different tune, with no warning.
 - A linked tune isn't kept until you change it, and then stays kept even if you undo the change. Back returns to your own, and so does one Undo, even after several links.
