@@ -1,6 +1,6 @@
 import test_tabs { BrowserTab, css, open_tab, role, wait }
 import ./air { Sound }
-import ./helpers { FakeSpeaker, has_slab_at, note_names, opacity, slab_count, sounds }
+import ./helpers { FakeSpeaker, has_slab_at, light_x, note_names, opacity, slab_count, sounds }
 
 with test_tabs, Speaker = FakeSpeaker {}
 
@@ -106,7 +106,7 @@ test "the light is drawn on the slab that has just sounded" {
   expect slab.x < brightest_x < slab.x + slab.width
 
   // In the phone's strip, that slab begins at 250, and the light has gone a few units past it.
-  expect 248 <= (tab.attribute(css(".overview .beam"), "x")?.to_int() else 0) <= 258
+  expect 248 <= light_x(tab) <= 258
 }
 
 test "the first slab that's hung is heard at once, and starts the light" {
@@ -142,10 +142,9 @@ test "the light waits two seconds for audio that won't start, and then says so a
   tab = open_tab("/")
   tab.click("Camel 7, front slab 5")
   wait(1900ms)
-  expect tab.attribute(css(".overview .beam"), "x") == "16"
-    and not tab.is_visible(css("p[role=alert]"))
+  expect light_x(tab) == 16 and not tab.is_visible(css("p[role=alert]"))
   wait(1s)
-  expect tab.attribute(css(".overview .beam"), "x") != "16" and tab.is_visible(css("p[role=alert]"))
+  expect light_x(tab) != 16 and tab.is_visible(css("p[role=alert]"))
   expect sounds().is_empty() and tab.count(css(".glow")) == 0
 }
 

@@ -1,5 +1,5 @@
 import test_tabs { BrowserTab, css, open_tab, wait }
-import ./helpers { FakeSpeaker, open_phone }
+import ./helpers { FakeSpeaker, open_touch_screen }
 import ./speaker { Speaker }
 
 with test_tabs, Speaker = FakeSpeaker {}
@@ -68,7 +68,7 @@ fn expect_choices_in_reach(tab: BrowserTab, width: Int, height: Int) {
 test "on a small phone, either way up, keys and a finger reach all six choices, and Cancel" {
   set_time_limit(180s)
   (width, height) = each((320, 640), (640, 320))
-  expect_choices_in_reach(open_phone(width, height), width, height)
+  expect_choices_in_reach(open_touch_screen(width, height), width, height)
 }
 
 // A scroll bar takes 15 px of the window, and a wider typeface can take as much again.
@@ -89,7 +89,7 @@ test "in a narrow window, each part's name and length are on one line, clear of 
 
 test "at Set down the button has faded, but its choices and Cancel haven't" {
   set_time_limit(180s)
-  tab = open_phone(1280, 800, address: "/#dusk-160-1-0-0-0-0-0-0-0")
+  tab = open_touch_screen(1280, 800, address: "/#dusk-160-1-0-0-0-0-0-0-0")
   tab.click("Let the caravan arrive")
   wait(55s)
   expect tab.is_visible("Set down.") and tab.count(css(".settings[style*='0.14'] .save")) == 1
@@ -103,7 +103,7 @@ test "at Set down the button has faded, but its choices and Cancel haven't" {
 }
 
 test "on a phone, the controls stay under the finger as Cancel comes and goes" {
-  tab = open_phone(640, 320)
+  tab = open_touch_screen(640, 320)
   tab.scroll_by(css("html"), 0.0, tab.bounding_box("Clear").y - 140.0)
   before = tab.bounding_box("Clear")
   for button in ["Save music", "Save the piece as WAV"] { tab.tap(button) }

@@ -1,7 +1,7 @@
-import test_tabs { BrowserTab, css, open_tab, wait }
+import test_tabs { css, open_tab, wait }
 import ./helpers {
-  FakeSpeaker, has_slab_at, make_tune, note_names, open_phone, other_tunes, slab_count, slab_places,
-  sounds, tune_a,
+  FakeSpeaker, has_slab_at, light_x, make_tune, note_names, open_touch_screen, other_tunes,
+  slab_count, slab_places, sounds, tune_a,
 }
 import ./speaker { Speaker }
 
@@ -124,15 +124,13 @@ test "the lowest note there is, and the highest, ring and hum at their pitches" 
   expect last.voice == :hum and last.frequency.is_near(hum, 0.05)
 }
 
-fn light_x(tab: BrowserTab) -> Text? { tab.attribute(css(".overview .beam"), "x") }
-
 test "a key that's chosen first moves nothing, and is linked, undone, kept and left by New load" {
   tab = open_tab("/")
   places = slab_places(tab)
   tab.type("Key", "E♭")
   wait(2s)
   expect Speaker.wake.calls.is_empty() and sounds().is_empty()
-  expect light_x(tab) == "16" and slab_places(tab) == places
+  expect light_x(tab) == 16 and slab_places(tab) == places
   tab.click("Copy link")
   expect (tab.copied() else "").ends_with("/#34-dusk-eb-100-9-104-10-88-a-504-1-44")
   for (button, key) in [("Undo", "d"), ("Redo", "eb")] {
@@ -190,7 +188,7 @@ test "hunting through the keys during the arrival moves each next note, and noth
       shifts.grow_by(sounds().size - shifts.size, if is_hunting { i - 5 } else { 0 })
     }
 
-    seen.push("{light_x(tab) else ""} {slab_places(tab).join(" ")}")
+    seen.push("{light_x(tab)} {slab_places(tab).join(" ")}")
     tab.close()
   }
 
@@ -213,7 +211,7 @@ test "a slab is knocked in the tune's key" {
 test "on a phone, either way up, Key is beside Scale, and a finger can reach it" {
   set_time_limit(120s)
   (width, height) = each((320, 568), (390, 844), (640, 320))
-  tab = open_phone(width, height)
+  tab = open_touch_screen(width, height)
   (scale, key) = (tab.bounding_box(css("select:not(.key)")), tab.bounding_box(css(".key")))
   expect key.y == scale.y and 0.0 < key.x - (scale.x + scale.width) < 50.0
   expect key.width >= 44.0 and key.height >= 32.0 and not tab.overflows_horizontally(css("html"))

@@ -31,10 +31,17 @@ pub fn note_names(heard: [Sound]) -> Text {
     .join(" ")
 }
 
+pub fn peak(samples: [F32]) -> F64 { samples.map(it => F64(it).abs()).max() else 0.0 }
+
 pub fn slab_count(tab: BrowserTab) -> Int { tab.count(css(".slab")) }
 
 pub fn has_slab_at(tab: BrowserTab, x: Int, y: Int) -> Bool {
   tab.count(css(".slab[transform='translate({x} {y})']")) == 1
+}
+
+// Where the light begins in the phone's strip. That's 16 until it has moved.
+pub fn light_x(tab: BrowserTab) -> Int {
+  tab.attribute(css(".overview .beam"), "x")?.to_int() else panic("the light has a place")
 }
 
 // An element's own opacity, from its attribute or else its style.
@@ -74,7 +81,7 @@ pub fn tune_of(text: Str) -> Tune {
   waybill.parse(text) else panic("a test's waybill has a tune")
 }
 
-pub fn open_phone(width: Int, height: Int, address: Str = "/") -> BrowserTab {
+pub fn open_touch_screen(width: Int, height: Int, address: Str = "/") -> BrowserTab {
   tab = open_blank_tab()
   tab.add_touch_screen()
   tab.resize(width, height)

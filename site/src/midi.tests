@@ -50,7 +50,7 @@ test "a file has its score's notes on their beats, in time, and as long as they 
   expect_to_read_back(part, tune)
 }
 
-test "so has the fullest, at either end of the tempo" {
+test "the fullest tune's file has its score's notes, at either end of the tempo" {
   expect_to_read_back(
     each(Part.piece, Part.tune, Part.ghost),
     tune_of("haze-{each(60, 160)}{each("-3ff", "-7ff").repeat(8)}"),

@@ -1,8 +1,8 @@
+import ./helpers { peak }
+
 fn ring_at(due: F64, pan: F64) -> Sound {
   Sound { voice: :ring, frequency: 587.3, pan, due, damps_others: false }
 }
-
-fn peak(samples: [F32]) -> F64 { samples.map(it => F64(it).abs()).max() else 0.0 }
 
 test "a note begins on its sample, leans to its side, and leaves an echo that ends" {
   var mixer = Mixer([ring_at(1.0, -0.5)])

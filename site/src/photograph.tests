@@ -1,5 +1,5 @@
 import test_tabs { BrowserTab, css, open_blank_tab, open_tab, wait }
-import ./helpers { has_slab_at, open_phone }
+import ./helpers { has_slab_at, open_touch_screen }
 
 with test_tabs
 
@@ -92,7 +92,7 @@ test "the page survives random use, with its real speaker" {
 
 test "16 seconds into the arrival, no slab in the strip touches any words" {
   set_time_limit(120s)
-  tab = open_phone(390, 844)
+  tab = open_touch_screen(390, 844)
   tab.click("Let the caravan arrive")
   wait(16s)
   marks = tab.bounding_boxes(css(".mark"))
@@ -102,13 +102,13 @@ test "16 seconds into the arrival, no slab in the strip touches any words" {
 
 test "the strip has a place of its own, so no slab in it can touch a word or a button" {
   (width, height) = each((320, 568), (390, 844), (667, 375))
-  tab = open_phone(width, height)
+  tab = open_touch_screen(width, height)
   strip = tab.bounding_box(css(".overview svg"))
   for other in tab.bounding_boxes(css("h1, p, button")) { expect not strip.overlaps(other) }
 }
 
 fn expect_a_whole_first_screen(width: Int, height: Int, address: Str = "/") {
-  tab = open_phone(width, height, address: address)
+  tab = open_touch_screen(width, height, address: address)
   handles = tab.bounding_boxes(css(".peg, .head"))
   for name in ["Play", "Let the caravan arrive"] {
     button = tab.bounding_box(name)
@@ -139,12 +139,14 @@ fn expect_pegs_to_fit_a_finger(tab: BrowserTab) {
   for peg in pegs { expect peg.width >= 24.0 and peg.height >= 24.0 }
 }
 
-test "at 390 by 844, every peg fits a finger" { expect_pegs_to_fit_a_finger(open_phone(390, 844)) }
+test "at 390 by 844, every peg fits a finger" {
+  expect_pegs_to_fit_a_finger(open_touch_screen(390, 844))
+}
 
 test "on any upright phone, a finger at either end of a peg's 24 px takes that peg" {
   set_time_limit(120s)
   (width, height) = each((320, 568), (360, 640), (440, 956))
-  tab = open_phone(width, height, address: "/#dusk-100-1b-0-0-0-0-0-0-0")
+  tab = open_touch_screen(width, height, address: "/#dusk-100-1b-0-0-0-0-0-0-0")
   for (offset, is_hung) in [(0.5, true), (23.5, false)] {
     tab.finger_down("Camel 1, rear slab 3", offset, offset)
     tab.finger_up()

@@ -1,5 +1,5 @@
 import test_tabs { BrowserTab, becomes_true, css, open_tab, wait }
-import ./helpers { FakeSpeaker, slab_count, sounds }
+import ./helpers { FakeSpeaker, light_x, slab_count, sounds }
 import ./midi_reader { read_song }
 import ./speaker { Speaker }
 
@@ -29,7 +29,7 @@ test "saving before the first touch leaves the page silent and still, and keeps 
 
   wait(2s)
   expect Speaker.wake.calls.is_empty() and sounds().is_empty() and tab.count(css(".glow")) == 0
-  expect tab.attribute(css(".overview .beam"), "x") == "16"
+  expect light_x(tab) == 16
   expect tab.screen() == screen and tab.address() == address
   expect tab.stored(:local, "tune") is none and tab.stored(:local, "tunes") is none
 }
@@ -81,7 +81,7 @@ test "the piece is what the page plays, if the arrival is asked for as the third
   tab.click("Play")
   wait(6s)
   tab.set_frame_rate(1000)
-  expect becomes_true(1s, () => tab.attribute(css(".overview .beam"), "x") == "16")
+  expect becomes_true(1s, () => light_x(tab) == 16)
   tab.click("Let the caravan arrive")
   tab.set_frame_rate(5)
   wait(60s)

@@ -1,3 +1,4 @@
+import ./helpers { peak }
 import ./scale { Key, Rung, Scale, frequency_of }
 import ./wav
 
@@ -14,8 +15,6 @@ fn strength(samples: [F32], frequency: F64) -> F64 {
 
   x.hypot(y)
 }
-
-fn peak(samples: [F32]) -> F64 { samples.map(it => F64(it).abs()).max() else 0.0 }
 
 test "a note sounds at its own pitch, and not a quarter tone to either side" {
   frequency = frequency_of(Scale.dusk.pitch(:d, each(1, 9, 19)))
