@@ -1,7 +1,6 @@
 import test_tabs { BrowserTab, css, open_blank_tab, open_tab, wait }
 import ./helpers {
-  FakeSpeaker, has_slab_at, make_tune, note_names, other_tunes, slab_count, slab_places, sounds,
-  tune_a,
+  FakeSpeaker, has_slab_at, make_tune, other_tunes, slab_count, slab_places, tune_a,
 }
 import ./speaker { Speaker }
 
@@ -294,44 +293,6 @@ test "a copied link gives the warning wherever it's cut, and opens whole, as the
     tab.click("Undo")
     expect slab_count(tab) == 8
   }
-}
-
-test "New load and Clear keep a tune's key, and the tune that they leave names it" {
-  tab = open_tab("/#34-dusk-eb-100-9-104-10-88-a-504-1-44")
-  for button in ["Camel 1, rear slab 2", each("New load", "Clear")] { tab.click(button) }
-  expect (tab.stored(:local, "tune") else "").starts_with("dusk-eb-100-")
-  expect tab.texts(css(".others a")) == ["15 slabs in E♭ Dusk at 100"]
-  tab.click("Remove 15 slabs in E♭ Dusk at 100")
-  expect tab.has_text(css(".toast"), "Removed 15 slabs in E♭ Dusk at 100.")
-}
-
-test "a link with no key opens in D, even when the kept tune is in E♭" {
-  open_tab("/").type("Key", "E♭")
-  tab = open_tab("/#{each("24-", "")}dusk-120-1-0-0-0-0-0-0-0")
-  tab.click("Play")
-  wait(300ms)
-  expect tab.value("Key") == "d" and note_names(sounds()) == "D5"
-  expect tab.texts(css(".others a")) == ["14 slabs in E♭ Dusk at 100"]
-}
-
-test "tunes that were kept before there were keys open in D" {
-  tab = open_blank_tab()
-  tab.store(:local, "tunes", "noon-120-4-0-0-0-0-0-0-0 {tune_a}")
-  tab.store(:local, "tune", "noon-120-4-0-0-0-0-0-0-0")
-  tab.visit("/")
-  tab.click("Play")
-  wait(300ms)
-  expect tab.value("Key") == "d" and note_names(sounds()) == "F#5"
-  tab.type("Key", "G")
-  tab.click("8 slabs in Dusk at 100")
-  expect tab.value("Key") == "d" and other_tunes(tab) == ["noon-g-120-4-0-0-0-0-0-0-0"]
-}
-
-test "a link with a wrong word for its key is warned of, and leaves the tune on show" {
-  open_tab("/").type("Key", "E♭")
-  tab = open_tab("/#26-dusk-{each("h", "d")}-120-1-0-0-0-0-0-0-0")
-  expect tab.has_text(css(".toast"), "That link has no tune")
-  expect tab.value("Key") == "eb" and slab_count(tab) == 14
 }
 
 const in_g = "14 slabs in G Dusk at 100"

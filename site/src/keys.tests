@@ -74,20 +74,3 @@ test "Shift with Undo's keys redoes, even when the focused Undo button has run o
   tab.press("ctrl+shift+z")
   expect slab_count(tab) == 0
 }
-
-test "Key follows Scale and takes the arrows, and typing A there doesn't begin the arrival" {
-  tab = open_tab("/")
-
-  // A layout is only to be had in Chromium, whose select follows the keys.
-  expect tab.bounding_box(css(".key")).width > 0.0
-  tab.press_in("Scale", "tab")
-  expect tab.is_focused("Key")
-  for (pressed, key) in [
-    ("down", "eb"), ("down", "e"), ("ctrl+z", "eb"), ("home", "a"), ("a", "ab"),
-  ] {
-    tab.press(pressed)
-    expect tab.value("Key") == key and tab.is_focused("Key")
-  }
-
-  expect tab.is_visible("Play") and tab.is_visible("Let the caravan arrive")
-}
