@@ -89,3 +89,7 @@ pub fn open_touch_screen(width: Int, height: Int, address: Str = "/") -> Browser
   tab.set_frame_rate(4)
   tab
 }
+
+pub fn remove_entry(tab: BrowserTab, number: Int) {
+  tab.click(css(".others li:nth-child({number}) button", text: "Remove"))
+}

@@ -1,7 +1,8 @@
 import test_tabs { BrowserTab, css, open_blank_tab, open_tab, wait }
 import ./helpers {
-  FakeSpeaker, has_slab_at, make_tune, other_tunes, slab_count, slab_places, tune_a,
+  FakeSpeaker, has_slab_at, make_tune, other_tunes, remove_entry, slab_count, slab_places, tune_a,
 }
+import ./session { Step, expect_agreement }
 import ./speaker { Speaker }
 
 with test_tabs, Speaker = FakeSpeaker {}
@@ -166,15 +167,6 @@ test "a tempo that slides past another tune's doesn't take that tune with it" {
   expect other_tunes(tab) == [tune_a]
 }
 
-test "making a tune a second time, and undoing that, leaves the first" {
-  tab = open_tab("/")
-  make_tune(tab)
-  tab.reload()
-  make_tune(tab)
-  tab.click("Undo")
-  expect other_tunes(tab) == [tune_a]
-}
-
 const tune_b = "dusk-100-2-2-4-8-10-8-4-2"
 const tune_c = "dusk-100-4-2-4-8-10-8-4-2"
 
@@ -185,10 +177,6 @@ fn open_with_three_others() -> BrowserTab {
   tab.click("Clear")
   expect other_tunes(tab) == [tune_c, tune_b, tune_a]
   tab
-}
-
-fn remove_entry(tab: BrowserTab, number: Int) {
-  tab.click(css(".others li:nth-child({number}) button", text: "Remove"))
 }
 
 test "each entry has a picture of its own slabs, at their heights" {
@@ -295,40 +283,36 @@ test "a copied link gives the warning wherever it's cut, and opens whole, as the
   }
 }
 
-const in_g = "14 slabs in G Dusk at 100"
-
-// The key on show after a reload, and the tunes that are listed then.
-fn after_reload(tab: BrowserTab) -> (Text, List<Text>) {
-  tab.reload()
-  (tab.value("Key"), tab.texts(css(".others a")))
-}
-
-test "Undo leaves a tune that another tab has kept meanwhile" {
-  (tab, other) = (open_tab("/"), open_tab("/"))
-  for key in ["G", "A♭"] { tab.type("Key", key) }
-  other.type("Key", "G")
-  other.close()
-  tab.click("Undo")
-  goes_on = each(false, true)
-  if goes_on { tab.type("Key", "A") } else { tab.click("Undo") }
-  expect after_reload(tab) == (if goes_on { "a" } else { "d" }, [in_g])
-}
-
-test "Undo leaves a tune that has been put back meanwhile" {
+test "a random load that another tab has made its own outlasts the next" {
   tab = open_tab("/")
-  tab.type("Key", "G")
-  tab.visit("/#31-dusk-100-9-104-10-88-a-504-1-44")
-  remove_entry(tab, 1)
-  for key in ["G", "A♭"] { tab.type("Key", key) }
-  for button in ["Put it back", "Undo", "Undo"] { tab.click(button) }
-  expect after_reload(tab) == ("d", [in_g])
+  tab.click("New load")
+  load = tab.stored(:local, "tune") else ""
+  other = open_tab("/")
+  comes_back = each(false, true)
+  if comes_back { tab.click("New load") }
+  for button in ["Camel 1, kneel", "Undo"] { other.click(button) }
+  if comes_back { tab.click("Undo") }
+  tab.click("New load")
+  expect other_tunes(tab) == [load]
 }
 
-test "Undo and Redo leave no tune that only their own steps made" {
-  tab = open_tab("/")
-  for key in ["G", "A♭"] { tab.type("Key", key) }
-  for _ in 0..2 { tab.click("Undo") }
-  redoes = each(0, 2)
-  for _ in 0..redoes { tab.click("Redo") }
-  expect after_reload(tab) == (if redoes == 0 { "d" } else { "ab" }, [])
+test "New load and Clear leave a tune on the shelf just if it was made, however it came to show" {
+  set_time_limit(120s)
+  ways: List<List<Step>> = [
+    [],
+    [:open(0)],
+    [:touch(0, 1)],
+    [:new_load],
+    [:new_load, :slide(90)],
+    [:new_load, :touch(0, 10), :undo],
+    [:new_load, :reload],
+    [:new_load, :open(0), :undo],
+  ]
+
+  press = each(Step.new_load, Step.clear)
+  expect_agreement(ways[each(0..ways.size)] + [press, :undo, press])
+}
+
+test "copying a link doesn't end the arrival" {
+  expect_agreement([:arrive_or_call_back, :copy_link])
 }

@@ -1,11 +1,11 @@
 // Choosing a scale or a key on the page, and the damping that keeps the old one from clashing.
 import test_tabs { css, open_blank_tab, open_tab, wait }
+import ./air { Sound }
 import ./helpers {
   FakeSpeaker, light_x, note_names, open_touch_screen, other_tunes, slab_count, slab_places, sounds,
   tune_a,
 }
 import ./speaker { Speaker }
-import ./air { Sound }
 
 with test_tabs, Speaker = FakeSpeaker {}
 

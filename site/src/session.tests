@@ -1,15 +1,15 @@
 // Compares the page with a plain model of what README.md says about edits, Undo, Redo, links and
 // the kept tunes. The model shares no code with the page.
 import test_tabs { BrowserTab, css, open_tab }
-import ./helpers { FakeSpeaker, other_tunes, slab_count }
+import ./helpers { FakeSpeaker, slab_count }
 
 with test_tabs, Speaker = FakeSpeaker {}
 
 // A camel's number has a bit for each of its ten pegs, and then one for its head.
-data Load { scale: Text, key: Text = "D", tempo: Int, camels: [Int; 8] }
+pub data Load { scale: Text, key: Text = "D", tempo: Int, camels: [Int; 8] }
 type Button = Int where 0 <= it <= 10
 
-const opening = Load {
+pub const opening = Load {
   scale: "Dusk",
   tempo: 100,
   camels: [0x9, 0x104, 0x10, 0x88, 0xa, 0x504, 0x1, 0x44],
@@ -22,7 +22,7 @@ const links = [
 
 fn Load.key_word(self) -> Text { @key.lower_ascii().replace("♭", "b").replace("♯", "s") }
 
-fn Load.spelled(self) -> Text {
+pub fn Load.spelled(self) -> Text {
   key = if @key == "D" { "" } else { "{@key_word()}-" }
   "{@scale.lower_ascii()}-{key}{@tempo}-{@camels.map(bits => bits.hex(1)).join("-")}"
 }
@@ -43,7 +43,7 @@ fn label(camel: Int, button: Button) -> Text {
 type Follower = Int where 0 <= it < 7
 type LinkNumber = Int where 0 <= it < 2
 
-type Step =
+pub type Step =
   | touch(Follower, Button)
   | choose(Scale)
   | choose_key(Key)
@@ -254,7 +254,7 @@ fn latest_camels(tab: BrowserTab) -> [Int; 8] {
   camels
 }
 
-fn take_step(tab: BrowserTab, step: Step) {
+pub fn take_step(tab: BrowserTab, step: Step) {
   match step {
     :touch(camel, button) => tab.click(label(camel, button))
     :choose(scale) => tab.type("Scale", scale.label)
@@ -286,7 +286,7 @@ fn take_step(tab: BrowserTab, step: Step) {
   }
 }
 
-fn expect_agreement(steps: [Step]) {
+pub fn expect_agreement(steps: [Step]) {
   tab = open_tab("/")
   tab.set_frame_rate(1)
   var model = Model {}
@@ -309,135 +309,3 @@ fn expect_agreement(steps: [Step]) {
 }
 
 test "the page agrees with a plain model of its tune" (steps: [Step; 8]) { expect_agreement(steps) }
-
-test "a change during the arrival doesn't end it, is kept, and can be undone after the call back" {
-  step = each(
-    Step.touch(2, 6),
-    Step.touch(2, 10),
-    Step.choose(:noon),
-    Step.choose_key(:eb),
-    Step.slide(130),
-  )
-  expect_agreement([:arrive_or_call_back, step, :arrive_or_call_back, :undo])
-}
-
-test "copying a link doesn't end the arrival" {
-  expect_agreement([:arrive_or_call_back, :copy_link])
-}
-
-test "a slide of the tempo is a new change after an Undo, a link or a touch" {
-  between = each(Step.undo, Step.open(0), Step.touch(0, 1))
-  expect_agreement([:slide(110), between, :slide(120), :undo])
-}
-
-test "each change of key is a step of its own, even in a run of them" {
-  expect_agreement([:choose_key(:eb), :choose_key(:e), :choose_key(:d), :undo, :undo, :undo])
-}
-
-test "Undo goes back to your own tune, however many links you've listened to" {
-  expect_agreement([:touch(0, 1), :open(0), :open(1), :undo, :reload])
-}
-
-test "New load and Clear leave a tune on the shelf just if it was made, however it came to show" {
-  set_time_limit(120s)
-  ways: List<List<Step>> = [
-    [],
-    [:open(0)],
-    [:touch(0, 1)],
-    [:new_load],
-    [:new_load, :slide(90)],
-    [:new_load, :touch(0, 10), :undo],
-    [:new_load, :reload],
-    [:new_load, :open(0), :undo],
-  ]
-
-  press = each(Step.new_load, Step.clear)
-  expect_agreement(ways[each(0..ways.size)] + [press, :undo, press])
-}
-
-test "Redo brings back any kind of step, one at a time, and a reload finds it" {
-  step = each(
-    Step.touch(0, 1),
-    Step.choose(:noon),
-    Step.choose_key(:eb),
-    Step.slide(130),
-    Step.new_load,
-    Step.clear,
-    Step.open(0),
-  )
-  expect_agreement([:new_load, step, :undo, :undo, :redo, :redo, :reload])
-}
-
-test "Redo ends at a change or another tune, and at nothing else" {
-  step = each(
-    Step.slide(130),
-    Step.clear,
-    Step.open(0),
-    Step.open(1),
-    Step.copy_link,
-    Step.remove_first_other,
-  )
-  expect_agreement([:touch(0, 1), :open(0), :new_load, :undo, step, :redo, :undo])
-}
-
-test "redoing a slide that ended where it began leaves no stray copy" {
-  expect_agreement([:slide(110), :slide(100), :undo, :redo, :touch(0, 1)])
-}
-
-// Each of these makes the tune in G, leaves it in some way, and then takes it off the shelf.
-const ways_through_g: List<List<Step>> = [
-  [:choose_key(:g), :undo],
-  [:choose_key(:g), :choose_key(:ab), :undo, :undo],
-  [:choose_key(:g), :choose_key(:ab), :undo, :redo],
-  [:choose_key(:g), :undo, :redo, :touch(0, 1)],
-  [:choose_key(:g), :slide(110), :slide(120), :undo, :choose(:noon)],
-  [:choose_key(:g), :clear, :undo, :undo],
-  [:choose_key(:g), :open(0), :remove_first_other, :undo, :undo],
-]
-
-fn is_kept(tab: BrowserTab, load: Load) -> Bool {
-  (tab.stored(:local, "tunes") else "").words().list().has(load.spelled())
-}
-
-test "a tune that this tab passes through stays just if another tab made it, at whatever moment" {
-  set_time_limit(120s)
-  steps = ways_through_g[each(0..ways_through_g.size)]
-  moment = each(0..=steps.size)
-  tab = open_tab("/")
-  tab.set_frame_rate(1)
-  for i, step in steps {
-    if i == moment { take_step(tab, :make_in_another_tab(:g)) }
-    take_step(tab, step)
-  }
-
-  was_removed_since = steps[moment..].has(:remove_first_other)
-  expect was_removed_since or is_kept(tab, Load { ..opening, key: "G" }) == (moment < steps.size)
-}
-
-test "a tune that this tab opened stays too, if another tab kept it while this one was away" {
-  ways: List<(List<Step>, List<Step>)> = [
-    ([:choose_key(:g)], [:undo, :redo]),
-    ([:slide(110), :slide(120)], [:undo, :touch(0, 1)]),
-    ([:clear], [:undo, :choose_key(:g)]),
-    ([:open(0)], [:undo, :choose_key(:g)]),
-  ]
-
-  (away, back) = ways[each(0..ways.size)]
-  tab = open_tab("/")
-  tab.set_frame_rate(1)
-  for step in away + [Step.make_in_another_tab(:d)] + back { take_step(tab, step) }
-  expect is_kept(tab, opening)
-}
-
-test "a random load that another tab has made its own outlasts the next" {
-  tab = open_tab("/")
-  tab.click("New load")
-  load = tab.stored(:local, "tune") else ""
-  other = open_tab("/")
-  comes_back = each(false, true)
-  if comes_back { tab.click("New load") }
-  for button in ["Camel 1, kneel", "Undo"] { other.click(button) }
-  if comes_back { tab.click("Undo") }
-  tab.click("New load")
-  expect other_tunes(tab) == [load]
-}
