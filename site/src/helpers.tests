@@ -58,6 +58,7 @@ pub fn make_tune(tab: BrowserTab, first_peg: Int = 0) {
 }
 
 pub const tune_a = "dusk-100-1-2-4-8-10-8-4-2"
+pub const friends_link = "/#haze-80-401-0-0-0-0-0-0-200"
 
 // The waybills of the tunes under "Your other tunes".
 pub fn other_tunes(tab: BrowserTab) -> List<Text> {
