@@ -94,3 +94,14 @@ pub fn open_touch_screen(width: Int, height: Int, address: Str = "/") -> Browser
 pub fn remove_entry(tab: BrowserTab, number: Int) {
   tab.click(css(".others li:nth-child({number}) button", text: "Remove"))
 }
+
+pub const opening_notes = "D5 A5 G5 A5 C6 A5 G5 F5 A5 A4 C5 D5 G5 F5"
+
+// When those notes fall, in thirds of a beat.
+const opening_rhythm = [0, 0, 3, 4, 6, 9, 10, 12, 12, 15, 16, 18, 21, 22]
+
+pub fn expect_opening_rhythm(heard: [Sound], beat_seconds: F64) {
+  for i, thirds in opening_rhythm {
+    expect (heard[i].due - heard[0].due).is_near(F64(thirds) * beat_seconds / 3.0, 1e-6)
+  }
+}

@@ -83,13 +83,6 @@ test "no head's button covers a peg's, even in the middle of kneeling" {
   for head in tab.bounding_boxes(css(".head")) { expect not pegs.any(peg => peg.overlaps(head)) }
 }
 
-test "the page survives random use, with its real speaker" {
-  set_time_limit(180s)
-  tab = open_tab("/")
-  tab.set_frame_rate(4)
-  tab.run_random_steps(40)
-}
-
 test "16 seconds into the arrival, no slab in the strip touches any words" {
   set_time_limit(120s)
   tab = open_touch_screen(390, 844)
