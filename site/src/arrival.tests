@@ -82,3 +82,28 @@ test "nothing can replace the tune while the caravan is arriving" {
   tab.click("Call the caravan back")
   for button in ["Undo", "Clear", "New load"] { expect tab.is_enabled(button) }
 }
+
+test "the caption counts down the camels, and then says what they left" {
+  set_time_limit(120s)
+  (first_camel, left) = each(("1", "1 slab humming"), ("0", "nothing"))
+  tab = open_tab("/#dusk-160-{first_camel}-0-0-0-0-0-0-0")
+  tab.set_frame_rate(4)
+  tab.click("Let the caravan arrive")
+  var seen = List<Text>()
+  for _ in 0..60 {
+    if seen.last() != caption(tab) { seen.push(caption(tab)) }
+    wait(1s)
+  }
+
+  expect seen == [
+    "Arriving. Seven camels wait their turn.",
+    "Arriving. Six camels wait their turn.",
+    "Arriving. Five camels wait their turn.",
+    "Arriving. Four camels wait their turn.",
+    "Arriving. Three camels wait their turn.",
+    "Arriving. Two camels wait their turn.",
+    "Arriving. One camel waits its turn.",
+    "Arriving. The last of the caravan takes its leave.",
+    "Set down. The camels have gone in, and left {left} on the sand.",
+  ]
+}

@@ -62,3 +62,14 @@ test "the arrows outlast an empty picture, and work again after the call back" {
   tab.press("up")
   expect tab.is_focused("Camel 1, rear slab 2")
 }
+
+test "an arrow with Ctrl is left to the browser" {
+  tab = open_tab("/")
+  for key in ["tab", "ctrl+right"] {
+    tab.press(key)
+    expect tab.is_focused("Camel 1, rear slab 1")
+  }
+
+  tab.press("right")
+  expect tab.is_focused("Camel 1, front slab 1")
+}

@@ -155,3 +155,22 @@ test "New load and Clear leave a tune on the shelf just if it was made, however 
   press = each(Step.new_load, Step.clear)
   expect_agreement(ways[each(0..ways.size)] + [press, :undo, press])
 }
+
+test "an earlier visit's tune is replaced when it's changed, even if its keeper can't be read" {
+  in_g = "dusk-g-100-9-104-10-88-a-504-1-44"
+  (makers, tabs) = each(("{in_g}=1", "1"), ("sand", "sand"))
+  tab = open_blank_tab()
+  tab.store(:local, "tunes", "{in_g} noon-120-4-0-0-0-0-0-0-0")
+  for (name, text) in [("tune", in_g), ("makers", makers), ("tabs", tabs)] {
+    tab.store(:local, name, text)
+  }
+
+  tab.visit("/")
+  others: List<Text> = ["1 slab in Noon at 120"]
+  expect tab.value("Key") == "g" and tab.texts(css(".others a")) == others
+  tab.type("Key", "A")
+  expect tab.value("Key") == "a" and tab.texts(css(".others a")) == others
+  tab.click("Undo")
+  tab.reload()
+  expect tab.value("Key") == "g" and tab.texts(css(".others a")) == others
+}

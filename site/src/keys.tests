@@ -24,3 +24,16 @@ test "Shift with Undo's keys redoes, even when the focused Undo button has run o
   tab.press("ctrl+shift+z")
   expect slab_count(tab) == 0
 }
+
+test "holding A down begins the arrival, and never calls the caravan back" {
+  tab = open_tab("/")
+  for key in ["tab", "right"] { tab.press(key) }
+  tab.key_down("a")
+  for _ in 0..3 {
+    expect tab.is_visible("Arriving.")
+    tab.key_repeat("a")
+  }
+
+  tab.key_up("a")
+  expect tab.is_visible("Arriving.")
+}

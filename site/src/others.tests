@@ -98,3 +98,16 @@ test "the offer stands if there's no room to put the tune back" {
   tab.click("Put it back")
   expect other_tunes(tab) == [tune_c, tune_b, tune_a]
 }
+
+test "an offer that's dismissed doesn't return, and its tune stays removed" {
+  tab = open_tab("/")
+  tab.set_frame_rate(1)
+  tab.type("Key", "G")
+  for button in ["Clear", "Remove 14 slabs in G Dusk at 100"] { tab.click(button) }
+  expect tab.is_visible("Put it back")
+  tab.click("Dismiss")
+  wait(1m)
+  expect not tab.is_visible("Put it back")
+  tab.reload()
+  expect other_tunes(tab).is_empty()
+}

@@ -205,3 +205,12 @@ test "a tune that this tab opened stays too, if another tab kept it while this o
   for step in away + [Step.make_in_another_tab(:d)] + back { take_step(tab, step) }
   expect is_kept(tab, opening)
 }
+
+test "a tune that two tabs both made stays listed though both undo it, until it's removed" {
+  (first, second) = (open_tab("/"), open_tab("/"))
+  for tab in [first, second] { tab.type("Key", "G") }
+  for tab in [first, second] { tab.click("Undo") }
+  expect after_reload(second) == ("d", [in_g])
+  second.click("Remove {in_g}")
+  expect after_reload(second) == ("d", [])
+}
