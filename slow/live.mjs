@@ -5,7 +5,8 @@ import { readFile } from "node:fs/promises"
 import { after, test } from "node:test"
 import { setTimeout as sleep } from "node:timers/promises"
 import { startChromium } from "../test/support/chromium.mjs"
-import { assertBetween } from "../test/support/recording.mjs"
+import { assertBetween, unevenGaps } from "../test/support/measures.mjs"
+import { fullLoad } from "../test/support/tunes.mjs"
 
 const chromium = await startChromium(process.env.SITE)
 after(() => chromium.stop())
@@ -42,14 +43,13 @@ for (const buffer of [0.1, 0.17]) {
   test(`with a buffer of ${buffer} s, the beats are even after the first second`, async () => {
     const all = await play("/", { latencyHint: buffer }, ask => ask("desk.sleep(48000).then(() => startTimes)"))
     const times = all.filter(time => time > all[0] + 1)
-    const gaps = times.slice(1).map((time, i) => time - times[i])
-    assertBetween(130, gaps.length, 140, "The number of gaps")
-    assert.deepEqual(gaps.filter(gap => Math.abs(gap - 0.2 * Math.round(gap / 0.2)) > 0.005), [])
+    assertBetween(130, times.length - 1, 140, "The number of gaps")
+    assert.deepEqual(unevenGaps(times, { tempo: 100 }), [])
   })
 }
 
 test("hunting through the keys never runs the audio dry, and its load doesn't climb", async () => {
-  await play(`/#42-haze-a-160${"-3ff".repeat(8)}`, {}, async (ask, inTab) => {
+  await play(`/#42-haze-a-160${fullLoad}`, {}, async (ask, inTab) => {
     await ask(`desk.sleep(2000).then(() => document.querySelector("select.key").focus())`)
     const loads = []
     for (let press = 0; press < 66; press++) {

@@ -4,13 +4,16 @@
 import assert from "node:assert/strict"
 import { after, test } from "node:test"
 import { startChromium } from "./support/chromium.mjs"
-import { assertBetween, record } from "./support/recording.mjs"
+import { assertBetween, decibels, energy, unevenGaps } from "./support/measures.mjs"
+import { record } from "./support/recording.mjs"
 import { saveWav, wavRate } from "./support/saved.mjs"
+import { fullLoad, keys, oneSlab, onEveryCamel, opening } from "./support/tunes.mjs"
 
 const chromium = await startChromium(process.env.SITE)
 after(() => chromium.stop())
 
-const opening = "dusk-100-9-104-10-88-a-504-1-44"
+// Each camel has a slab on the beat, and another just after.
+const twoSlabsEach = onEveryCamel("21")
 
 for (const buffer of [0.102, 0.171, 0.199]) {
   test(`with a sound buffer of ${buffer} s, the opening tune's beats are even`, async () => {
@@ -24,16 +27,14 @@ for (const buffer of [0.102, 0.171, 0.199]) {
     }
 
     const { noted: times } = await record(chromium, opening, 49, perform, buffer, 8000)
-    const gaps = times.slice(1).map((time, i) => time - times[i])
-    assert.equal(gaps.filter(gap => Math.abs(gap - 0.2 * Math.round(gap / 0.2)) > 0.005).length, 0)
+    assert.deepEqual(unevenGaps(times, { tempo: 100 }), [])
     assert.equal(times.length, 140)
     assertBetween(0, times[0] - 0.125, 0.12 + 2 * buffer, "The sound's lag behind the light")
   })
 }
 
 test("hunting through the keys over eighty slabs keeps two echoes at work, at most", async () => {
-  const perform = async person => {
-    const keys = ["a", "bb", "b", "c", "cs", "d", "eb", "e", "f", "fs", "g", "ab"]
+  const perform = async (person, keys) => {
     await person.click("Play")
     let most = 0
     for (let press = 1; press <= 66; press++) {
@@ -45,20 +46,20 @@ test("hunting through the keys over eighty slabs keeps two echoes at work, at mo
     return most
   }
 
-  const { noted } = await record(chromium, `haze-a-160${"-3ff".repeat(8)}`, 11, perform, undefined, 8000)
+  const { noted } = await record(chromium, `haze-a-160${fullLoad}`, 11, perform, keys, 8000)
   assertBetween(1, noted, 2, "The number of echoes")
 })
 
 for (const [seed, buffer] of [[1, 0], [2, 0.171], [3, 0.04]]) {
   test(`no steps, however fast, leave the device with more work than it began with: seed ${seed}`, async () => {
-    const perform = async (person, { seed, buffer }) => {
+    const perform = async (person, { seed, buffer, twoSlabsEach }) => {
       const pick = all => all[(seed = (seed * 48271) % 2147483647) % all.length]
       const steps = [
         () => person.chooseKey(pick(["a", "c", "d", "eb", "fs", "ab"])),
         () => person.chooseScale(pick(["dusk", "noon", "haze"])),
         () => person.click(pick(["Undo", "Redo", "New load", "Camel 1, rear slab 2"])),
         () => document.querySelector(".play").click(),
-        () => { location.hash = `${pick(["noon-b", "haze-g"])}-160${"-21".repeat(8)}` },
+        () => { location.hash = `${pick(["noon-b", "haze-g"])}-160${twoSlabsEach}` },
         () => person.lookAway(0.3),
         async () => {
           person.takePhoneCall()
@@ -90,13 +91,10 @@ for (const [seed, buffer] of [[1, 0], [2, 0.171], [3, 0.04]]) {
       return counts
     }
 
-    const { noted } = await record(chromium, `dusk-160${"-21".repeat(8)}`, 20, perform, { seed, buffer }, 8000)
+    const { noted } = await record(chromium, `dusk-160${twoSlabsEach}`, 20, perform, { seed, buffer, twoSlabsEach }, 8000)
     assert.deepEqual(noted, noted.map(() => noted[0]))
   })
 }
-
-const decibels = (samples, rate) => 10 * Math.log10(samples.reduce((sum, it) => sum + it * it, 0) / rate)
-const oneSlabIn = key => `dusk-${key === "d" ? "" : `${key}-`}60-1-0-0-0-0-0-0-0`
 
 test("one ring has its WAV's energy in each ear, at 48,000 Hz as at 44,100", async () => {
   const perform = async person => {
@@ -106,11 +104,12 @@ test("one ring has its WAV's energy in each ear, at 48,000 Hz as at 44,100", asy
   }
 
   for (const key of ["a", "cs", "d", "f"]) {
-    const saved = await saveWav(chromium, oneSlabIn(key), "tune")
+    const tune = oneSlab({ key, tempo: 60 })
+    const saved = await saveWav(chromium, tune, "tune")
     for (const rate of [48000, 44100]) {
-      const page = await record(chromium, oneSlabIn(key), 7, perform, undefined, rate)
+      const page = await record(chromium, tune, 7, perform, undefined, rate)
       for (const ear of ["left", "right"]) {
-        const louder = decibels(saved[ear], wavRate) - decibels(page[ear], rate)
+        const louder = decibels(energy(saved[ear]) / wavRate) - decibels(energy(page[ear]) / rate)
         assertBetween(-0.3, louder, 0.3, `In ${key} at ${rate} Hz, the WAV's gain in the ${ear} ear`)
       }
     }
@@ -130,7 +129,7 @@ test("after a stall, no note starts before an earlier one, whose key might still
     return person.readStartTimes()
   }
 
-  const { noted } = await record(chromium, `dusk-160${"-21".repeat(8)}`, 11, perform, undefined, 8000)
+  const { noted } = await record(chromium, `dusk-160${twoSlabsEach}`, 11, perform, undefined, 8000)
   assertBetween(45, noted.length, 55, "The number of notes")
   assert.deepEqual(noted.filter((time, i) => time < noted[i - 1]), [])
 })

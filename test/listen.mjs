@@ -4,8 +4,10 @@ import assert from "node:assert/strict"
 import { after, test } from "node:test"
 import { startChromium } from "./support/chromium.mjs"
 import {
-  assertBetween, assertPitch, endOfSilence, hertz, peak, record, strength, strikeTimes,
-} from "./support/recording.mjs"
+  assertBetween, assertPitch, between, endOfSilence, hertz, peak, strength, strikeTimes,
+} from "./support/measures.mjs"
+import { record } from "./support/recording.mjs"
+import { fullLoad, keys, onEveryCamel } from "./support/tunes.mjs"
 
 const chromium = await startChromium(process.env.SITE)
 after(() => chromium.stop())
@@ -29,13 +31,14 @@ test("each slab rings at its own pitch, on its beat and from its side, twice ove
     assertPitch(tape.both, notes[i % 6], time, time + 0.2)
   })
 
-  const leaning = time => peak(tape.right, time, time + 0.05) / peak(tape.left, time, time + 0.05)
+  const onset = (ear, time) => peak(between(ear, time, time + 0.05))
+  const leaning = time => onset(tape.right, time) / onset(tape.left, time)
   assertBetween(0.2, leaning(times[0]), 0.7, "The first note's lean to the right")
   assertBetween(1.4, leaning(times[5]), 5, "The last note's lean to the right")
 })
 
 test("at seven frames a second, the beats are even by the second pass", async () => {
-  const { both } = await record(chromium, `dusk-100${"-4".repeat(8)}`, 11, async person => {
+  const { both } = await record(chromium, `dusk-100${onEveryCamel("4")}`, 11, async person => {
     await person.click("Play")
     person.setFrameGaps([0.13, 0.22, 0.08, 0.15, 0.18, 0.1, 0.12])
     await person.wait(9.6)
@@ -58,9 +61,9 @@ test("the first slab that's hung is heard at once, rings out after Pause, and ec
 
   assertBetween(0, strikeTimes(both)[0], 0.06, "The time of the knock")
   assertPitch(both, "F#5", 0.3, 0.6)
-  assertBetween(1e-3, peak(both, 1.3, 1.5), 0.1, "The end of the ring")
-  assertBetween(1e-4, peak(both, 1.9, 2.2), 0.02, "The echo")
-  assertBetween(0, peak(both, 4.6, 5.5), 1e-6, "What's left")
+  assertBetween(1e-3, peak(between(both, 1.3, 1.5)), 0.1, "The end of the ring")
+  assertBetween(1e-4, peak(between(both, 1.9, 2.2)), 0.02, "The echo")
+  assertBetween(0, peak(between(both, 4.6, 5.5)), 1e-6, "What's left")
 })
 
 test("a slab rings just above the sand, and then hums that same note", async () => {
@@ -75,20 +78,21 @@ test("a slab rings just above the sand, and then hums that same note", async () 
 
   const [ring, hum] = [endOfSilence(both, 0), endOfSilence(both, 9)]
   for (const time of [ring, hum]) assertPitch(both, "F#3", time, time + 0.8)
-  const suddenness = time => peak(both, time, time + 0.015) / peak(both, time, time + 1)
+  const suddenness = time =>
+    peak(between(both, time, time + 0.015)) / peak(between(both, time, time + 1))
   assertBetween(0.9, suddenness(ring), 1, "The ring's suddenness")
   assertBetween(0, suddenness(hum), 0.3, "The hum's suddenness")
-  assertBetween(0.01, peak(both, hum + 2, hum + 2.5), 0.1, "The hum, two seconds on,")
+  assertBetween(0.01, peak(between(both, hum + 2, hum + 2.5)), 0.1, "The hum, two seconds on,")
 })
 
 test("all eighty slabs at the fastest tempo are loud, but don't clip", async () => {
   for (const tuning of ["dusk", "dusk-a", "dusk-ab"]) {
-    const { left, right } = await record(chromium, `${tuning}-160${"-3ff".repeat(8)}`, 7, async person => {
+    const { left, right } = await record(chromium, `${tuning}-160${fullLoad}`, 7, async person => {
       await person.click("Play")
       await person.wait(6.5)
     })
 
-    for (const ear of [left, right]) assertBetween(0.3, peak(ear, 0, 6.5), 0.99, "The peak")
+    for (const ear of [left, right]) assertBetween(0.3, peak(between(ear, 0, 6.5)), 0.99, "The peak")
   }
 })
 
@@ -121,7 +125,6 @@ test("so has a hum in D, when one in E♭ begins", async () => {
 })
 
 test("with a new key for each beat, every note is in its key, and on its beat", async () => {
-  const keys = ["a", "bb", "b", "c", "cs", "d", "eb", "e", "f", "fs", "g", "ab"]
   const perform = async (person, keys) => {
     await person.click("Play")
     for (const [beat, key] of keys.entries()) {
@@ -130,7 +133,7 @@ test("with a new key for each beat, every note is in its key, and on its beat", 
     }
   }
 
-  const { both } = await record(chromium, `dusk-100${"-1".repeat(8)}`, 8, perform, keys)
+  const { both } = await record(chromium, `dusk-100${onEveryCamel("1")}`, 8, perform, keys)
   const notes = ["A4", "A#4", "B4", "C5", "C#5", "D5", "D#5", "E5", "F5", "F#5", "G5", "G#5"]
   const times = strikeTimes(both)
   assert.equal(times.length, 12, `Slabs were struck at ${times}`)
@@ -240,7 +243,7 @@ test("five hums that a phone call cut off are gone, until the light comes round"
 
   const { resumed, struck, glows } = noted
   assertBetween(5.5, struck - resumed, 5.7, "The wait for the next glow")
-  assertBetween(0, peak(both, resumed, struck), 1e-6, "The sound before it")
+  assertBetween(0, peak(between(both, resumed, struck)), 1e-6, "The sound before it")
   assert.equal(glows, 5)
   for (const note of ["D3", "F3", "G3", "A3", "C4"]) assertPitch(both, note, struck, struck + 1.1)
 })
@@ -270,7 +273,7 @@ for (const [moment, seconds] of Object.entries(moments)) {
 
       const tune = "dusk-100-1-0-0-0-0-0-0-0"
       const { both, noted } = await record(chromium, tune, 4, perform, { seconds, page })
-      assertBetween(0, peak(both, noted.resumed, noted.knocked), 1e-6, "The sound after the call")
+      assertBetween(0, peak(between(both, noted.resumed, noted.knocked)), 1e-6, "The sound after the call")
       assertPitch(both, "G5", noted.knocked + 0.05, noted.knocked + 0.3)
     })
   }

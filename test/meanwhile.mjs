@@ -3,14 +3,13 @@
 import assert from "node:assert/strict"
 import { after, test } from "node:test"
 import { startChromium } from "./support/chromium.mjs"
-import { assertBetween, record, strikeTimes } from "./support/recording.mjs"
-import { highest, readWav, saveWav, visit, wavRate } from "./support/saved.mjs"
+import { assertBetween, peak, strikeTimes } from "./support/measures.mjs"
+import { record } from "./support/recording.mjs"
+import { readWav, saveWav, visit, wavRate } from "./support/saved.mjs"
+import { fullLoad, onEveryCamel, opening } from "./support/tunes.mjs"
 
 const chromium = await startChromium(process.env.SITE)
 after(() => chromium.stop())
-
-const fullLoad = "-3ff".repeat(8)
-const opening = "dusk-100-9-104-10-88-a-504-1-44"
 
 test("the longest, fullest piece is ready in 30 s, and nothing reaches full scale", async () => {
   const began = performance.now()
@@ -24,12 +23,12 @@ test("the longest, fullest piece is ready in 30 s, and nothing reaches full scal
 
   // Below 0.9, the limiter has done it all, and no peak has had to be rounded off.
   for (const { left, right } of saved) {
-    for (const ear of [left, right]) assertBetween(0.3, highest(ear), 0.9, "The peak")
+    for (const ear of [left, right]) assertBetween(0.3, peak(ear), 0.9, "The peak")
   }
 })
 
 test("the page plays on evenly through a save, and sounds as it would have without one", async () => {
-  const waybill = `dusk-100${"-4".repeat(8)}`
+  const waybill = `dusk-100${onEveryCamel("4")}`
   const perform = async (person, saves) => {
     await person.click("Play")
     await person.wait(1)
@@ -43,7 +42,7 @@ test("the page plays on evenly through a save, and sounds as it would have witho
   const saving = await record(chromium, waybill, 5, perform, true)
   assert.deepEqual(saving.files.map(it => it.name), [`salt-piece-24-${waybill}.wav`])
   assert.equal(strikeTimes(saving.both).length, 8)
-  assertBetween(0, highest(saving.both.map((it, i) => it - plain.both[i])), 1e-5, "The difference")
+  assertBetween(0, peak(saving.both.map((it, i) => it - plain.both[i])), 1e-5, "The difference")
 })
 
 test("Clear doesn't change what's being made, Cancel downloads nothing, and Redo lasts", async () => {

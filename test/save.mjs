@@ -3,21 +3,26 @@
 import assert from "node:assert/strict"
 import { after, test } from "node:test"
 import { startChromium } from "./support/chromium.mjs"
-import { assertBetween, assertPitch, endOfSilence, peak, record, strikeTimes } from "./support/recording.mjs"
-import { bendsAtSeam, highest, loudness, readWav, saveWav, visit, wavRate } from "./support/saved.mjs"
+import {
+  assertBetween, assertPitch, bendsAtSeam, between, decibels, endOfSilence, energy, loudness, peak,
+  strikeTimes,
+} from "./support/measures.mjs"
+import { record } from "./support/recording.mjs"
+import { readWav, saveWav, visit, wavRate } from "./support/saved.mjs"
+import { fullLoad, oneSlab } from "./support/tunes.mjs"
 
 const chromium = await startChromium(process.env.SITE)
 after(() => chromium.stop())
 
-const oneSlab = "dusk-120-1-0-0-0-0-0-0-0"
-const fullLoad = "-3ff".repeat(8)
+const tenthOfASecond = (samples, first) => samples.subarray(first, first + wavRate / 10)
 
-// When that one slab sounds in its piece.
+// When the one slab of `oneSlab` sounds in its piece, at a tempo of 120.
 const rings = [0, 4, 8, 12.309, 17.119, 22.428, 28.238, 34.547, 41.356, 48.666]
 const hums = [56.475, 64.475, 72.475]
 
 test("a piece that's saved before the first touch has its notes, and wakes nothing", async () => {
-  const { noted, files } = await visit(chromium, `/#${oneSlab}`, async () => {
+  const tune = oneSlab({ tempo: 120 })
+  const { noted, files } = await visit(chromium, `/#${tune}`, async () => {
     let wakings = 0
     window.AudioContext = function () { wakings++ }
     const readPage = () => [location.href, localStorage.length, document.querySelector("main").innerHTML]
@@ -30,14 +35,15 @@ test("a piece that's saved before the first touch has its notes, and wakes nothi
 
   assert.equal(noted.wakings, 0)
   assert.deepEqual(noted.afterward, noted.before)
-  assert.deepEqual(files.map(it => it.name), [`salt-piece-24-${oneSlab}.wav`])
+  assert.deepEqual(files.map(it => it.name), [`salt-piece-24-${tune}.wav`])
   const { left, right, both } = readWav(files[0].bytes)
   const times = strikeTimes(both)
   assert.equal(times.length, 10, `Slabs were struck at ${times}`)
+  const loudnessAt = time => loudness(tenthOfASecond(left, Math.round(time * wavRate)))
   rings.forEach((due, i) => {
     assertBetween(-0.002, times[i] - due, 0.002, `The lateness of ring ${i + 1}`)
     assertPitch(both, "D5", due, due + 0.2)
-    const share = loudness(left, Math.round(due * wavRate)) / loudness(left, 8 * wavRate)
+    const share = loudnessAt(due) / loudnessAt(8)
     assertBetween(0.98, share, 1.02, `The loudness of ring ${i + 1}, beside the third,`)
   })
 
@@ -46,13 +52,13 @@ test("a piece that's saved before the first touch has its notes, and wakes nothi
     assertPitch(both, "D3", due, due + 0.8)
   }
 
-  assertBetween(1.5, highest(left) / highest(right), 3, "The lean to the left")
+  assertBetween(1.5, peak(left) / peak(right), 3, "The lean to the left")
   assertBetween(80.474, left.length / wavRate, 80.476, "The length")
-  for (const ear of [left, right]) assert.equal(highest(ear.subarray(-wavRate / 4)), 0)
+  for (const ear of [left, right]) assert.equal(peak(ear.subarray(-wavRate / 4)), 0)
 })
 
 test("a piece in G has ten rings and three hums, five semitones up, at the same times", async () => {
-  const { both } = await saveWav(chromium, "dusk-g-120-1-0-0-0-0-0-0-0", "piece")
+  const { both } = await saveWav(chromium, oneSlab({ key: "g", tempo: 120 }), "piece")
   const times = strikeTimes(both)
   assert.equal(times.length, 10, `Slabs were struck at ${times}`)
   rings.forEach((due, i) => {
@@ -82,7 +88,7 @@ test("the lowest note there is, and the highest, are saved at their pitches", as
 test("a loop is eight beats long, to the nearest sample", async () => {
   for (const [tempo, tune, ghost] of [[120, 176400, 352800], [97, 218227, 436454]]) {
     for (const [part, length] of Object.entries({ tune, ghost })) {
-      const { left } = await saveWav(chromium, `dusk-${tempo}-1-0-0-0-0-0-0-0`, part)
+      const { left } = await saveWav(chromium, oneSlab({ tempo }), part)
       assert.equal(left.length, length)
     }
   }
@@ -105,7 +111,7 @@ test("a loop begins with the rest of its last note, and the piece with silence",
   for (const loop of [tune, ghost]) assertNoClick(loop)
 
   const piece = await saveWav(chromium, waybill, "piece")
-  assert.equal(peak(piece.both, 0, 3.666), 0)
+  assert.equal(peak(between(piece.both, 0, 3.666)), 0)
   assertBetween(3.665, strikeTimes(piece.both)[0], 3.669, "The time of the first ring")
 })
 
@@ -129,7 +135,7 @@ test("each moment of a loop is as loud in each ear as the page is, on its third 
     const thirdPass = page.left.findIndex(it => Math.abs(it) > 1e-3) + 6 * wavRate
     for (const ear of ["left", "right"]) {
       for (let at = 0; at < 3 * wavRate; at += wavRate / 10) {
-        const share = loudness(loop[ear], at) / loudness(page[ear], thirdPass + at)
+        const share = loudness(tenthOfASecond(loop[ear], at)) / loudness(tenthOfASecond(page[ear], thirdPass + at))
         assertBetween(0.97, share, 1.03, `The ${ear} ear's loudness at ${at / wavRate} s`)
       }
     }
@@ -137,13 +143,12 @@ test("each moment of a loop is as loud in each ear as the page is, on its third 
 })
 
 test("one ring has the loudness and the lean in each key that saved files have always had", async () => {
-  const energy = samples => samples.reduce((sum, it) => sum + it * it, 0)
   let inA
-  for (const [key, softer, lean] of [["a-", 0, 8.6], ["cs-", 4.9, 2.3], ["", 0.4, 10.7], ["f-", 5.2, 0.3]]) {
-    const saved = await saveWav(chromium, `dusk-${key}60-1-0-0-0-0-0-0-0`, "tune")
+  for (const [key, softer, lean] of [["a", 0, 8.6], ["cs", 4.9, 2.3], ["d", 0.4, 10.7], ["f", 5.2, 0.3]]) {
+    const saved = await saveWav(chromium, oneSlab({ key, tempo: 60 }), "tune")
     const [left, right] = [energy(saved.left), energy(saved.right)]
     inA ??= left + right
-    assertBetween(-0.3, 10 * Math.log10(inA / (left + right)) - softer, 0.3, "The change in its loudness")
-    assertBetween(-0.3, 10 * Math.log10(left / right) - lean, 0.3, "The change in its lean")
+    assertBetween(-0.3, decibels(inA / (left + right)) - softer, 0.3, "The change in its loudness")
+    assertBetween(-0.3, decibels(left / right) - lean, 0.3, "The change in its lean")
   }
 })

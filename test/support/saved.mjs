@@ -29,7 +29,7 @@ export async function saveWav(chromium, waybill, part) {
   return readWav(files[0].bytes)
 }
 
-// Full scale is 1. `both` is at half the rate, which is what recording.mjs measures.
+// Full scale is 1. `both` is at half the rate, which is what measures.mjs takes.
 export function readWav(bytes) {
   assert.equal(bytes.toString("ascii", 0, 4) + bytes.toString("ascii", 8, 16), "RIFFWAVEfmt ")
   assert.deepEqual([20, 22, 34].map(at => bytes.readUInt16LE(at)), [1, 2, 16])
@@ -40,19 +40,4 @@ export function readWav(bytes) {
   )
   const both = new Float32Array(left.length >> 1).map((_, i) => left[2 * i] + right[2 * i])
   return { left, right, both }
-}
-
-export const highest = samples => samples.reduce((most, it) => Math.max(most, Math.abs(it)), 0)
-
-// The root mean square of a tenth of a second.
-export function loudness(samples, from) {
-  const stretch = samples.subarray(from, from + wavRate / 10)
-  return Math.sqrt(stretch.reduce((sum, it) => sum + it * it, 0) / stretch.length)
-}
-
-// How sharply a repeated loop bends where its end meets its start, and in the 10 ms to either side.
-export function bendsAtSeam(loop) {
-  const bend = i => Math.abs(loop.at(i) - 2 * loop.at(i - 1) + loop.at(i - 2))
-  const nearby = Array.from({ length: 441 }, (_, i) => [bend(-1 - i), bend(2 + i)]).flat()
-  return { seam: Math.max(bend(0), bend(1)), nearby: Math.max(...nearby) }
 }
