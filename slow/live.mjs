@@ -11,7 +11,7 @@ import { fullLoad } from "../test/support/tunes.mjs"
 const chromium = await startChromium(process.env.SITE)
 after(() => chromium.stop())
 
-const desk = await readFile(new URL("../test/support/desk.js", import.meta.url), "utf8")
+const person = await readFile(new URL("../test/support/person.js", import.meta.url), "utf8")
 
 // This runs in the tab before the page does.
 function listenIn(options) {
@@ -26,22 +26,22 @@ function listenIn(options) {
 
 // Presses Play, and gives `listen` a way to evaluate an expression in the tab, and to command it.
 function play(address, options, listen) {
-  const script = `${desk};\n(${listenIn})(${JSON.stringify(options)})`
-  return chromium.evaluate(address, script, "desk.ready()", async (_, inTab) => {
+  const script = `${person};\n(${listenIn})(${JSON.stringify(options)})`
+  return chromium.evaluate(address, script, "wallClock.waitUntil(() => person.findButton('Play'))", async (_, inTab) => {
     const ask = async expression => {
       const how = { expression, awaitPromise: true, returnByValue: true, userGesture: true }
       return (await inTab("Runtime.evaluate", how)).result.value
     }
 
     await inTab("WebAudio.enable")
-    await ask(`desk.click("Play")`)
+    await ask(`person.click("Play")`)
     return listen(ask, inTab)
   })
 }
 
 for (const buffer of [0.1, 0.17]) {
   test(`with a buffer of ${buffer} s, the beats are even after the first second`, async () => {
-    const all = await play("/", { latencyHint: buffer }, ask => ask("desk.sleep(48000).then(() => startTimes)"))
+    const all = await play("/", { latencyHint: buffer }, ask => ask("wallClock.wait(48).then(() => startTimes)"))
     const times = all.filter(time => time > all[0] + 1)
     assertBetween(130, times.length - 1, 140, "The number of gaps")
     assert.deepEqual(unevenGaps(times, { tempo: 100 }), [])
@@ -50,7 +50,7 @@ for (const buffer of [0.1, 0.17]) {
 
 test("hunting through the keys never runs the audio dry, and its load doesn't climb", async () => {
   await play(`/#42-haze-a-160${fullLoad}`, {}, async (ask, inTab) => {
-    await ask(`desk.sleep(2000).then(() => document.querySelector("select.key").focus())`)
+    await ask(`wallClock.wait(2).then(() => document.querySelector("select.key").focus())`)
     const loads = []
     for (let press = 0; press < 66; press++) {
       const [key, windowsVirtualKeyCode] = press % 22 < 11 ? ["ArrowDown", 40] : ["ArrowUp", 38]
@@ -62,7 +62,7 @@ test("hunting through the keys never runs the audio dry, and its load doesn't cl
 
     const mean = async some => (await Promise.all(some)).reduce((sum, it) => sum + it) / some.length
     const [first, last] = [await mean(loads.slice(0, 4)), await mean(loads.slice(44))]
-    assert.equal(await ask("desk.sleep(1500).then(() => audio.playbackStats.underrunDuration)"), 0)
+    assert.equal(await ask("wallClock.wait(1.5).then(() => audio.playbackStats.underrunDuration)"), 0)
     assertBetween(0, last, first + 0.1, "The load in the last round")
   })
 })

@@ -17,13 +17,13 @@ const twoSlabsEach = onEveryCamel("21")
 
 for (const buffer of [0.102, 0.171, 0.199]) {
   test(`with a sound buffer of ${buffer} s, the opening tune's beats are even`, async () => {
-    const perform = async (person, buffer) => {
-      person.setBuffer(buffer)
+    const perform = async buffer => {
+      studio.setBuffer(buffer)
       await person.click("Play")
-      await person.wait(48)
+      await studio.wait(48)
 
       // This tune's high notes ring on sharply enough for `strikeTimes` to count some twice.
-      return person.readStartTimes()
+      return studio.readStartTimes()
     }
 
     const { noted: times } = await record(chromium, opening, 49, perform, buffer, 8000)
@@ -34,13 +34,13 @@ for (const buffer of [0.102, 0.171, 0.199]) {
 }
 
 test("hunting through the keys over eighty slabs keeps two echoes at work, at most", async () => {
-  const perform = async (person, keys) => {
+  const perform = async keys => {
     await person.click("Play")
     let most = 0
     for (let press = 1; press <= 66; press++) {
-      await person.chooseKey(keys[11 - Math.abs(11 - (press % 22))])
-      await person.wait(0.12)
-      most = Math.max(most, person.countWired(ConvolverNode))
+      await person.choose("Key", keys[11 - Math.abs(11 - (press % 22))])
+      await studio.wait(0.12)
+      most = Math.max(most, studio.countWired(ConvolverNode))
     }
 
     return most
@@ -52,38 +52,39 @@ test("hunting through the keys over eighty slabs keeps two echoes at work, at mo
 
 for (const [seed, buffer] of [[1, 0], [2, 0.171], [3, 0.04]]) {
   test(`no steps, however fast, leave the device with more work than it began with: seed ${seed}`, async () => {
-    const perform = async (person, { seed, buffer, twoSlabsEach }) => {
+    const perform = async ({ seed, buffer, twoSlabsEach }) => {
       const pick = all => all[(seed = (seed * 48271) % 2147483647) % all.length]
+      const clickIfEnabled = name => person.findButton(name).disabled || person.click(name)
       const steps = [
-        () => person.chooseKey(pick(["a", "c", "d", "eb", "fs", "ab"])),
-        () => person.chooseScale(pick(["dusk", "noon", "haze"])),
-        () => person.click(pick(["Undo", "Redo", "New load", "Camel 1, rear slab 2"])),
+        () => person.choose("Key", pick(["a", "c", "d", "eb", "fs", "ab"])),
+        () => person.choose("Scale", pick(["dusk", "noon", "haze"])),
+        () => clickIfEnabled(pick(["Undo", "Redo", "New load", "Camel 1, rear slab 2"])),
         () => document.querySelector(".play").click(),
         () => { location.hash = `${pick(["noon-b", "haze-g"])}-160${twoSlabsEach}` },
-        () => person.lookAway(0.3),
+        () => studio.lookAway(0.3),
         async () => {
-          person.takePhoneCall()
-          await person.wait(0.05)
-          person.hangUp()
+          studio.takePhoneCall()
+          await studio.wait(0.05)
+          studio.hangUp()
           await person.click("Play")
         },
       ]
 
       // Each note has a source and a panner, which the browser lets go when the note ends.
       const countWork = () =>
-        person.countWired(AudioNode) - person.countWired(AudioBufferSourceNode) - person.countWired(StereoPannerNode)
-      person.setBuffer(buffer)
+        studio.countWired(AudioNode) - studio.countWired(AudioBufferSourceNode) - studio.countWired(StereoPannerNode)
+      studio.setBuffer(buffer)
       await person.click("Play")
-      await person.wait(0.5)
+      await studio.wait(0.5)
       const counts = [countWork()]
       for (let round = 0; round < 4; round++) {
         for (let i = 0; i < 20; i++) {
           await pick([...steps, steps[0], steps[1]])()
-          await person.wait(pick([0.01, 0.05, 0.2]))
+          await studio.wait(pick([0.01, 0.05, 0.2]))
         }
 
         if (document.querySelector(".play").textContent === "Pause") await person.click("Pause")
-        await person.wait(0.2 + 2 * buffer)
+        await studio.wait(0.2 + 2 * buffer)
         counts.push(countWork())
         await person.click("Play")
       }
@@ -97,10 +98,10 @@ for (const [seed, buffer] of [[1, 0], [2, 0.171], [3, 0.04]]) {
 }
 
 test("one ring has its WAV's energy in each ear, at 48,000 Hz as at 44,100", async () => {
-  const perform = async person => {
+  const perform = async () => {
     await person.click("Play")
-    person.setFrameGaps([0.1])
-    await person.wait(6)
+    studio.setFrameGaps([0.1])
+    await studio.wait(6)
   }
 
   for (const key of ["a", "cs", "d", "f"]) {
@@ -117,16 +118,16 @@ test("one ring has its WAV's energy in each ear, at 48,000 Hz as at 44,100", asy
 })
 
 test("after a stall, no note starts before an earlier one, whose key might still be sounding", async () => {
-  const perform = async person => {
+  const perform = async () => {
     await person.click("Play")
     for (let stall = 0; stall < 8; stall++) {
-      person.setFrameGaps([0.25])
-      await person.wait(0.2)
-      person.setFrameGaps([0.01 + 0.001 * stall])
-      await person.wait(0.9)
+      studio.setFrameGaps([0.25])
+      await studio.wait(0.2)
+      studio.setFrameGaps([0.01 + 0.001 * stall])
+      await studio.wait(0.9)
     }
 
-    return person.readStartTimes()
+    return studio.readStartTimes()
   }
 
   const { noted } = await record(chromium, `dusk-160${twoSlabsEach}`, 11, perform, undefined, 8000)

@@ -15,9 +15,9 @@ after(() => chromium.stop())
 test("each slab rings at its own pitch, on its beat and from its side, twice over", async () => {
   const notes = ["D5", "G5", "C6", "F5", "A4", "A5"]
   const thirdsOfBeats = [0, 3, 4, 10, 15, 22]
-  const tape = await record(chromium, "dusk-100-1-204-0-40-0-404-0-100", 10, async person => {
+  const tape = await record(chromium, "dusk-100-1-204-0-40-0-404-0-100", 10, async () => {
     await person.click("Play")
-    await person.wait(9.6)
+    await studio.wait(9.6)
   })
 
   const times = strikeTimes(tape.both)
@@ -38,10 +38,10 @@ test("each slab rings at its own pitch, on its beat and from its side, twice ove
 })
 
 test("at seven frames a second, the beats are even by the second pass", async () => {
-  const { both } = await record(chromium, `dusk-100${onEveryCamel("4")}`, 11, async person => {
+  const { both } = await record(chromium, `dusk-100${onEveryCamel("4")}`, 11, async () => {
     await person.click("Play")
-    person.setFrameGaps([0.13, 0.22, 0.08, 0.15, 0.18, 0.1, 0.12])
-    await person.wait(9.6)
+    studio.setFrameGaps([0.13, 0.22, 0.08, 0.15, 0.18, 0.1, 0.12])
+    await studio.wait(9.6)
   })
 
   const times = strikeTimes(both)
@@ -53,10 +53,10 @@ test("at seven frames a second, the beats are even by the second pass", async ()
 })
 
 test("the first slab that's hung is heard at once, rings out after Pause, and echoes", async () => {
-  const { both } = await record(chromium, "noon-100-0-0-0-0-0-0-0-0", 6, async person => {
+  const { both } = await record(chromium, "noon-100-0-0-0-0-0-0-0-0", 6, async () => {
     await person.click("Camel 8, rear slab 3")
     await person.click("Pause")
-    await person.wait(5.5)
+    await studio.wait(5.5)
   })
 
   assertBetween(0, strikeTimes(both)[0], 0.06, "The time of the knock")
@@ -67,13 +67,13 @@ test("the first slab that's hung is heard at once, rings out after Pause, and ec
 })
 
 test("a slab rings just above the sand, and then hums that same note", async () => {
-  const { both } = await record(chromium, "noon-100-0-0-0-0-0-0-0-4", 13, async person => {
+  const { both } = await record(chromium, "noon-100-0-0-0-0-0-0-0-4", 13, async () => {
     await person.click("Play")
 
     // From here, the light reaches the leader's slab just before it lands.
-    await person.wait(2.01)
+    await studio.wait(2.01)
     await person.click("Let the caravan arrive")
-    await person.wait(10.5)
+    await studio.wait(10.5)
   })
 
   const [ring, hum] = [endOfSilence(both, 0), endOfSilence(both, 9)]
@@ -87,9 +87,9 @@ test("a slab rings just above the sand, and then hums that same note", async () 
 
 test("all eighty slabs at the fastest tempo are loud, but don't clip", async () => {
   for (const tuning of ["dusk", "dusk-a", "dusk-ab"]) {
-    const { left, right } = await record(chromium, `${tuning}-160${fullLoad}`, 7, async person => {
+    const { left, right } = await record(chromium, `${tuning}-160${fullLoad}`, 7, async () => {
       await person.click("Play")
-      await person.wait(6.5)
+      await studio.wait(6.5)
     })
 
     for (const ear of [left, right]) assertBetween(0.3, peak(between(ear, 0, 6.5)), 0.99, "The peak")
@@ -97,13 +97,13 @@ test("all eighty slabs at the fastest tempo are loud, but don't clip", async () 
 })
 
 test("a hum in Dusk, echo and all, has stopped when one in Noon begins", async () => {
-  const { both } = await record(chromium, "dusk-160-0-0-0-0-0-0-42-42", 12, async person => {
+  const { both } = await record(chromium, "dusk-160-0-0-0-0-0-0-42-42", 12, async () => {
     await person.click("Let the caravan arrive")
 
     // By now both camels' slabs are on the sand, and the light is between the two.
-    await person.wait(6.4)
-    await person.chooseScale("noon")
-    await person.wait(2.5)
+    await studio.wait(6.4)
+    await person.choose("Scale", "noon")
+    await studio.wait(2.5)
   })
 
   assertPitch(both, "F3", 6.0, 6.45)
@@ -112,11 +112,11 @@ test("a hum in Dusk, echo and all, has stopped when one in Noon begins", async (
 })
 
 test("so has a hum in D, when one in E♭ begins", async () => {
-  const { both } = await record(chromium, "dusk-160-0-0-0-0-0-0-42-42", 12, async person => {
+  const { both } = await record(chromium, "dusk-160-0-0-0-0-0-0-42-42", 12, async () => {
     await person.click("Let the caravan arrive")
-    await person.wait(6.4)
-    await person.chooseKey("eb")
-    await person.wait(2.5)
+    await studio.wait(6.4)
+    await person.choose("Key", "eb")
+    await studio.wait(2.5)
   })
 
   assertPitch(both, "F3", 6.0, 6.45)
@@ -125,11 +125,11 @@ test("so has a hum in D, when one in E♭ begins", async () => {
 })
 
 test("with a new key for each beat, every note is in its key, and on its beat", async () => {
-  const perform = async (person, keys) => {
+  const perform = async keys => {
     await person.click("Play")
     for (const [beat, key] of keys.entries()) {
-      await person.chooseKey(key)
-      await person.waitUntil(() => person.readTape() > 0.6 * beat + 0.4)
+      await person.choose("Key", key)
+      await studio.waitUntil(() => studio.readTape() > 0.6 * beat + 0.4)
     }
   }
 
@@ -144,11 +144,11 @@ test("with a new key for each beat, every note is in its key, and on its beat", 
 })
 
 test("damping takes a fiftieth of a second, and spares the notes that follow", async () => {
-  const { both } = await record(chromium, "dusk-100-10-408-1-0-0-0-0-0", 3, async person => {
+  const { both } = await record(chromium, "dusk-100-10-408-1-0-0-0-0-0", 3, async () => {
     await person.click("Play")
-    await person.wait(0.4)
-    await person.chooseScale("noon")
-    await person.wait(1.5)
+    await studio.wait(0.4)
+    await person.choose("Scale", "noon")
+    await studio.wait(1.5)
   })
 
   const [first, second, third] = strikeTimes(both)
@@ -160,14 +160,14 @@ test("damping takes a fiftieth of a second, and spares the notes that follow", a
 })
 
 test("a phone call pauses the tune, and Play goes on with no note missed or saved up", async () => {
-  const { both } = await record(chromium, "dusk-100-0-4-4-4-0-0-1-0", 5, async person => {
+  const { both } = await record(chromium, "dusk-100-0-4-4-4-0-0-1-0", 5, async () => {
     await person.click("Play")
-    await person.wait(0.3)
-    person.takePhoneCall()
-    await person.wait(2.4)
-    person.hangUp()
+    await studio.wait(0.3)
+    studio.takePhoneCall()
+    await studio.wait(2.4)
+    studio.hangUp()
     await person.click("Play")
-    await person.wait(4)
+    await studio.wait(4)
   })
 
   // The tape has none of the call.
@@ -180,39 +180,39 @@ test("a phone call pauses the tune, and Play goes on with no note missed or save
 })
 
 test("a slab that's hung while paused is heard, even after a phone call", async () => {
-  const { both } = await record(chromium, "dusk-100-0-0-0-0-0-0-0-0", 2, async person => {
+  const { both } = await record(chromium, "dusk-100-0-0-0-0-0-0-0-0", 2, async () => {
     await person.click("Play")
-    await person.wait(0.3)
+    await studio.wait(0.3)
     await person.click("Pause")
-    person.takePhoneCall()
-    await person.wait(1)
-    person.hangUp()
+    studio.takePhoneCall()
+    await studio.wait(1)
+    studio.hangUp()
     await person.click("Camel 8, rear slab 1")
-    await person.wait(1)
+    await studio.wait(1)
   })
 
   assertPitch(both, "D5", 0.35, 0.6)
 })
 
 test("no slab glows in the silence of a phone call", async () => {
-  await record(chromium, "dusk-100-0-4-4-4-0-0-0-0", 1, async person => {
+  await record(chromium, "dusk-100-0-4-4-4-0-0-0-0", 1, async () => {
     await person.click("Play")
-    await person.wait(0.3)
-    person.takePhoneCall()
-    await person.wait(2)
+    await studio.wait(0.3)
+    studio.takePhoneCall()
+    await studio.wait(2)
     person.seeNoGlow()
   })
 })
 
 test("asking for sound during a phone call doesn't save up its notes", async () => {
-  const { both } = await record(chromium, "dusk-100-0-4-4-0-1-0-0-0", 3, async person => {
+  const { both } = await record(chromium, "dusk-100-0-4-4-0-1-0-0-0", 3, async () => {
     await person.click("Play")
-    await person.wait(0.3)
-    person.takePhoneCall()
+    await studio.wait(0.3)
+    studio.takePhoneCall()
     await person.click("Let the caravan arrive")
-    await person.wait(3.5)
-    person.hangUp()
-    await person.wait(1.5)
+    await studio.wait(3.5)
+    studio.hangUp()
+    await studio.wait(1.5)
   })
 
   // The light waited two seconds, and passed two slabs in silence. The third was 0.7 seconds off.
@@ -222,22 +222,22 @@ test("asking for sound during a phone call doesn't save up its notes", async () 
 })
 
 test("five hums that a phone call cut off are gone, until the light comes round", async () => {
-  const { both, noted } = await record(chromium, "dusk-160-1f-0-0-0-0-0-0-0", 70, async person => {
+  const { both, noted } = await record(chromium, "dusk-160-1f-0-0-0-0-0-0-0", 70, async () => {
     await person.click("Let the caravan arrive")
-    person.setFrameGaps([0.25])
-    await person.waitUntil(() => person.readCaption().startsWith("Set down"))
-    await person.waitUntil(() => person.countGlows() === 0)
-    person.setFrameGaps([0.04])
-    await person.waitUntil(() => person.countGlows() === 5)
-    await person.wait(0.4)
-    person.takePhoneCall()
-    await person.wait(8)
-    person.hangUp()
+    studio.setFrameGaps([0.25])
+    await studio.waitUntil(() => person.readCaption().startsWith("Set down"))
+    await studio.waitUntil(() => person.countGlows() === 0)
+    studio.setFrameGaps([0.04])
+    await studio.waitUntil(() => person.countGlows() === 5)
+    await studio.wait(0.4)
+    studio.takePhoneCall()
+    await studio.wait(8)
+    studio.hangUp()
     await person.click("Play")
-    const resumed = person.readTape()
-    await person.waitUntil(() => person.countGlows() > 0)
-    const [struck, glows] = [person.readTape(), person.countGlows()]
-    await person.wait(1.2)
+    const resumed = studio.readTape()
+    await studio.waitUntil(() => person.countGlows() > 0)
+    const [struck, glows] = [studio.readTape(), person.countGlows()]
+    await studio.wait(1.2)
     return { resumed, struck, glows }
   })
 
@@ -254,20 +254,20 @@ const moments = { "about to sound": 0.14, "ringing": 0.5, "only an echo": 2.1 }
 for (const [moment, seconds] of Object.entries(moments)) {
   for (const page of ["playing", "paused", "hidden"]) {
     test(`a call ends a note that's ${moment} on a ${page} page, and spares the next`, async () => {
-      const perform = async (person, { seconds, page }) => {
+      const perform = async ({ seconds, page }) => {
         await person.click("Play")
-        await person.wait(seconds)
+        await studio.wait(seconds)
         if (page === "paused") await person.click("Pause")
-        person.takePhoneCall()
-        await (page === "hidden" ? person.lookAway(0.3) : person.wait(0.3))
-        person.hangUp()
-        await person.getSoundBack()
-        const resumed = person.readTape()
-        await person.wait(0.3)
+        studio.takePhoneCall()
+        await (page === "hidden" ? studio.lookAway(0.3) : studio.wait(0.3))
+        studio.hangUp()
+        await studio.getSoundBack()
+        const resumed = studio.readTape()
+        await studio.wait(0.3)
         person.seeNoGlow()
-        const knocked = person.readTape()
+        const knocked = studio.readTape()
         await person.click("Camel 8, rear slab 3")
-        await person.wait(0.4)
+        await studio.wait(0.4)
         return { resumed, knocked }
       }
 

@@ -29,13 +29,13 @@ test("the longest, fullest piece is ready in 30 s, and nothing reaches full scal
 
 test("the page plays on evenly through a save, and sounds as it would have without one", async () => {
   const waybill = `dusk-100${onEveryCamel("4")}`
-  const perform = async (person, saves) => {
+  const perform = async saves => {
     await person.click("Play")
-    await person.wait(1)
-    if (saves) await desk.choose("the piece as WAV")
-    await person.wait(2)
-    await desk.finish()
-    await person.wait(1.7)
+    await studio.wait(1)
+    if (saves) await person.startSaving("the piece as WAV")
+    await studio.wait(2)
+    await person.finishSaving()
+    await studio.wait(1.7)
   }
 
   const plain = await record(chromium, waybill, 5, perform, false)
@@ -49,30 +49,30 @@ test("Clear doesn't change what's being made, Cancel downloads nothing, and Redo
   const { noted, files } = await visit(chromium, `/#${opening}`, async () => {
     // Printing the halftone would take most of the time.
     document.querySelector(".photograph").style.display = "none"
-    for (const name of ["Play", "Camel 1, rear slab 1", "Undo"]) await desk.click(name)
-    await desk.save("the piece as WAV")
-    for (const name of ["Redo", "Undo"]) await desk.click(name)
+    for (const name of ["Play", "Camel 1, rear slab 1", "Undo"]) await person.click(name)
+    await person.save("the piece as WAV")
+    for (const name of ["Redo", "Undo"]) await person.click(name)
 
-    await desk.choose("the piece as WAV")
-    await desk.click("Clear")
-    const cleared = [desk.readProgress(), desk.button("Save music").disabled]
-    await desk.finish()
-    await desk.click("Undo")
+    await person.startSaving("the piece as WAV")
+    await person.click("Clear")
+    const cleared = [person.readProgress(), person.findButton("Save music").disabled]
+    await person.finishSaving()
+    await person.click("Undo")
 
     // One is canceled while its notes are mixed, and the other while it's in the limiter.
-    await desk.choose("the piece as WAV")
-    await desk.sleep(300)
-    await desk.click("Cancel")
+    await person.startSaving("the piece as WAV")
+    await wallClock.wait(0.3)
+    await person.click("Cancel")
     const render = OfflineAudioContext.prototype.startRendering
     const limited = new Promise(resolve => {
       OfflineAudioContext.prototype.startRendering = function () {
         OfflineAudioContext.prototype.startRendering = render
-        return desk.click("Cancel").then(() => render.call(this)).finally(resolve)
+        return person.click("Cancel").then(() => render.call(this)).finally(resolve)
       }
     })
-    await desk.choose("the ghost as WAV")
+    await person.startSaving("the ghost as WAV")
     await limited
-    await desk.save("the tune as WAV")
+    await person.save("the tune as WAV")
     return cleared
   })
 
@@ -85,9 +85,9 @@ test("Clear doesn't change what's being made, Cancel downloads nothing, and Redo
 
 test("saving needs no frames or timers, which a hidden tab would hold back", async () => {
   const { files } = await visit(chromium, `/#${opening}`, async () => {
-    await desk.choose("the tune as WAV")
+    await person.startSaving("the tune as WAV")
     window.requestAnimationFrame = window.setTimeout = () => 0
-    await desk.until(() => desk.downloads > 0)
+    await wallClock.waitUntil(() => person.downloads > 0)
   })
 
   assert.equal(readWav(files[0].bytes).left.length, 211680)
@@ -108,10 +108,10 @@ for (const fault of ["no sound", "no room", "a recording that fails", "no worker
         window.Worker = function (_, options) { return new worker("/missing.js", options) }
       }
 
-      await desk.save("the tune as WAV")
+      await person.save("the tune as WAV")
       const said = document.querySelector(".toast").textContent
       window.Worker = worker
-      await desk.save("the tune as MIDI")
+      await person.save("the tune as MIDI")
       return said
     }
 

@@ -26,10 +26,10 @@ test("a piece that's saved before the first touch has its notes, and wakes nothi
     let wakings = 0
     window.AudioContext = function () { wakings++ }
     const readPage = () => [location.href, localStorage.length, document.querySelector("main").innerHTML]
-    await desk.click("Save music")
-    await desk.click("Save music")
+    await person.click("Save music")
+    await person.click("Save music")
     const before = readPage()
-    await desk.save("the piece as WAV")
+    await person.save("the piece as WAV")
     return { wakings, before, afterward: readPage() }
   })
 
@@ -125,9 +125,9 @@ test("a loop has no click even where the limiter is hard at work", async () => {
 
 test("each moment of a loop is as loud in each ear as the page is, on its third pass", async () => {
   for (const waybill of ["dusk-160-9-0-0-0-0-0-0-644", `haze-160${fullLoad}`]) {
-    const perform = async person => {
+    const perform = async () => {
       await person.click("Play")
-      await person.wait(9.4)
+      await studio.wait(9.4)
     }
 
     const page = await record(chromium, waybill, 10, perform, undefined, wavRate)

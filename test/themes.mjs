@@ -8,6 +8,7 @@ import { startChromium } from "./support/chromium.mjs"
 const chromium = await startChromium(process.env.SITE)
 after(() => chromium.stop())
 
+const person = await readFile(new URL("support/person.js", import.meta.url), "utf8")
 const studio = await readFile(new URL("support/studio.js", import.meta.url), "utf8")
 
 const ordinary = { forced: "none", scheme: "light" }
@@ -20,7 +21,7 @@ const themes = {
 // The studio draws no more frames once `perform` is done, so `look` is given a page that's still.
 function lookAfter(perform, look) {
   const call = `record(${perform}).then(() => { document.body.style.display = "" })`
-  return chromium.evaluate("/", `${studio}\nopenStudio(8000, 120)`, call, (_, inTab) => look({
+  return chromium.evaluate("/", `${person}\n${studio}\nopenStudio(8000, 120)`, call, (_, inTab) => look({
     resize: (width, height) =>
       inTab("Emulation.setDeviceMetricsOverride", { width, height, deviceScaleFactor: 1, mobile: false }),
 
@@ -42,10 +43,10 @@ function lookAfter(perform, look) {
   }))
 }
 
-async function playAWhile(person) {
-  await person.chooseKey("cs")
+async function playAWhile() {
+  await person.choose("Key", "cs")
   await person.click("Play")
-  await person.wait(2)
+  await studio.wait(2)
 }
 
 // The settings whose chosen word has less room than the browser would give it.
@@ -72,17 +73,17 @@ for (const [name, theme] of Object.entries(themes)) {
   })
 }
 
-async function arriveWithAnotherTune(person) {
+async function arriveWithAnotherTune() {
   for (const name of ["Camel 1, rear slab 2", "Clear", "Camel 3, front slab 4"]) await person.click(name)
   await person.click("Let the caravan arrive")
-  person.setFrameGaps([0.25])
-  await person.waitUntil(() => person.readCaption().startsWith("Set down"))
-  await person.waitUntil(() => person.countGlows() > 0)
+  studio.setFrameGaps([0.25])
+  await studio.waitUntil(() => person.readCaption().startsWith("Set down"))
+  await studio.waitUntil(() => person.countGlows() > 0)
 }
 
-async function playWithAnotherTune(person) {
+async function playWithAnotherTune() {
   for (const name of ["Camel 1, rear slab 2", "New load"]) await person.click(name)
-  await person.wait(0.5)
+  await studio.wait(0.5)
 }
 
 // Every drawing but a button's icon, so one that's added later is looked at too. Each is taken

@@ -5,8 +5,7 @@ import { run } from "./saved.mjs"
 
 const studio = await readFile(new URL("studio.js", import.meta.url), "utf8")
 
-// `perform` is sent to the tab as text, so it can only use `person` in studio.js, `desk` in desk.js,
-// and `given`.
+// `perform` is sent to the tab as text, so it can only use `person`, `studio` and `given`.
 export async function record(chromium, waybill, seconds, perform, given, tapeRate = usualRate) {
   const script = `${studio}\nopenStudio(${tapeRate}, ${seconds})`
   const call = `record(${perform}, ${JSON.stringify(given)})`

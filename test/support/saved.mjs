@@ -3,28 +3,28 @@ import assert from "node:assert/strict"
 import { readFile } from "node:fs/promises"
 
 export const wavRate = 44100
-const desk = await readFile(new URL("desk.js", import.meta.url), "utf8")
+const person = await readFile(new URL("person.js", import.meta.url), "utf8")
 
 // Runs `script` before the page, and then `call`. Gives its value, and the files that were saved.
 export function run(chromium, address, script, call) {
-  const counted = `${call}.then(noted => ({ noted, count: desk.downloads }))`
+  const counted = `${call}.then(noted => ({ noted, count: person.downloads }))`
 
   // Closing the tab would lose a download that has only just been asked for.
-  return chromium.evaluate(address, `${desk}\n${script}`, counted, async ({ noted, count }) => {
+  return chromium.evaluate(address, `${person}\n${script}`, counted, async ({ noted, count }) => {
     const files = []
     while (files.length < count) files.push(await chromium.takeDownload())
     return { noted, files }
   })
 }
 
-// `perform` is sent to the tab as text, so it can only use `desk` in desk.js, and `given`.
+// `perform` is sent to the tab as text, so it can only use `person` in person.js, and `given`.
 export function visit(chromium, address, perform, given) {
-  const call = `desk.ready().then(() => (${perform})(${JSON.stringify(given)}))`
+  const call = `wallClock.waitUntil(() => person.findButton('Play')).then(() => (${perform})(${JSON.stringify(given)}))`
   return run(chromium, address, "", call)
 }
 
 export async function saveWav(chromium, waybill, part) {
-  const { files } = await visit(chromium, `/#${waybill}`, it => desk.save(`the ${it} as WAV`), part)
+  const { files } = await visit(chromium, `/#${waybill}`, it => person.save(`the ${it} as WAV`), part)
   assert.deepEqual(files.map(it => it.name), [`salt-${part}-${waybill.length}-${waybill}.wav`])
   return readWav(files[0].bytes)
 }

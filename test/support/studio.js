@@ -1,6 +1,7 @@
-// This runs in the tab before the page does. It hands the page an OfflineAudioContext, so that the
-// browser's real Web Audio plays onto a tape, and it moves that tape and the page's frames on
-// together. Nothing follows the wall clock, so a slow machine records the same sound.
+// This runs in the tab after person.js, and before the page. `studio` stands in for time and for the
+// sound device. It hands the page an OfflineAudioContext, so that the browser's real Web Audio plays
+// onto a tape, and it moves that tape and the page's frames on together. Nothing follows the wall
+// clock, so a slow machine records the same sound.
 function openStudio(rate, tapeSeconds) {
   const tape = new OfflineAudioContext(2, rate * tapeSeconds, rate)
   const rollTape = tape.resume.bind(tape)
@@ -47,8 +48,6 @@ function openStudio(rate, tapeSeconds) {
   }
   const isWired = node => node === tape.destination || (wires.get(node) ?? []).some(isWired)
 
-  const nextTask = () => scheduler.postTask(() => {})
-
   async function drawFrame() {
     const callbacks = [...wantingFrames.values()]
     wantingFrames.clear()
@@ -66,7 +65,7 @@ function openStudio(rate, tapeSeconds) {
     await reached
   }
 
-  const person = {
+  window.studio = {
     async wait(seconds) {
       for (const end = pageTime + seconds; pageTime < end; ) {
         const gap = frameGaps[frames++ % frameGaps.length]
@@ -77,24 +76,7 @@ function openStudio(rate, tapeSeconds) {
     },
 
     async waitUntil(isDone) {
-      while (!isDone()) await person.wait(0.001)
-    },
-
-    async click(name) {
-      const buttons = [...document.querySelectorAll("button")]
-      buttons.find(it => (it.ariaLabel ?? it.textContent) === name).click()
-      await nextTask()
-    },
-
-    chooseScale: name => person.choose("Scale", name),
-    chooseKey: name => person.choose("Key", name),
-
-    async choose(setting, name) {
-      const labels = [...document.querySelectorAll("label")]
-      const select = labels.find(it => it.textContent.startsWith(setting)).control
-      select.value = name
-      select.dispatchEvent(new Event("change", { bubbles: true }))
-      await nextTask()
+      while (!isDone()) await studio.wait(0.001)
     },
 
     setFrameGaps(gaps) { frameGaps = gaps },
@@ -122,12 +104,6 @@ function openStudio(rate, tapeSeconds) {
     readStartTimes: () => startTimes,
     countWired: kind => [...wires.keys()].filter(node => node instanceof kind && isWired(node)).length,
     readTape: () => tape.currentTime,
-    readCaption: () => document.querySelector(".caption").textContent,
-    countGlows: () => document.querySelectorAll(".glow").length,
-
-    seeNoGlow() {
-      if (document.querySelector(".glow")) throw new Error("A slab is glowing.")
-    },
   }
 
   // Does what `perform` says, and gives the left and right channels, and what it returned.
@@ -138,8 +114,8 @@ function openStudio(rate, tapeSeconds) {
 
     // Printing the halftone would take most of the time.
     document.body.style.display = "none"
-    await person.wait(0.1)
-    const noted = await perform(person, given)
+    await studio.wait(0.1)
+    const noted = await perform(given)
     if (!rendering) throw new Error("The page never started its audio.")
     rollTape()
     const sound = await rendering
