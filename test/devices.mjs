@@ -6,11 +6,14 @@ import { after, test } from "node:test"
 import { startChromium } from "./support/chromium.mjs"
 import { assertBetween, decibels, energy, unevenGaps } from "./support/measures.mjs"
 import { record } from "./support/recording.mjs"
-import { saveWav, wavRate } from "./support/saved.mjs"
 import { fullLoad, keys, oneSlab, onEveryCamel, opening } from "./support/tunes.mjs"
+import { saveWav, wavRate } from "./support/wav.mjs"
 
 const chromium = await startChromium(process.env.SITE)
 after(() => chromium.stop())
+
+// This is quicker, where the sound itself isn't measured.
+const coarseRate = 8000
 
 // Each camel has a slab on the beat, and another just after.
 const twoSlabsEach = onEveryCamel("21")
@@ -26,7 +29,8 @@ for (const buffer of [0.102, 0.171, 0.199]) {
       return studio.readStartTimes()
     }
 
-    const { noted: times } = await record(chromium, opening, 49, perform, buffer, 8000)
+    const take = { tune: opening, seconds: 49, rate: coarseRate, given: buffer }
+    const { noted: times } = await record(chromium, take, perform)
     assert.deepEqual(unevenGaps(times, { tempo: 100 }), [])
     assert.equal(times.length, 140)
     assertBetween(0, times[0] - 0.125, 0.12 + 2 * buffer, "The sound's lag behind the light")
@@ -46,7 +50,8 @@ test("hunting through the keys over eighty slabs keeps two echoes at work, at mo
     return most
   }
 
-  const { noted } = await record(chromium, `haze-a-160${fullLoad}`, 11, perform, keys, 8000)
+  const tune = `haze-a-160${fullLoad}`
+  const { noted } = await record(chromium, { tune, seconds: 11, rate: coarseRate, given: keys }, perform)
   assertBetween(1, noted, 2, "The number of echoes")
 })
 
@@ -92,7 +97,9 @@ for (const [seed, buffer] of [[1, 0], [2, 0.171], [3, 0.04]]) {
       return counts
     }
 
-    const { noted } = await record(chromium, `dusk-160${twoSlabsEach}`, 20, perform, { seed, buffer, twoSlabsEach }, 8000)
+    const tune = `dusk-160${twoSlabsEach}`
+    const given = { seed, buffer, twoSlabsEach }
+    const { noted } = await record(chromium, { tune, seconds: 20, rate: coarseRate, given }, perform)
     assert.deepEqual(noted, noted.map(() => noted[0]))
   })
 }
@@ -108,7 +115,7 @@ test("one ring has its WAV's energy in each ear, at 48,000 Hz as at 44,100", asy
     const tune = oneSlab({ key, tempo: 60 })
     const saved = await saveWav(chromium, tune, "tune")
     for (const rate of [48000, 44100]) {
-      const page = await record(chromium, tune, 7, perform, undefined, rate)
+      const page = await record(chromium, { tune, seconds: 7, rate }, perform)
       for (const ear of ["left", "right"]) {
         const louder = decibels(energy(saved[ear]) / wavRate) - decibels(energy(page[ear]) / rate)
         assertBetween(-0.3, louder, 0.3, `In ${key} at ${rate} Hz, the WAV's gain in the ${ear} ear`)
@@ -130,7 +137,8 @@ test("after a stall, no note starts before an earlier one, whose key might still
     return studio.readStartTimes()
   }
 
-  const { noted } = await record(chromium, `dusk-160${twoSlabsEach}`, 11, perform, undefined, 8000)
+  const tune = `dusk-160${twoSlabsEach}`
+  const { noted } = await record(chromium, { tune, seconds: 11, rate: coarseRate }, perform)
   assertBetween(45, noted.length, 55, "The number of notes")
   assert.deepEqual(noted.filter((time, i) => time < noted[i - 1]), [])
 })

@@ -15,7 +15,8 @@ after(() => chromium.stop())
 test("each slab rings at its own pitch, on its beat and from its side, twice over", async () => {
   const notes = ["D5", "G5", "C6", "F5", "A4", "A5"]
   const thirdsOfBeats = [0, 3, 4, 10, 15, 22]
-  const tape = await record(chromium, "dusk-100-1-204-0-40-0-404-0-100", 10, async () => {
+  const tune = "dusk-100-1-204-0-40-0-404-0-100"
+  const tape = await record(chromium, { tune, seconds: 10 }, async () => {
     await person.click("Play")
     await studio.wait(9.6)
   })
@@ -38,7 +39,8 @@ test("each slab rings at its own pitch, on its beat and from its side, twice ove
 })
 
 test("at seven frames a second, the beats are even by the second pass", async () => {
-  const { both } = await record(chromium, `dusk-100${onEveryCamel("4")}`, 11, async () => {
+  const tune = `dusk-100${onEveryCamel("4")}`
+  const { both } = await record(chromium, { tune, seconds: 11 }, async () => {
     await person.click("Play")
     studio.setFrameGaps([0.13, 0.22, 0.08, 0.15, 0.18, 0.1, 0.12])
     await studio.wait(9.6)
@@ -53,7 +55,8 @@ test("at seven frames a second, the beats are even by the second pass", async ()
 })
 
 test("the first slab that's hung is heard at once, rings out after Pause, and echoes", async () => {
-  const { both } = await record(chromium, "noon-100-0-0-0-0-0-0-0-0", 6, async () => {
+  const tune = "noon-100-0-0-0-0-0-0-0-0"
+  const { both } = await record(chromium, { tune, seconds: 6 }, async () => {
     await person.click("Camel 8, rear slab 3")
     await person.click("Pause")
     await studio.wait(5.5)
@@ -67,7 +70,8 @@ test("the first slab that's hung is heard at once, rings out after Pause, and ec
 })
 
 test("a slab rings just above the sand, and then hums that same note", async () => {
-  const { both } = await record(chromium, "noon-100-0-0-0-0-0-0-0-4", 13, async () => {
+  const tune = "noon-100-0-0-0-0-0-0-0-4"
+  const { both } = await record(chromium, { tune, seconds: 13 }, async () => {
     await person.click("Play")
 
     // From here, the light reaches the leader's slab just before it lands.
@@ -87,7 +91,8 @@ test("a slab rings just above the sand, and then hums that same note", async () 
 
 test("all eighty slabs at the fastest tempo are loud, but don't clip", async () => {
   for (const tuning of ["dusk", "dusk-a", "dusk-ab"]) {
-    const { left, right } = await record(chromium, `${tuning}-160${fullLoad}`, 7, async () => {
+    const tune = `${tuning}-160${fullLoad}`
+    const { left, right } = await record(chromium, { tune, seconds: 7 }, async () => {
       await person.click("Play")
       await studio.wait(6.5)
     })
@@ -96,33 +101,24 @@ test("all eighty slabs at the fastest tempo are loud, but don't clip", async () 
   }
 })
 
-test("a hum in Dusk, echo and all, has stopped when one in Noon begins", async () => {
-  const { both } = await record(chromium, "dusk-160-0-0-0-0-0-0-42-42", 12, async () => {
-    await person.click("Let the caravan arrive")
+for (const [setting, word, note] of [["Scale", "noon", "E3"], ["Key", "eb", "F#3"]]) {
+  test(`a hum, echo and all, has stopped when one begins after a change of ${setting}`, async () => {
+    const perform = async ({ setting, word }) => {
+      await person.click("Let the caravan arrive")
 
-    // By now both camels' slabs are on the sand, and the light is between the two.
-    await studio.wait(6.4)
-    await person.choose("Scale", "noon")
-    await studio.wait(2.5)
+      // By now both camels' slabs are on the sand, and the light is between the two.
+      await studio.wait(6.4)
+      await person.choose(setting, word)
+      await studio.wait(2.5)
+    }
+
+    const tune = "dusk-160-0-0-0-0-0-0-42-42"
+    const { both } = await record(chromium, { tune, seconds: 12, given: { setting, word } }, perform)
+    assertPitch(both, "F3", 6.0, 6.45)
+    assertPitch(both, note, 6.7, 8.3)
+    assertBetween(0, strength(both, hertz("F3"), 6.7, 7.7), 3e-4, "What's left of F3")
   })
-
-  assertPitch(both, "F3", 6.0, 6.45)
-  assertPitch(both, "E3", 6.7, 8.3)
-  assertBetween(0, strength(both, hertz("F3"), 6.7, 7.7), 3e-4, "What's left of F3")
-})
-
-test("so has a hum in D, when one in E♭ begins", async () => {
-  const { both } = await record(chromium, "dusk-160-0-0-0-0-0-0-42-42", 12, async () => {
-    await person.click("Let the caravan arrive")
-    await studio.wait(6.4)
-    await person.choose("Key", "eb")
-    await studio.wait(2.5)
-  })
-
-  assertPitch(both, "F3", 6.0, 6.45)
-  assertPitch(both, "F#3", 6.7, 8.3)
-  assertBetween(0, strength(both, hertz("F3"), 6.7, 7.7), 3e-4, "What's left of F3")
-})
+}
 
 test("with a new key for each beat, every note is in its key, and on its beat", async () => {
   const perform = async keys => {
@@ -133,7 +129,8 @@ test("with a new key for each beat, every note is in its key, and on its beat", 
     }
   }
 
-  const { both } = await record(chromium, `dusk-100${onEveryCamel("1")}`, 8, perform, keys)
+  const tune = `dusk-100${onEveryCamel("1")}`
+  const { both } = await record(chromium, { tune, seconds: 8, given: keys }, perform)
   const notes = ["A4", "A#4", "B4", "C5", "C#5", "D5", "D#5", "E5", "F5", "F#5", "G5", "G#5"]
   const times = strikeTimes(both)
   assert.equal(times.length, 12, `Slabs were struck at ${times}`)
@@ -144,7 +141,8 @@ test("with a new key for each beat, every note is in its key, and on its beat", 
 })
 
 test("damping takes a fiftieth of a second, and spares the notes that follow", async () => {
-  const { both } = await record(chromium, "dusk-100-10-408-1-0-0-0-0-0", 3, async () => {
+  const tune = "dusk-100-10-408-1-0-0-0-0-0"
+  const { both } = await record(chromium, { tune, seconds: 3 }, async () => {
     await person.click("Play")
     await studio.wait(0.4)
     await person.choose("Scale", "noon")
@@ -160,7 +158,8 @@ test("damping takes a fiftieth of a second, and spares the notes that follow", a
 })
 
 test("a phone call pauses the tune, and Play goes on with no note missed or saved up", async () => {
-  const { both } = await record(chromium, "dusk-100-0-4-4-4-0-0-1-0", 5, async () => {
+  const tune = "dusk-100-0-4-4-4-0-0-1-0"
+  const { both } = await record(chromium, { tune, seconds: 5 }, async () => {
     await person.click("Play")
     await studio.wait(0.3)
     studio.takePhoneCall()
@@ -180,7 +179,8 @@ test("a phone call pauses the tune, and Play goes on with no note missed or save
 })
 
 test("a slab that's hung while paused is heard, even after a phone call", async () => {
-  const { both } = await record(chromium, "dusk-100-0-0-0-0-0-0-0-0", 2, async () => {
+  const tune = "dusk-100-0-0-0-0-0-0-0-0"
+  const { both } = await record(chromium, { tune, seconds: 2 }, async () => {
     await person.click("Play")
     await studio.wait(0.3)
     await person.click("Pause")
@@ -195,7 +195,8 @@ test("a slab that's hung while paused is heard, even after a phone call", async 
 })
 
 test("no slab glows in the silence of a phone call", async () => {
-  await record(chromium, "dusk-100-0-4-4-4-0-0-0-0", 1, async () => {
+  const tune = "dusk-100-0-4-4-4-0-0-0-0"
+  await record(chromium, { tune, seconds: 1 }, async () => {
     await person.click("Play")
     await studio.wait(0.3)
     studio.takePhoneCall()
@@ -205,7 +206,8 @@ test("no slab glows in the silence of a phone call", async () => {
 })
 
 test("asking for sound during a phone call doesn't save up its notes", async () => {
-  const { both } = await record(chromium, "dusk-100-0-4-4-0-1-0-0-0", 3, async () => {
+  const tune = "dusk-100-0-4-4-0-1-0-0-0"
+  const { both } = await record(chromium, { tune, seconds: 3 }, async () => {
     await person.click("Play")
     await studio.wait(0.3)
     studio.takePhoneCall()
@@ -222,7 +224,8 @@ test("asking for sound during a phone call doesn't save up its notes", async () 
 })
 
 test("five hums that a phone call cut off are gone, until the light comes round", async () => {
-  const { both, noted } = await record(chromium, "dusk-160-1f-0-0-0-0-0-0-0", 70, async () => {
+  const tune = "dusk-160-1f-0-0-0-0-0-0-0"
+  const { both, noted } = await record(chromium, { tune, seconds: 70 }, async () => {
     await person.click("Let the caravan arrive")
     studio.setFrameGaps([0.25])
     await studio.waitUntil(() => person.readCaption().startsWith("Set down"))
@@ -272,7 +275,8 @@ for (const [moment, seconds] of Object.entries(moments)) {
       }
 
       const tune = "dusk-100-1-0-0-0-0-0-0-0"
-      const { both, noted } = await record(chromium, tune, 4, perform, { seconds, page })
+      const given = { seconds, page }
+      const { both, noted } = await record(chromium, { tune, seconds: 4, given }, perform)
       assertBetween(0, peak(between(both, noted.resumed, noted.knocked)), 1e-6, "The sound after the call")
       assertPitch(both, "G5", noted.knocked + 0.05, noted.knocked + 0.3)
     })

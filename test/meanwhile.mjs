@@ -5,8 +5,8 @@ import { after, test } from "node:test"
 import { startChromium } from "./support/chromium.mjs"
 import { assertBetween, peak, strikeTimes } from "./support/measures.mjs"
 import { record } from "./support/recording.mjs"
-import { readWav, saveWav, visit, wavRate } from "./support/saved.mjs"
 import { fullLoad, onEveryCamel, opening } from "./support/tunes.mjs"
+import { readWav, saveWav, wavRate } from "./support/wav.mjs"
 
 const chromium = await startChromium(process.env.SITE)
 after(() => chromium.stop())
@@ -28,7 +28,7 @@ test("the longest, fullest piece is ready in 30 s, and nothing reaches full scal
 })
 
 test("the page plays on evenly through a save, and sounds as it would have without one", async () => {
-  const waybill = `dusk-100${onEveryCamel("4")}`
+  const tune = `dusk-100${onEveryCamel("4")}`
   const perform = async saves => {
     await person.click("Play")
     await studio.wait(1)
@@ -38,15 +38,16 @@ test("the page plays on evenly through a save, and sounds as it would have witho
     await studio.wait(1.7)
   }
 
-  const plain = await record(chromium, waybill, 5, perform, false)
-  const saving = await record(chromium, waybill, 5, perform, true)
-  assert.deepEqual(saving.files.map(it => it.name), [`salt-piece-24-${waybill}.wav`])
+  const plain = await record(chromium, { tune, seconds: 5, given: false }, perform)
+  const saving = await record(chromium, { tune, seconds: 5, given: true }, perform)
+  assert.deepEqual(saving.files.map(it => it.name), [`salt-piece-24-${tune}.wav`])
   assert.equal(strikeTimes(saving.both).length, 8)
   assertBetween(0, peak(saving.both.map((it, i) => it - plain.both[i])), 1e-5, "The difference")
 })
 
 test("Clear doesn't change what's being made, Cancel downloads nothing, and Redo lasts", async () => {
-  const { noted, files } = await visit(chromium, `/#${opening}`, async () => {
+  const tab = await chromium.openTab({ tune: opening })
+  const noted = await tab.run(async () => {
     // Printing the halftone would take most of the time.
     document.querySelector(".photograph").style.display = "none"
     for (const name of ["Play", "Camel 1, rear slab 1", "Undo"]) await person.click(name)
@@ -76,6 +77,7 @@ test("Clear doesn't change what's being made, Cancel downloads nothing, and Redo
     return cleared
   })
 
+  const files = await tab.takeDownloads()
   assert.deepEqual(noted, ["Making the piece as WAV…Cancel", true])
   const names = ["piece", "piece", "tune"].map(part => `salt-${part}-31-${opening}.wav`)
   assert.deepEqual(files.map(it => it.name), names)
@@ -84,12 +86,14 @@ test("Clear doesn't change what's being made, Cancel downloads nothing, and Redo
 })
 
 test("saving needs no frames or timers, which a hidden tab would hold back", async () => {
-  const { files } = await visit(chromium, `/#${opening}`, async () => {
+  const tab = await chromium.openTab({ tune: opening })
+  await tab.run(async () => {
     await person.startSaving("the tune as WAV")
     window.requestAnimationFrame = window.setTimeout = () => 0
     await wallClock.waitUntil(() => person.downloads > 0)
   })
 
+  const files = await tab.takeDownloads()
   assert.equal(readWav(files[0].bytes).left.length, 211680)
 })
 
@@ -115,7 +119,9 @@ for (const fault of ["no sound", "no room", "a recording that fails", "no worker
       return said
     }
 
-    const { noted, files } = await visit(chromium, `/#${opening}`, perform, fault)
+    const tab = await chromium.openTab({ tune: opening })
+    const noted = await tab.run(perform, { given: fault })
+    const files = await tab.takeDownloads()
     assert.match(noted, /This browser couldn’t make the tune as WAV, so nothing was saved/)
     assert.deepEqual(files.map(it => it.name), [`salt-tune-31-${opening}.mid`])
   })

@@ -8,13 +8,14 @@ import {
   strikeTimes,
 } from "./support/measures.mjs"
 import { record } from "./support/recording.mjs"
-import { readWav, saveWav, visit, wavRate } from "./support/saved.mjs"
 import { fullLoad, oneSlab } from "./support/tunes.mjs"
+import { readWav, saveWav, wavRate } from "./support/wav.mjs"
 
 const chromium = await startChromium(process.env.SITE)
 after(() => chromium.stop())
 
-const tenthOfASecond = (samples, first) => samples.subarray(first, first + wavRate / 10)
+// This is over a tenth of a second.
+const loudnessFrom = (samples, first) => loudness(samples.subarray(first, first + wavRate / 10))
 
 // When the one slab of `oneSlab` sounds in its piece, at a tempo of 120.
 const rings = [0, 4, 8, 12.309, 17.119, 22.428, 28.238, 34.547, 41.356, 48.666]
@@ -22,7 +23,8 @@ const hums = [56.475, 64.475, 72.475]
 
 test("a piece that's saved before the first touch has its notes, and wakes nothing", async () => {
   const tune = oneSlab({ tempo: 120 })
-  const { noted, files } = await visit(chromium, `/#${tune}`, async () => {
+  const tab = await chromium.openTab({ tune })
+  const noted = await tab.run(async () => {
     let wakings = 0
     window.AudioContext = function () { wakings++ }
     const readPage = () => [location.href, localStorage.length, document.querySelector("main").innerHTML]
@@ -33,13 +35,14 @@ test("a piece that's saved before the first touch has its notes, and wakes nothi
     return { wakings, before, afterward: readPage() }
   })
 
+  const files = await tab.takeDownloads()
   assert.equal(noted.wakings, 0)
   assert.deepEqual(noted.afterward, noted.before)
   assert.deepEqual(files.map(it => it.name), [`salt-piece-24-${tune}.wav`])
   const { left, right, both } = readWav(files[0].bytes)
   const times = strikeTimes(both)
   assert.equal(times.length, 10, `Slabs were struck at ${times}`)
-  const loudnessAt = time => loudness(tenthOfASecond(left, Math.round(time * wavRate)))
+  const loudnessAt = time => loudnessFrom(left, Math.round(time * wavRate))
   rings.forEach((due, i) => {
     assertBetween(-0.002, times[i] - due, 0.002, `The lateness of ring ${i + 1}`)
     assertPitch(both, "D5", due, due + 0.2)
@@ -124,18 +127,18 @@ test("a loop has no click even where the limiter is hard at work", async () => {
 })
 
 test("each moment of a loop is as loud in each ear as the page is, on its third pass", async () => {
-  for (const waybill of ["dusk-160-9-0-0-0-0-0-0-644", `haze-160${fullLoad}`]) {
+  for (const tune of ["dusk-160-9-0-0-0-0-0-0-644", `haze-160${fullLoad}`]) {
     const perform = async () => {
       await person.click("Play")
       await studio.wait(9.4)
     }
 
-    const page = await record(chromium, waybill, 10, perform, undefined, wavRate)
-    const loop = await saveWav(chromium, waybill, "tune")
+    const page = await record(chromium, { tune, seconds: 10, rate: wavRate }, perform)
+    const loop = await saveWav(chromium, tune, "tune")
     const thirdPass = page.left.findIndex(it => Math.abs(it) > 1e-3) + 6 * wavRate
     for (const ear of ["left", "right"]) {
       for (let at = 0; at < 3 * wavRate; at += wavRate / 10) {
-        const share = loudness(tenthOfASecond(loop[ear], at)) / loudness(tenthOfASecond(page[ear], thirdPass + at))
+        const share = loudnessFrom(loop[ear], at) / loudnessFrom(page[ear], thirdPass + at)
         assertBetween(0.97, share, 1.03, `The ${ear} ear's loudness at ${at / wavRate} s`)
       }
     }

@@ -1,15 +1,11 @@
 #!/usr/bin/env node
 // Looks at the built page while the browser imposes its own colors, which a page test can't ask for.
 import assert from "node:assert/strict"
-import { readFile } from "node:fs/promises"
 import { after, test } from "node:test"
 import { startChromium } from "./support/chromium.mjs"
 
 const chromium = await startChromium(process.env.SITE)
 after(() => chromium.stop())
-
-const person = await readFile(new URL("support/person.js", import.meta.url), "utf8")
-const studio = await readFile(new URL("support/studio.js", import.meta.url), "utf8")
 
 const ordinary = { forced: "none", scheme: "light" }
 const themes = {
@@ -18,29 +14,30 @@ const themes = {
   "automatic dark mode": { forced: "none", scheme: "dark", isAutomatic: true },
 }
 
-// The studio draws no more frames once `perform` is done, so `look` is given a page that's still.
-function lookAfter(perform, look) {
-  const call = `record(${perform}).then(() => { document.body.style.display = "" })`
-  return chromium.evaluate("/", `${person}\n${studio}\nopenStudio(8000, 120)`, call, (_, inTab) => look({
-    resize: (width, height) =>
-      inTab("Emulation.setDeviceMetricsOverride", { width, height, deviceScaleFactor: 1, mobile: false }),
+// The studio draws no more frames once `perform` is done, so this gives a tab whose page is still.
+async function stillAfter(perform) {
+  const tab = await chromium.openTab({ studio: { rate: 8000, seconds: 120 } })
+  await tab.run(perform)
+  await tab.run(async () => {
+    await studio.finishTape()
+    document.body.style.display = ""
+  })
+  return tab
+}
 
-    async setTheme({ forced, scheme, isAutomatic = false }) {
-      const features = [{ name: "forced-colors", value: forced }, { name: "prefers-color-scheme", value: scheme }]
-      await inTab("Emulation.setEmulatedMedia", { features })
-      await inTab("Emulation.setAutoDarkModeOverride", { enabled: isAutomatic })
-    },
+function resize(tab, width, height) {
+  const metrics = { width, height, deviceScaleFactor: 1, mobile: false }
+  return tab.send("Emulation.setDeviceMetricsOverride", metrics)
+}
 
-    // `question` is sent to the tab as text.
-    async ask(question, given) {
-      const expression = `(${question})(${JSON.stringify(given)})`
-      const reply = await inTab("Runtime.evaluate", { expression, returnByValue: true })
-      if (reply.exceptionDetails) throw new Error(reply.exceptionDetails.exception.description)
-      return reply.result.value
-    },
+async function setTheme(tab, { forced, scheme, isAutomatic = false }) {
+  const features = [{ name: "forced-colors", value: forced }, { name: "prefers-color-scheme", value: scheme }]
+  await tab.send("Emulation.setEmulatedMedia", { features })
+  await tab.send("Emulation.setAutoDarkModeOverride", { enabled: isAutomatic })
+}
 
-    shoot: async clip => (await inTab("Page.captureScreenshot", { clip: { ...clip, scale: 1 } })).data,
-  }))
+async function shoot(tab, clip) {
+  return (await tab.send("Page.captureScreenshot", { clip: { ...clip, scale: 1 } })).data
 }
 
 async function playAWhile() {
@@ -62,14 +59,13 @@ function findCutSettings() {
 
 for (const [name, theme] of Object.entries(themes)) {
   test(`in ${name}, the photograph is as ever, and Dusk and C♯ can be read`, async () => {
-    await lookAfter(playAWhile, async tab => {
-      const inside = { x: 40, y: 130, width: 1180, height: 490 }
-      await tab.resize(1280, 900)
-      const usual = await tab.shoot(inside)
-      await tab.setTheme(theme)
-      const seen = { isSame: usual === await tab.shoot(inside), cut: await tab.ask(findCutSettings) }
-      assert.deepEqual(seen, { isSame: true, cut: [] })
-    })
+    const tab = await stillAfter(playAWhile)
+    const inside = { x: 40, y: 130, width: 1180, height: 490 }
+    await resize(tab, 1280, 900)
+    const usual = await shoot(tab, inside)
+    await setTheme(tab, theme)
+    const seen = { isSame: usual === await shoot(tab, inside), cut: await tab.run(findCutSettings) }
+    assert.deepEqual(seen, { isSame: true, cut: [] })
   })
 }
 
@@ -102,56 +98,53 @@ function findPictures() {
 
 for (const [perform, onAPhone] of [[playWithAnotherTune, 3], [arriveWithAnotherTune, 2]]) {
   test(`no theme changes any picture, on a laptop or a phone: ${perform.name}`, async () => {
-    await lookAfter(perform, async tab => {
-      const changed = []
-      for (const [width, count] of [[1280, onAPhone - 1], [390, onAPhone]]) {
-        await tab.resize(width, 1600)
-        const usual = []
-        for (const [themeName, theme] of Object.entries({ ordinary, ...themes })) {
-          await tab.setTheme(theme)
-          const pictures = await tab.ask(findPictures)
-          assert.equal(pictures.length, count)
-          for (const [i, { name, inside }] of pictures.entries()) {
-            const shot = await tab.shoot(inside)
-            if (shot !== (usual[i] ??= shot)) changed.push(`${name}, in ${themeName}, at ${width} px`)
-          }
+    const tab = await stillAfter(perform)
+    const changed = []
+    for (const [width, count] of [[1280, onAPhone - 1], [390, onAPhone]]) {
+      await resize(tab, width, 1600)
+      const usual = []
+      for (const [themeName, theme] of Object.entries({ ordinary, ...themes })) {
+        await setTheme(tab, theme)
+        const pictures = await tab.run(findPictures)
+        assert.equal(pictures.length, count)
+        for (const [i, { name, inside }] of pictures.entries()) {
+          const shot = await shoot(tab, inside)
+          if (shot !== (usual[i] ??= shot)) changed.push(`${name}, in ${themeName}, at ${width} px`)
         }
       }
+    }
 
-      assert.deepEqual(changed, [])
-    })
+    assert.deepEqual(changed, [])
   })
 }
 
 test("every scale and key can be read in full, in any theme, and at any width", async () => {
-  await lookAfter(playAWhile, async tab => {
-    const cut = new Set()
-    for (const [themeName, theme] of Object.entries({ ordinary, ...themes })) {
-      await tab.setTheme(theme)
-      for (const width of [1280, 800, 320]) {
-        await tab.resize(width, 900)
-        assert(await tab.ask(() => document.documentElement.scrollWidth <= innerWidth))
-        for (let place = 0; place < 12; place++) {
-          await tab.ask(place => {
-            for (const select of document.querySelectorAll("select")) select.selectedIndex = place % select.length
-          }, place)
-          for (const word of await tab.ask(findCutSettings)) cut.add(`${word}, in ${themeName}`)
-        }
+  const tab = await stillAfter(playAWhile)
+  const cut = new Set()
+  for (const [themeName, theme] of Object.entries({ ordinary, ...themes })) {
+    await setTheme(tab, theme)
+    for (const width of [1280, 800, 320]) {
+      await resize(tab, width, 900)
+      assert(await tab.run(() => document.documentElement.scrollWidth <= innerWidth))
+      for (let place = 0; place < 12; place++) {
+        await tab.run(place => {
+          for (const select of document.querySelectorAll("select")) select.selectedIndex = place % select.length
+        }, { given: place })
+        for (const word of await tab.run(findCutSettings)) cut.add(`${word}, in ${themeName}`)
       }
     }
+  }
 
-    assert.deepEqual([...cut], [])
-  })
+  assert.deepEqual([...cut], [])
 })
 
 test("in high contrast, the settings don't fade with the rest of the page", async () => {
-  await lookAfter(arriveWithAnotherTune, async tab => {
-    const opacities = []
-    for (const theme of [ordinary, themes["dark high contrast"], themes["light high contrast"]]) {
-      await tab.setTheme(theme)
-      opacities.push(await tab.ask(() => getComputedStyle(document.querySelector(".settings")).opacity))
-    }
+  const tab = await stillAfter(arriveWithAnotherTune)
+  const opacities = []
+  for (const theme of [ordinary, themes["dark high contrast"], themes["light high contrast"]]) {
+    await setTheme(tab, theme)
+    opacities.push(await tab.run(() => getComputedStyle(document.querySelector(".settings")).opacity))
+  }
 
-    assert.deepEqual(opacities, ["0.14", "1", "1"])
-  })
+  assert.deepEqual(opacities, ["0.14", "1", "1"])
 })

@@ -7,6 +7,9 @@ import { tmpdir } from "node:os"
 import { extname, join } from "node:path"
 import { setTimeout as sleep } from "node:timers/promises"
 
+const personScript = await readFile(new URL("person.js", import.meta.url), "utf8")
+const studioScript = await readFile(new URL("studio.js", import.meta.url), "utf8")
+
 const contentTypes = { ".html": "text/html", ".css": "text/css", ".js": "text/javascript" }
 
 async function serve(folder) {
@@ -78,44 +81,66 @@ export async function startChromium(folder) {
   const downloads = { behavior: "allowAndName", downloadPath: profile, eventsEnabled: true }
   await send("Browser.setDownloadBehavior", downloads)
 
-  return {
-    // Opens `address` in a new tab, with `script` run first, and gives the value of `expression`.
-    // The tab stays open until `finish` is done with that value. It's also given a function that
-    // sends the tab a DevTools command.
-    async evaluate(address, script, expression, finish = value => value) {
-      const { targetId } = await send("Target.createTarget", { url: "about:blank" })
-      const { sessionId } = await send("Target.attachToTarget", { targetId, flatten: true })
-      const inTab = (method, params) => send(method, params, sessionId)
-      await inTab("Page.enable")
-      await inTab("Page.addScriptToEvaluateOnNewDocument", { source: script })
-      await inTab("Page.navigate", { url: `http://127.0.0.1:${server.address().port}${address}` })
-      const reply = await inTab("Runtime.evaluate", {
-        expression,
-        awaitPromise: true,
-        returnByValue: true,
-      })
-      try {
+  async function takeDownload() {
+    for (let tries = 0; !finished.has(begun[0]?.guid); tries++) {
+      if (tries === 1200) throw new Error("Nothing was downloaded.")
+      await sleep(50)
+    }
+    const { guid, suggestedFilename } = begun.shift()
+    return { name: suggestedFilename, bytes: await readFile(join(profile, guid)) }
+  }
+
+  function controlTab(sessionId) {
+    const tab = {
+      // Sends the tab a DevTools command.
+      send: (method, params) => send(method, params, sessionId),
+
+      // Calls `perform` in the tab, and gives its result. It's sent as text, so it can only use
+      // `given`, and what person.js and studio.js define. Real audio only starts after a gesture.
+      async run(perform, { given, userGesture = false } = {}) {
+        const expression = `(${perform})(${JSON.stringify(given)})`
+        const how = { expression, userGesture, awaitPromise: true, returnByValue: true }
+        const reply = await tab.send("Runtime.evaluate", how)
         if (reply.exceptionDetails) throw new Error(reply.exceptionDetails.exception.description)
-        return await finish(reply.result.value, inTab)
-      } finally {
-        await send("Target.closeTarget", { targetId })
-      }
-    },
+        return reply.result.value
+      },
 
-    // The share of its time that the latest AudioContext needs. The tab has to have WebAudio enabled.
-    async readAudioLoad(inTab) {
-      const { realtimeData } = await inTab("WebAudio.getRealtimeData", { contextId: latestAudio })
-      return realtimeData.renderCapacity
-    },
+      // Waits for the files that the page has asked to save, and gives their names and bytes.
+      async takeDownloads() {
+        const count = await tab.run(() => person.downloads), files = []
+        while (files.length < count) files.push(await takeDownload())
+        return files
+      },
 
-    // Waits for the next file that the browser saves, and gives its name and its bytes.
-    async takeDownload() {
-      for (let tries = 0; !finished.has(begun[0]?.guid); tries++) {
-        if (tries === 1200) throw new Error("Nothing was downloaded.")
-        await sleep(50)
-      }
-      const { guid, suggestedFilename } = begun.shift()
-      return { name: suggestedFilename, bytes: await readFile(join(profile, guid)) }
+      // The share of its time that the latest AudioContext needs. WebAudio has to be enabled.
+      async readAudioLoad() {
+        const reply = await tab.send("WebAudio.getRealtimeData", { contextId: latestAudio })
+        return reply.realtimeData.renderCapacity
+      },
+    }
+    return tab
+  }
+
+  let targetId
+  return {
+    // Closes the last tab, and opens the page in a new one, at a link to `tune` if there is one.
+    // `studio` is the `rate` and `seconds` of a tape, if the page isn't to play in real time.
+    async openTab({ tune, studio } = {}) {
+      if (targetId) await send("Target.closeTarget", { targetId })
+      targetId = (await send("Target.createTarget", { url: "about:blank" })).targetId
+      const { sessionId } = await send("Target.attachToTarget", { targetId, flatten: true })
+      const tab = controlTab(sessionId)
+
+      const opening = studio ? `${studioScript}\nopenStudio(${JSON.stringify(studio)})` : ""
+      await tab.send("Page.enable")
+      await tab.send("Page.addScriptToEvaluateOnNewDocument", { source: personScript + opening })
+      const fragment = tune ? `#${tune}` : ""
+      await tab.send("Page.navigate", { url: `http://127.0.0.1:${server.address().port}/${fragment}` })
+      await tab.run(async () => {
+        await wallClock.waitUntil(() => person.findButton("Play"))
+        await window.studio?.warmUp()
+      })
+      return tab
     },
 
     async stop() {

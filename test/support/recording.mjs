@@ -1,15 +1,13 @@
-// Records the page. Times are in seconds from when its audio started.
-import { readFile } from "node:fs/promises"
+// Records the page in the studio. Times on a tape are in seconds from when its audio started.
 import { usualRate } from "./measures.mjs"
-import { run } from "./saved.mjs"
 
-const studio = await readFile(new URL("studio.js", import.meta.url), "utf8")
-
-// `perform` is sent to the tab as text, so it can only use `person`, `studio` and `given`.
-export async function record(chromium, waybill, seconds, perform, given, tapeRate = usualRate) {
-  const script = `${studio}\nopenStudio(${tapeRate}, ${seconds})`
-  const call = `record(${perform}, ${JSON.stringify(given)})`
-  const { noted: { channels, noted }, files } = await run(chromium, `/#${waybill}`, script, call)
+// Runs `perform` in the tab, as `tab.run` does. Gives the sound in each ear and in both together,
+// what `perform` returned, and any files that it saved. `seconds` is the length of the blank tape.
+export async function record(chromium, { tune, seconds, rate = usualRate, given }, perform) {
+  const tab = await chromium.openTab({ tune, studio: { rate, seconds } })
+  const noted = await tab.run(perform, { given })
+  const channels = await tab.run(() => studio.finishTape())
   const [left, right] = channels.map(text => Float32Array.from(text.split(",")))
-  return { left, right, both: left.map((sample, i) => sample + right[i]), noted, files }
+  const both = left.map((sample, i) => sample + right[i])
+  return { left, right, both, noted, files: await tab.takeDownloads() }
 }

@@ -2,7 +2,7 @@
 // sound device. It hands the page an OfflineAudioContext, so that the browser's real Web Audio plays
 // onto a tape, and it moves that tape and the page's frames on together. Nothing follows the wall
 // clock, so a slow machine records the same sound.
-function openStudio(rate, tapeSeconds) {
+function openStudio({ rate, seconds: tapeSeconds }) {
   const tape = new OfflineAudioContext(2, rate * tapeSeconds, rate)
   const rollTape = tape.resume.bind(tape)
   let rendering
@@ -66,6 +66,14 @@ function openStudio(rate, tapeSeconds) {
   }
 
   window.studio = {
+    async warmUp() {
+      await wallClock.waitUntil(() => wantingFrames.size > 0)
+
+      // Printing the halftone would take most of the time.
+      document.body.style.display = "none"
+      await studio.wait(0.1)
+    },
+
     async wait(seconds) {
       for (const end = pageTime + seconds; pageTime < end; ) {
         const gap = frameGaps[frames++ % frameGaps.length]
@@ -104,24 +112,15 @@ function openStudio(rate, tapeSeconds) {
     readStartTimes: () => startTimes,
     countWired: kind => [...wires.keys()].filter(node => node instanceof kind && isWired(node)).length,
     readTape: () => tape.currentTime,
-  }
 
-  // Does what `perform` says, and gives the left and right channels, and what it returned.
-  window.record = async (perform, given) => {
-    while (wantingFrames.size === 0 || !document.querySelector("button")) {
-      await new Promise(resolve => setTimeout(resolve, 10))
-    }
+    // Ends the recording, and gives the left and right channels.
+    async finishTape() {
+      if (!rendering) throw new Error("The page never started its audio.")
+      rollTape()
+      const sound = await rendering
 
-    // Printing the halftone would take most of the time.
-    document.body.style.display = "none"
-    await studio.wait(0.1)
-    const noted = await perform(given)
-    if (!rendering) throw new Error("The page never started its audio.")
-    rollTape()
-    const sound = await rendering
-
-    // Whatever was only scheduled, and hadn't yet been played, is left off.
-    const played = channel => sound.getChannelData(channel).subarray(0, rate * tapeTime).join()
-    return { channels: [0, 1].map(played), noted }
+      // Whatever was only scheduled, and hadn't yet been played, is left off.
+      return [0, 1].map(channel => sound.getChannelData(channel).subarray(0, rate * tapeTime).join())
+    },
   }
 }
