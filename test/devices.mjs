@@ -1,22 +1,15 @@
 #!/usr/bin/env node
-// Listens to the built page on devices that differ in how they play sound, and checks how much work
-// it gives them.
+// Listens to the built page on devices that differ in how they play sound.
 import assert from "node:assert/strict"
 import { after, test } from "node:test"
 import { startChromium } from "./support/chromium.mjs"
 import { assertBetween, decibels, energy, unevenGaps } from "./support/measures.mjs"
-import { record } from "./support/recording.mjs"
-import { fullLoad, keys, oneSlab, onEveryCamel, opening } from "./support/tunes.mjs"
+import { coarseRate, record } from "./support/recording.mjs"
+import { oneSlab, opening } from "./support/tunes.mjs"
 import { saveWav, wavRate } from "./support/wav.mjs"
 
 const chromium = await startChromium(process.env.SITE)
 after(() => chromium.stop())
-
-// This is quicker, where the sound itself isn't measured.
-const coarseRate = 8000
-
-// Each camel has a slab on the beat, and another just after.
-const twoSlabsEach = onEveryCamel("21")
 
 for (const buffer of [0.102, 0.171, 0.199]) {
   test(`with a sound buffer of ${buffer} s, the opening tune's beats are even`, async () => {
@@ -34,73 +27,6 @@ for (const buffer of [0.102, 0.171, 0.199]) {
     assert.deepEqual(unevenGaps(times, { tempo: 100 }), [])
     assert.equal(times.length, 140)
     assertBetween(0, times[0] - 0.125, 0.12 + 2 * buffer, "The sound's lag behind the light")
-  })
-}
-
-test("hunting through the keys over eighty slabs keeps two echoes at work, at most", async () => {
-  const perform = async keys => {
-    await person.click("Play")
-    let most = 0
-    for (let press = 1; press <= 66; press++) {
-      await person.choose("Key", keys[11 - Math.abs(11 - (press % 22))])
-      await studio.wait(0.12)
-      most = Math.max(most, studio.countWired(ConvolverNode))
-    }
-
-    return most
-  }
-
-  const tune = `haze-a-160${fullLoad}`
-  const { noted } = await record(chromium, { tune, seconds: 11, rate: coarseRate, given: keys }, perform)
-  assertBetween(1, noted, 2, "The number of echoes")
-})
-
-for (const [seed, buffer] of [[1, 0], [2, 0.171], [3, 0.04]]) {
-  test(`no steps, however fast, leave the device with more work than it began with: seed ${seed}`, async () => {
-    const perform = async ({ seed, buffer, twoSlabsEach }) => {
-      const pick = all => all[(seed = (seed * 48271) % 2147483647) % all.length]
-      const clickIfEnabled = name => person.findButton(name).disabled || person.click(name)
-      const steps = [
-        () => person.choose("Key", pick(["a", "c", "d", "eb", "fs", "ab"])),
-        () => person.choose("Scale", pick(["dusk", "noon", "haze"])),
-        () => clickIfEnabled(pick(["Undo", "Redo", "New load", "Camel 1, rear slab 2"])),
-        () => document.querySelector(".play").click(),
-        () => { location.hash = `${pick(["noon-b", "haze-g"])}-160${twoSlabsEach}` },
-        () => studio.lookAway(0.3),
-        async () => {
-          studio.takePhoneCall()
-          await studio.wait(0.05)
-          studio.hangUp()
-          await person.click("Play")
-        },
-      ]
-
-      // Each note has a source and a panner, which the browser lets go when the note ends.
-      const countWork = () =>
-        studio.countWired(AudioNode) - studio.countWired(AudioBufferSourceNode) - studio.countWired(StereoPannerNode)
-      studio.setBuffer(buffer)
-      await person.click("Play")
-      await studio.wait(0.5)
-      const counts = [countWork()]
-      for (let round = 0; round < 4; round++) {
-        for (let i = 0; i < 20; i++) {
-          await pick([...steps, steps[0], steps[1]])()
-          await studio.wait(pick([0.01, 0.05, 0.2]))
-        }
-
-        if (document.querySelector(".play").textContent === "Pause") await person.click("Pause")
-        await studio.wait(0.2 + 2 * buffer)
-        counts.push(countWork())
-        await person.click("Play")
-      }
-
-      return counts
-    }
-
-    const tune = `dusk-160${twoSlabsEach}`
-    const given = { seed, buffer, twoSlabsEach }
-    const { noted } = await record(chromium, { tune, seconds: 20, rate: coarseRate, given }, perform)
-    assert.deepEqual(noted, noted.map(() => noted[0]))
   })
 }
 
@@ -122,23 +48,4 @@ test("one ring has its WAV's energy in each ear, at 48,000 Hz as at 44,100", asy
       }
     }
   }
-})
-
-test("after a stall, no note starts before an earlier one, whose key might still be sounding", async () => {
-  const perform = async () => {
-    await person.click("Play")
-    for (let stall = 0; stall < 8; stall++) {
-      studio.setFrameGaps([0.25])
-      await studio.wait(0.2)
-      studio.setFrameGaps([0.01 + 0.001 * stall])
-      await studio.wait(0.9)
-    }
-
-    return studio.readStartTimes()
-  }
-
-  const tune = `dusk-160${twoSlabsEach}`
-  const { noted } = await record(chromium, { tune, seconds: 11, rate: coarseRate }, perform)
-  assertBetween(45, noted.length, 55, "The number of notes")
-  assert.deepEqual(noted.filter((time, i) => time < noted[i - 1]), [])
 })

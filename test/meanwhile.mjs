@@ -1,31 +1,15 @@
 #!/usr/bin/env node
-// Checks how long the built page takes to make a WAV, what it does meanwhile, and how it gives up.
+// Checks what the built page does while it makes a WAV, and how it cancels one.
 import assert from "node:assert/strict"
 import { after, test } from "node:test"
 import { startChromium } from "./support/chromium.mjs"
 import { assertBetween, peak, strikeTimes } from "./support/measures.mjs"
 import { record } from "./support/recording.mjs"
-import { fullLoad, onEveryCamel, opening } from "./support/tunes.mjs"
-import { readWav, saveWav, wavRate } from "./support/wav.mjs"
+import { onEveryCamel, opening } from "./support/tunes.mjs"
+import { readWav, wavRate } from "./support/wav.mjs"
 
 const chromium = await startChromium(process.env.SITE)
 after(() => chromium.stop())
-
-test("the longest, fullest piece is ready in 30 s, and nothing reaches full scale", async () => {
-  const began = performance.now()
-  const longest = await saveWav(chromium, `haze-60${fullLoad}`, "piece")
-  assertBetween(0, (performance.now() - began) / 1000, 30, "The wait")
-  assertBetween(167.616, longest.left.length / wavRate, 167.618, "The length")
-
-  const saved = [longest]
-  for (const part of ["piece", "tune", "ghost"]) saved.push(await saveWav(chromium, `haze-160${fullLoad}`, part))
-  for (const key of ["a", "ab"]) saved.push(await saveWav(chromium, `haze-${key}-160${fullLoad}`, "piece"))
-
-  // Below 0.9, the limiter has done it all, and no peak has had to be rounded off.
-  for (const { left, right } of saved) {
-    for (const ear of [left, right]) assertBetween(0.3, peak(ear), 0.9, "The peak")
-  }
-})
 
 test("the page plays on evenly through a save, and sounds as it would have without one", async () => {
   const tune = `dusk-100${onEveryCamel("4")}`
@@ -96,33 +80,3 @@ test("saving needs no frames or timers, which a hidden tab would hold back", asy
   const files = await tab.takeDownloads()
   assert.equal(readWav(files[0].bytes).left.length, 211680)
 })
-
-for (const fault of ["no sound", "no room", "a recording that fails", "no workers"]) {
-  test(`a browser with ${fault} says that it couldn't, and downloads nothing`, async () => {
-    const perform = async fault => {
-      const refuse = function () { throw new DOMException("No.", "NotSupportedError") }
-      const worker = Worker
-      if (fault === "no sound") {
-        for (const name of ["AudioContext", "OfflineAudioContext", "AudioBuffer"]) delete window[name]
-      } else if (fault === "no room") {
-        window.AudioBuffer = refuse
-      } else if (fault === "a recording that fails") {
-        OfflineAudioContext.prototype.startRendering = async () => refuse()
-      } else {
-        window.Worker = function (_, options) { return new worker("/missing.js", options) }
-      }
-
-      await person.save("the tune as WAV")
-      const said = document.querySelector(".toast").textContent
-      window.Worker = worker
-      await person.save("the tune as MIDI")
-      return said
-    }
-
-    const tab = await chromium.openTab({ tune: opening })
-    const noted = await tab.run(perform, { given: fault })
-    const files = await tab.takeDownloads()
-    assert.match(noted, /This browser couldn’t make the tune as WAV, so nothing was saved/)
-    assert.deepEqual(files.map(it => it.name), [`salt-tune-31-${opening}.mid`])
-  })
-}

@@ -3,6 +3,7 @@
 import assert from "node:assert/strict"
 import { after, test } from "node:test"
 import { startChromium } from "./support/chromium.mjs"
+import { coarseRate } from "./support/recording.mjs"
 
 const chromium = await startChromium(process.env.SITE)
 after(() => chromium.stop())
@@ -16,7 +17,7 @@ const themes = {
 
 // The studio draws no more frames once `perform` is done, so this gives a tab whose page is still.
 async function stillAfter(perform) {
-  const tab = await chromium.openTab({ studio: { rate: 8000, seconds: 120 } })
+  const tab = await chromium.openTab({ studio: { rate: coarseRate, seconds: 120 } })
   await tab.run(perform)
   await tab.run(async () => {
     await studio.finishTape()
