@@ -30,6 +30,25 @@ for (const buffer of [0.102, 0.171, 0.199]) {
   })
 }
 
+test("with a sound buffer of 0.17 s, the beats are even again a second after a phone call", async () => {
+  const take = { tune: opening, seconds: 16, rate: coarseRate }
+  const { noted: times } = await record(chromium, take, async () => {
+    studio.setBuffer(0.17)
+    await person.click("Play")
+    await studio.wait(3)
+    studio.takePhoneCall()
+    await studio.wait(2)
+    studio.hangUp()
+    await person.click("Play")
+    const resumed = studio.readTape()
+    await studio.wait(12)
+    return studio.readStartTimes().filter(time => time > resumed + 1)
+  })
+
+  assertBetween(30, times.length, 36, "The number of notes")
+  assert.deepEqual(unevenGaps(times, { tempo: 100 }), [])
+})
+
 test("one ring has its WAV's energy in each ear, at 48,000 Hz as at 44,100", async () => {
   const perform = async () => {
     await person.click("Play")

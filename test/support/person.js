@@ -46,6 +46,7 @@ const person = {
     await person.finishSaving()
   },
 
+  readAll: selector => [...document.querySelectorAll(selector)].map(it => it.textContent),
   readProgress: () => document.querySelector(".progress").textContent,
   readCaption: () => document.querySelector(".caption").textContent,
   countGlows: () => document.querySelectorAll(".glow").length,
