@@ -1,4 +1,5 @@
-// Plays sounds through Web Audio. It's a port so that a test can listen in.
+// All that the page does with Web Audio. `Speaker` plays sounds, and is a port so that a test can
+// listen in. `Tape` holds sound that's to be saved, and records it through the speaker's limiter.
 import browser
 import ./air { Sound }
 import ./caravan { Voice }
@@ -47,10 +48,9 @@ var output: Output? = none
 data Fading { fader: GainNode, end: F64 }
 var fading = List<Fading>()
 
-var clocks = Timing()
-var latest_start = 0.0
-var recordings = Map<(Voice, u64), AudioBuffer>()
-var echo_recording: (AudioBuffer, F64)? = none
+var timing = Timing()
+var synthesized_notes = Map<(Voice, u64), AudioBuffer>()
+var synthesized_echo: (AudioBuffer, F64)? = none
 
 // This counts the times that the browser has started or suspended the audio.
 pub var state_changes = 0
@@ -65,7 +65,7 @@ task follow_frames {
   var last_frame = await Window.next_frame()
   loop {
     now = await Window.next_frame()
-    @clocks.add_frame((now - last_frame) / 1000.0)
+    @timing.add_frame((now - last_frame) / 1000.0)
     last_frame = now
     close_faded()
   }
@@ -98,8 +98,7 @@ fn replace_output() {
   @output = open_output(earlier.context)
 
   // The audio's clock stands still while it's suspended, so the two have to be lined up afresh.
-  @clocks = Timing()
-  @latest_start = 0.0
+  @timing = Timing()
 }
 
 fn open_output(context: AudioContext) -> Output {
@@ -119,8 +118,8 @@ fn open_mix(context: AudioContext, limiter: AudioNode) -> Mix {
   input.connect(fader)
   fader.connect(limiter)
 
-  (buffer, level) = recorded_echo(context)
-  echo = ConvolverNode(context, buffer: buffer)
+  (samples, level) = echo_samples(context)
+  echo = ConvolverNode(context, buffer: samples)
   echo_level = GainNode(context, gain: level)
   input.connect(echo)
   echo.connect(echo_level)
@@ -128,26 +127,38 @@ fn open_mix(context: AudioContext, limiter: AudioNode) -> Mix {
   Mix { input, fader }
 }
 
-// An echo can't be emptied, so to damp the others, a sound fades their mix out and takes a new one.
 fn start(sound: Sound) {
   Output { context, limiter, mix: earlier } = @output else return
+
+  // An echo can't be emptied, so a sound that damps the others takes a new mix, and fades theirs.
   mix = if sound.damps_others { open_mix(context, limiter) } else { earlier }
-  source = AudioBufferSourceNode(context, buffer: recording(context, sound))
+  source = wire_note(context, sound, mix)
+
+  // Making a mix or a note takes a while, so the audio's clock is only read now.
+  time =
+    @timing.start_time(sound.due, context.current_time, buffer_seconds: buffer_seconds(context))
+  source.start(time)
+  if sound.damps_others { swap_mix(mix, time) }
+}
+
+fn wire_note(context: AudioContext, sound: Sound, mix: Mix) -> AudioBufferSourceNode {
+  source = AudioBufferSourceNode(context, buffer: note_samples(context, sound))
   panner = StereoPannerNode(context, pan: sound.pan)
   source.connect(panner)
   panner.connect(mix.input)
+  source
+}
 
-  buffer = if context.supports("baseLatency") { context.base_latency } else { 0.0 }
+// How much sound the device takes at a time, if the browser says.
+fn buffer_seconds(context: AudioContext) -> F64 {
+  if context.supports("baseLatency") { context.base_latency } else { 0.0 }
+}
 
-  // Catching up after a stall mustn't put a note ahead of an earlier one, which may be what damps
-  // an old key.
-  time = max(@clocks.start_time(sound.due, context.current_time, buffer: buffer), @latest_start)
-  @latest_start = time
-  source.start(time)
-  if sound.damps_others {
-    fade_out(earlier, max(time - damping_seconds, context.current_time))
-    @output = Output { context, limiter, mix }
-  }
+// Later sounds go to `mix`, and the earlier one is silent by `time`, if there's still time.
+fn swap_mix(mix: Mix, time: F64) {
+  earlier = @output else return
+  fade_out(earlier.mix, max(time - damping_seconds, earlier.context.current_time))
+  @output = Output { ..earlier, mix }
 }
 
 fn fade_out(mix: Mix, from: F64) {
@@ -166,24 +177,25 @@ fn close_faded() {
 }
 
 // Each note is synthesized the first time that it's needed, and then kept.
-fn recording(context: AudioContext, sound: Sound) -> AudioBuffer {
+fn note_samples(context: AudioContext, sound: Sound) -> AudioBuffer {
   name = (sound.voice, sound.frequency.bits())
-  if @recordings.get(name) is some(kept) { return kept }
-  buffer = buffer_of(context, [timbre.render(sound.voice, sound.frequency, context.sample_rate)])
-  @recordings[name] = buffer
-  buffer
+  if @synthesized_notes.get(name) is some(kept) { return kept }
+  samples =
+    audio_buffer_of(context, [timbre.render(sound.voice, sound.frequency, context.sample_rate)])
+  @synthesized_notes[name] = samples
+  samples
 }
 
 // So is the echo, which every new scale or key needs again. It comes with its level.
-fn recorded_echo(context: AudioContext) -> (AudioBuffer, F64) {
-  if @echo_recording is some(kept) { return kept }
+fn echo_samples(context: AudioContext) -> (AudioBuffer, F64) {
+  if @synthesized_echo is some(kept) { return kept }
   echo = timbre.echo_at(context.sample_rate)
-  recorded = (buffer_of(context, echo.ears), echo.level)
-  @echo_recording = recorded
-  recorded
+  made = (audio_buffer_of(context, echo.ears), echo.level)
+  @synthesized_echo = made
+  made
 }
 
-fn buffer_of(context: AudioContext, channels: [List<F32>]) -> AudioBuffer {
+fn audio_buffer_of(context: AudioContext, channels: [List<F32>]) -> AudioBuffer {
   buffer = context.create_buffer(channels.size, channels[0].size, context.sample_rate)
   for channel, samples in channels { buffer.copy_to_channel(samples, channel) }
   buffer

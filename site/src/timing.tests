@@ -9,7 +9,31 @@ test "a note is never in the past or far behind its light" (times: List<(u16, u1
   var timing = Timing()
   for (due, now) in times {
     audio_now = F64(now) / 100.0
-    expect audio_now <= timing.start_time(F64(due) / 100.0, audio_now) <= audio_now + 0.12
+    expect audio_now <= timing.on_audio_clock(F64(due) / 100.0, audio_now) <= audio_now + 0.12
+  }
+}
+
+test "a note that catches up after a stall waits for the one before it" {
+  var timing = Timing()
+  timing.add_frame(0.25)
+  expect timing.start_time(10.0, 1.0).is_near(1.04, 1e-9)
+  expect timing.start_time(10.2, 1.0).is_near(1.24, 1e-9)
+
+  // Once the stall is forgotten, lining up the clocks would start the next note at 1.14.
+  for _ in 0..frames_remembered { timing.add_frame(0.003) }
+  expect timing.start_time(10.3, 1.1).is_near(1.24, 1e-9)
+  expect timing.start_time(10.6, 1.4).is_near(1.44, 1e-9)
+}
+
+test "no note starts before an earlier one, in the past, or far behind its light" (
+  notes: List<(u16, u8)>,
+) {
+  var timing = Timing(), audio_now = 0.0, latest = 0.0
+  for (due, milliseconds_later) in notes {
+    audio_now += F64(milliseconds_later) / 1000.0
+    start = timing.start_time(F64(due % 100) / 100.0, audio_now)
+    expect max(latest, audio_now) <= start <= audio_now + 0.12
+    latest = start
   }
 }
 
@@ -44,7 +68,7 @@ fn lags(frames: [F64], buffer: F64, head_start: F64) -> List<F64> {
     timing.add_frame(frames[i % frames.size])
     audio_now = ((head_start + now) / buffer).ceil() * buffer
     while due <= now {
-      found.push(timing.start_time(due, audio_now, buffer: buffer) - due - head_start)
+      found.push(timing.start_time(due, audio_now, buffer_seconds: buffer) - due - head_start)
       due += 0.125
     }
   }
