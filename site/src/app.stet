@@ -18,8 +18,8 @@ claim never uses Air.strike except [session.strike]
 claim never uses Speaker.silence except [session.check_audio]
 
 // Nothing is saved except by way of the shelf.
-claim never uses Storage.set except [keeping.keep]
-claim never uses keeping.keep except [session.keep_step, keeping.remove]
+claim never uses Storage.set except [keeping.write_shelf]
+claim never uses keeping.write_shelf except [keeping.make_move, keeping.remove]
 
 view Page() {
   <main class="light" on.keydown={keys.press(event)}>

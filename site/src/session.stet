@@ -9,7 +9,7 @@ import ./scale { Key, Scale }
 import ./speaker { Speaker }
 import ./timing { longest_frame }
 import ./tune { Camel, Slab, Tempo, Tune }
-import ./visit { Change, Visit }
+import ./visit { Change, Move }
 import ./waybill
 
 // The light waits for the first touch, since a browser would keep it silent until then.
@@ -26,9 +26,8 @@ pub live is_mute = @audio is :mute
 var light = Light.waiting
 pub live is_playing = @light == :moving
 
-var visit = Visit(keeping.read_shelf(), waybill.write(keeping.kept_tune()))
-pub live can_undo = @visit.can_undo() and not @caravan.is_arriving()
-pub live can_redo = @visit.can_redo() and not @caravan.is_arriving()
+pub live can_undo = keeping.visit.can_undo() and not @caravan.is_arriving()
+pub live can_redo = keeping.visit.can_redo() and not @caravan.is_arriving()
 
 // The ink leaves the page as the salt leaves the camels. This goes from 1 to 0.
 pub live ink = (1.0 - @caravan.share_unloaded()).round_to(3)
@@ -158,35 +157,27 @@ fn change(make_change: pure fn(edit Caravan), kind: Change = :touch) {
   before = copy @caravan.tune
   make_change(edit @caravan)
   if @caravan.tune == before { return }
-  changed = waybill.write(@caravan.tune)
-  keep_step((it, shelf) => it.change(shelf, changed, kind))
+  keeping.make_move(:change(waybill.write(@caravan.tune), kind))
   update_address()
 }
 
-// Every change, Undo and Redo comes through here, so none can drop what something else has kept.
-fn keep_step(step: pure fn(edit Visit, [Text]) -> List<Text>) {
-  if keeping.is_kept_by_another(@visit.tune()) { @visit.share() }
-  shelf = step(edit @visit, keeping.read_shelf())
-  keeping.keep(shelf, made: if @visit.is_listening() { none } else { @visit.tune() })
-}
-
 pub fn undo_change() {
-  if @can_undo { restore((it, shelf) => it.undo(shelf)) }
+  if @can_undo { restore(:undo) }
 }
 
 pub fn redo_change() {
-  if @can_redo { restore((it, shelf) => it.redo(shelf)) }
+  if @can_redo { restore(:redo) }
 }
 
-fn restore(step: pure fn(edit Visit, [Text]) -> List<Text>) {
-  keep_step(step)
-  @caravan.reload(waybill.parse(@visit.tune()) else panic("the page wrote this waybill"))
+fn restore(move: Move) {
+  keeping.make_move(move)
+  @caravan.reload(waybill.parse(keeping.visit.tune()) else panic("the page wrote this waybill"))
   update_address()
 }
 
 // A reload opens the address's link, or else the latest tune. Either has to be the one on show.
 fn update_address() {
-  if @visit.is_listening() and @caravan.tune != keeping.kept_tune() {
+  if keeping.visit.is_on_link() and @caravan.tune != keeping.kept_tune() {
     router.replace("#{waybill.write_link(@caravan.tune)}")
   } else if not router.fragment().is_empty() {
     router.replace("#")
@@ -198,7 +189,7 @@ task open_link {
 
   if router.fragment().is_empty() {
     // A change empties the address too, but straight after a link, it was Back that did.
-    if @visit.is_listening() { listen_to(keeping.kept_tune()) }
+    if keeping.visit.is_on_link() { listen_to(keeping.kept_tune()) }
     return
   }
 
@@ -212,6 +203,6 @@ task open_link {
 
 fn listen_to(linked: Tune) {
   if linked == @caravan.tune { return }
-  @visit.open(keeping.read_shelf(), waybill.write(linked))
+  keeping.open(linked)
   @caravan = Caravan(linked)
 }
