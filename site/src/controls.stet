@@ -1,6 +1,8 @@
 import icons { Icon }
+import ./audio
 import ./caption { caption_of }
 import ./choices { Progress, SaveMusic }
+import ./clock
 import ./keeping
 import ./loads
 import ./others { OtherTunes }
@@ -14,12 +16,8 @@ pub view Controls() {
   <p class="caption" role="status"><strong>{@words.lead}</strong>" {@words.rest}"</p>
   <div class="controls">
     <div class="transport">
-      <button
-        class="play"
-        class.primary={not session.is_playing}
-        on.click={session.toggle_playing()}
-      >
-        if session.is_playing {
+      <button class="play" class.primary={not clock.is_playing} on.click={clock.toggle_playing()}>
+        if clock.is_playing {
           <Icon name={icons.pause}/>"Pause"
         } else {
           <Icon name={icons.play}/>"Play"
@@ -27,8 +25,8 @@ pub view Controls() {
       </button>
       <button
         class="arrive"
-        class.primary={session.is_playing and not session.caravan.is_arriving()}
-        on.click={session.toggle_arrival()}
+        class.primary={clock.is_playing and not session.caravan.is_arriving()}
+        on.click={clock.toggle_arrival()}
       >
         if session.caravan.is_arriving() {
           "Call the caravan back"
@@ -40,7 +38,7 @@ pub view Controls() {
     <Settings/>
   </div>
   <Progress/>
-  if session.is_mute {
+  if audio.is_mute {
     <p role="alert">"This browser can't make sound, so the salt is silent."</p>
   }
   <OtherTunes/>

@@ -1,5 +1,6 @@
 // The keyboard shortcuts, and their list at the foot of the page.
 import widgets/shortcuts
+import ./clock
 import ./session
 
 type Order = play | arrive | undo | redo
@@ -15,8 +16,8 @@ var listener = shortcuts.Listener()
 
 pub fn press(key: KeyEvent) {
   match (@listener.press(key, commands) else return) {
-    :play => if not key.repeat { session.toggle_playing() }
-    :arrive => if not key.repeat { session.toggle_arrival() }
+    :play => if not key.repeat { clock.toggle_playing() }
+    :arrive => if not key.repeat { clock.toggle_arrival() }
     :undo => session.undo_change()
     :redo => session.redo_change()
   }

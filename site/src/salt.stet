@@ -1,5 +1,6 @@
 // Draws the slabs and the ropes. They're in clean line over the dots, like a retoucher's white
 // paint.
+import ./audio
 import ./caravan { Caravan }
 import ./layout { slab_x }
 import ./motion { unloading_time }
@@ -51,9 +52,7 @@ view SaltSlab(slab: Slab, y: Int, glow: F64) {
 }
 
 // A slab glows for as long as it sounds.
-pub fn glow(slab: Slab) -> F64 {
-  (1.0 - (session.air.sounding.get(slab)?.age else 1.0)).powi(2)
-}
+pub fn glow(slab: Slab) -> F64 { (1.0 - (audio.air.sounding.get(slab)?.age else 1.0)).powi(2) }
 
 // These are drawn in gray under the halftone screen, so a note spreads as a wave of swelling dots.
 pub view Ripples() {
@@ -62,7 +61,7 @@ pub view Ripples() {
     <stop offset="0.75" stop-opacity="0.44"/>
     <stop offset="1" stop-opacity="0"/>
   </radialGradient>
-  for slab, sound in session.air.sounding key slab.number() {
+  for slab, sound in audio.air.sounding key slab.number() {
     radius = 26.0 + 100.0 * sound.age.sqrt()
     <ellipse
       cx={slab_x(slab)}

@@ -2,6 +2,7 @@
 // the kept tunes. The model shares no code with the page.
 import test_tabs { BrowserTab, css, open_tab }
 import ./helpers { FakeSpeaker, slab_count }
+import ./speaker { Speaker }
 
 with test_tabs, Speaker = FakeSpeaker {}
 
