@@ -2,11 +2,15 @@ import widgets/toasts
 import ./air { Air }
 import ./audio
 import ./controls { Controls }
+import ./editing
 import ./keeping
 import ./keys
+import ./links
 import ./photograph { Photograph }
+import ./session
 import ./speaker { Speaker, WebSpeaker }
 import ./story
+import ./undoing
 
 with Speaker = WebSpeaker {}
 
@@ -16,6 +20,10 @@ claim never uses Air.strike except [audio.strike]
 
 // Only the browser's taking the sound away silences the speaker, so Pause lets notes ring out.
 claim never uses Speaker.silence except [audio.check]
+
+// The tune on show only changes where the visit is told of it.
+claim never uses session.change except [editing.change, undoing.restore]
+claim never uses session.start_over except [links.open]
 
 // Nothing is saved except by way of the shelf.
 claim never uses Storage.set except [keeping.write_shelf]

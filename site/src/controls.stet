@@ -3,12 +3,14 @@ import ./audio
 import ./caption { caption_of }
 import ./choices { Progress, SaveMusic }
 import ./clock
-import ./keeping
+import ./editing
+import ./links
 import ./loads
 import ./others { OtherTunes }
 import ./scale { Key, Scale }
 import ./session
 import ./tune { fastest_tempo, slowest_tempo }
+import ./undoing
 
 pub view Controls() {
   live words = caption_of(session.caravan)
@@ -52,13 +54,13 @@ view Settings() {
   <div class="settings" style.opacity={0.14 + 0.86 * session.ink}>
     <label>
       "Scale"
-      <select value={@loaded.scale} on.change={session.set_scale(value)}>
+      <select value={@loaded.scale} on.change={editing.set_scale(value)}>
         for choice in Scale.all { <option value={choice.name}>{choice.label}</option> }
       </select>
     </label>
     <label>
       "Key"
-      <select class="key" value={@loaded.key} on.change={session.set_key(value)}>
+      <select class="key" value={@loaded.key} on.change={editing.set_key(value)}>
         for choice in Key.all { <option value={choice.name}>{choice.label}</option> }
       </select>
     </label>
@@ -70,22 +72,22 @@ view Settings() {
         min={slowest_tempo}
         max={fastest_tempo}
         value={@loaded.tempo}
-        on.input={session.set_tempo(value)}
+        on.input={editing.set_tempo(value)}
       />
       <span class="tempo">{@loaded.tempo}</span>
     </label>
     <div class="edits">
-      <button disabled={@is_arriving} on.click={session.load_at_random()}>"New load"</button>
+      <button disabled={@is_arriving} on.click={editing.load_at_random()}>"New load"</button>
       <button
         disabled={@is_arriving or @loaded == loads.emptied(@loaded)}
-        on.click={session.clear()}
+        on.click={editing.clear()}
       >
         "Clear"
       </button>
-      <button disabled={not session.can_undo} on.click={session.undo_change()}>"Undo"</button>
-      <button disabled={not session.can_redo} on.click={session.redo_change()}>"Redo"</button>
+      <button disabled={not undoing.can_undo} on.click={undoing.undo()}>"Undo"</button>
+      <button disabled={not undoing.can_redo} on.click={undoing.redo()}>"Redo"</button>
       <div class="sharing">
-        <button on.click={keeping.copy_link(@loaded)}>"Copy link"</button>
+        <button on.click={links.copy_link(@loaded)}>"Copy link"</button>
         <SaveMusic tune={@loaded}/>
       </div>
     </div>

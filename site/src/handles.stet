@@ -3,6 +3,7 @@ import ./anatomy { pose_of }
 import ./camels { neck_angle_of }
 import ./caravan { Caravan }
 import ./cursor { Cursor, on_head, on_slab }
+import ./editing
 import ./layout { beat_width, ground_y, hump_x, picture_height, picture_width, rung_height, slab_x }
 import ./motion { Motion }
 import ./session
@@ -60,7 +61,7 @@ view PegHandle(slab: Slab, y: Int, is_hung: Bool) {
     style.width="{across(52.0)}%"
     style.height="{down(F64(rung_height))}%"
     on.focus={@last_focused = on_slab(slab)}
-    on.click={session.toggle_slab(slab)}
+    on.click={editing.toggle_slab(slab)}
   ></button>
 }
 
@@ -81,7 +82,7 @@ view HeadHandle(camel: Camel, motion: Motion, neck_angle: F64, kneels: Bool) {
     style.width="{across(75.0)}%"
     style.height="{down(72.0)}%"
     on.focus={@last_focused.column = on_head(camel).column}
-    on.click={session.toggle_kneeling(camel)}
+    on.click={editing.toggle_kneeling(camel)}
   >
     // The head can reach out over empty pegs, so this follows it. It's measured from the neck's
     // root.

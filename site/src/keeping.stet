@@ -1,5 +1,5 @@
-// Keeps tunes between visits, and passes one on in a link.
-import browser
+// Holds this tab's visit, and has the shelf in the browser's storage. visit.stet says when a tune
+// is kept or dropped.
 import router
 import storage
 import widgets/toasts
@@ -93,16 +93,5 @@ pub action remove(tune: Tune) {
     shelf = read_shelf()
     shelf.put_back(text, max(place, first_free))
     write_shelf(shelf)
-  }
-}
-
-pub action copy_link(tune: Tune) {
-  skip if running
-
-  router.replace("#{waybill.write_link(tune)}")
-  if await Clipboard.write(window.location.href) {
-    toasts.show("Copied a link to this tune.")
-  } else {
-    toasts.show("The link to this tune is in the address bar.")
   }
 }

@@ -2,6 +2,7 @@
 import widgets/shortcuts
 import ./clock
 import ./session
+import ./undoing
 
 type Order = play | arrive | undo | redo
 
@@ -18,8 +19,8 @@ pub fn press(key: KeyEvent) {
   match (@listener.press(key, commands) else return) {
     :play => if not key.repeat { clock.toggle_playing() }
     :arrive => if not key.repeat { clock.toggle_arrival() }
-    :undo => session.undo_change()
-    :redo => session.redo_change()
+    :undo => undoing.undo()
+    :redo => undoing.redo()
   }
 }
 

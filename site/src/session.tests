@@ -2,7 +2,9 @@
 // the kept tunes. The model shares no code with the page.
 import test_tabs { BrowserTab, css, open_tab }
 import ./helpers { FakeSpeaker, slab_count }
+import ./scale { Key, Scale }
 import ./speaker { Speaker }
+import ./tune { Tempo }
 
 with test_tabs, Speaker = FakeSpeaker {}
 
