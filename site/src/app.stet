@@ -4,10 +4,10 @@ import ./audio
 import ./controls { Controls }
 import ./editing
 import ./keeping
-import ./keys
 import ./links
 import ./photograph { Photograph }
 import ./session
+import ./shortcuts
 import ./speaker { Speaker, WebSpeaker }
 import ./story
 import ./undoing
@@ -30,12 +30,12 @@ claim never uses Storage.set except [keeping.write_shelf]
 claim never uses keeping.write_shelf except [keeping.make_move, keeping.remove]
 
 view Page() {
-  <main class="light" on.keydown={keys.press(event)}>
+  <main class="light" on.keydown={shortcuts.press(event)}>
     <story.Headline/>
     <Photograph/>
     <Controls/>
     <story.Article/>
-    <keys.KeyList/>
+    <shortcuts.ShortcutList/>
     <toasts.ToastList/>
   </main>
 }

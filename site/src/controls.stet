@@ -1,12 +1,12 @@
 import icons { Icon }
 import ./audio
 import ./caption { caption_of }
-import ./choices { Progress, SaveMusic }
 import ./clock
 import ./editing
 import ./links
 import ./loads
 import ./others { OtherTunes }
+import ./save_music { Progress, SaveMusic }
 import ./scale { Key, Scale }
 import ./session
 import ./tune { fastest_tempo, slowest_tempo }

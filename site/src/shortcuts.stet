@@ -24,7 +24,7 @@ pub fn press(key: KeyEvent) {
   }
 }
 
-pub view KeyList() {
+pub view ShortcutList() {
   <footer class="wide-only" style.opacity={session.ink.powi(4)}>
     <p>"In the picture, the arrow keys move among pegs and heads, and Enter touches one."</p>
     <shortcuts.Sheet commands={commands}/>
