@@ -8,7 +8,8 @@
 //
 // But no move drops a tune that's *kept elsewhere*, which means that something else has kept the
 // same notes: another tab, an earlier visit, "Put it back", or other work in this tab. That one
-// isn't the tune being worked on, so it stays when the work goes on, or is undone.
+// isn't the tune being worked on, so it stays when the work goes on, or is undone. A tune that was
+// opened from the shelf is the kept one itself, so an edit does replace it.
 import extra/undo
 import ./shelf { Shelf }
 
